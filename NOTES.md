@@ -1,0 +1,25 @@
+# Notes
+
+## Open questions about the spec
+
+1. **Which routes are protected?** The spec's exact rule covers routes that are valid before and
+   after. Adding everything before removing anything always meets that, so nothing would ever be
+   refused. Its first sentence asks for more: no announced route becomes invalid. The tool keeps
+   both, so it also protects a route that is unknown before or after. It refuses a plan if every
+   order drops such a route, or if the target set itself makes an accepted route invalid.
+2. **Does a /24 contain the /16 around it?** Their leading bits "agree up to the shorter length",
+   but a /24's authorization would then validate the /16. So the containing prefix has to be the
+   shorter one, or as long, as in RFC 6811. IPv4 and IPv6 prefixes never contain each other.
+3. **What is the registry's API?** The spec gives none, so README.md defines a small one. It
+   supposes one change for each write, no quota on authorizations, and that two which differ only
+   in maximum length can be held at once.
+
+## Rules that must always hold
+
+1. A route that is valid before and after the change is valid at every step.
+2. No route that routers accept today is dropped at any step, unless I said that it may be.
+3. A plan is refused only if no order is safe, and the refusal names the route.
+4. A plan makes exactly the changes that lead to my target set.
+5. Routes are rated as routers rate them: valid, invalid or unknown.
+6. Writes go out in the plan's order, and none follows one that failed.
+7. Writes never exceed the registry's limit in any window, or come during a wait that it asked for.
