@@ -1,0 +1,133 @@
+import random
+import ./samples
+
+fn steps_for(current: [Str], target: [Str], routes: [Str]) -> List<Text> {
+  make(samples.roas(current), samples.roas(target), samples.routes(routes)).steps
+    .map(step => "{step}")
+}
+
+test "a tighter authorization is added before the loose one is removed" {
+  expect steps_for(["10.0.0.0/16-24 AS1"], ["10.0.0.0/16 AS1"], ["10.0.0.0/16 AS1"])
+    == ["add 10.0.0.0/16-16 AS1", "remove 10.0.0.0/16-24 AS1"]
+}
+
+test "a customer's route is authorized before the block around it, and withdrawn after it" {
+  both: [Str] = ["2001:db8::/32 AS1", "2001:db8:1::/48 AS2"]
+  expect steps_for([], both, both) == ["add 2001:db8:1::/48-48 AS2", "add 2001:db8::/32-32 AS1"]
+  expect steps_for(both, [], both)
+    == ["remove 2001:db8::/32-32 AS1", "remove 2001:db8:1::/48-48 AS2"]
+}
+
+test "a shorter prefix goes first if it's the one that matches" {
+  expect steps_for([], ["10.1.0.0/16 AS2", "10.0.0.0/8-16 AS1"], ["10.1.0.0/16 AS1"])
+    == ["add 10.0.0.0/8-16 AS1", "add 10.1.0.0/16-16 AS2"]
+}
+
+test "a prefix with two origins can't get its first authorization, or lose its last" {
+  both: [Str] = ["10.0.0.0/8 AS1", "10.0.0.0/8 AS2"]
+  refusal = Refusal { dropped_by_target: [], dropped_on_the_way: samples.routes(both) }
+  expect refusal_of([], both, both) == refusal
+  expect refusal_of(both, [], both) == refusal
+}
+
+test "a target that drops a valid or an unknown route is refused" {
+  route: [Str] = ["10.0.0.0/8 AS1"]
+  refusal = Refusal { dropped_by_target: samples.routes(route), dropped_on_the_way: [] }
+  expect refusal_of(route, ["10.0.0.0/8 AS2"], route) == refusal
+  expect refusal_of([], ["10.0.0.0/8 AS2"], route) == refusal
+}
+
+fn refusal_of(current: [Str], target: [Str], routes: [Str]) -> Refusal? {
+  _ = make(samples.roas(current), samples.roas(target), samples.routes(routes)) catch Refusal(e) {
+    return e
+  }
+
+  none
+}
+
+test "a route that's invalid already doesn't block a plan" {
+  expect steps_for(["10.0.0.0/8 AS1"], ["10.0.0.0/8 AS2"], ["10.0.0.0/8 AS3"]).size == 2
+}
+
+test "repeats and unchanged authorizations make no steps" {
+  (kept, new) = ("10.0.0.0/8 AS1", "11.0.0.0/8 AS1")
+  expect steps_for([kept, kept], [new, kept, new], []) == ["add 11.0.0.0/8-8 AS1"]
+  expect steps_for([], [], []).is_empty()
+}
+
+// ## Against a search of every order
+
+data Change { current: List<Roa>, target: List<Roa>, routes: List<Route> }
+
+// The prefixes and origins are few, so that most changes overlap.
+fn random_change(seed: u64) -> Change {
+  var rng = random.new(seed), change = Change { current: [], target: [], routes: [] }
+  prefixes: [Str] = ["10.0.0.0/8", "10.0.0.0/9", "10.128.0.0/9", "10.0.0.0/10", "a00::/8"]
+  for _ in 0..rng.below(8) {
+    limit = if rng.below(2) == 0 { "" } else { "-10" }
+    drawn = Roa.parse("{prefixes[rng.below(5)]}{limit} AS{1 + rng.below(2)}")
+    side = rng.below(7)
+    if side <= 3 { change.current.push(drawn) }
+    if side >= 3 { change.target.push(drawn) }
+  }
+
+  for _ in 0..rng.below(5) {
+    change.routes.push(Route.parse("{prefixes[rng.below(5)]} AS{1 + rng.below(2)}"))
+  }
+
+  change
+}
+
+fn Change.is_harmed_by(self, held: [Roa], route: Route) -> Bool {
+  (before, now) = (roa.validate(@current, route), roa.validate(held, route))
+  is_valid_at_both_ends = before == :valid and roa.validate(@target, route) == :valid
+  (before != :invalid and now == :invalid) or (is_valid_at_both_ends and now != :valid)
+}
+
+// Tries every order of the remaining changes, including those that remove before they add.
+fn Change.can_finish_from(self, held: [Roa]) -> Bool {
+  if @routes.any(route => @is_harmed_by(held, route)) { return false }
+  Set.of(held) == Set.of(@target)
+    or @target.any(new => not held.has(new) and @can_finish_from((copy held) + [new]))
+    or held.any(gone => not @target.has(gone) and @can_finish_from(held.filter(it => it != gone)))
+}
+
+test "a plan is safe and exact, and is refused only if no order is safe" (seed: u64) {
+  change = random_change(seed)
+  plan = make(change.current, change.target, change.routes) catch refusal {
+    expect not change.can_finish_from(change.current)
+
+    // The routes that it names are the cause: they alone leave no order, and the rest leave one.
+    named = refusal.dropped_by_target + refusal.dropped_on_the_way
+    others = change.routes.filter(route => not named.has(route))
+    expect not Change { ..change, routes: named }.can_finish_from(change.current)
+    expect Change { ..change, routes: others }.can_finish_from(change.current)
+    return
+  }
+
+  var held = Set.of(change.current)
+  for done, step in plan.steps {
+    // A run that stopped here can always be finished by another.
+    expect make(held.keys(), change.target, change.routes).steps.size == plan.steps.size - done
+
+    match step {
+      :add(added) => {
+        expect change.target.has(added) and not held.has(added)
+        held.add(added)
+      }
+      :remove(removed) => {
+        expect held.has(removed) and not change.target.has(removed)
+        _ = held.swap_remove(removed)
+      }
+    }
+
+    for route in change.routes {
+      expect not change.is_harmed_by(held.keys(), route)
+      expect plan.states_of(route)[done + 1] == roa.validate(held.keys(), route)
+    }
+  }
+
+  expect held == Set.of(change.target)
+  expect make(change.current.reversed(), change.target.reversed(), change.routes.reversed()).steps
+    == plan.steps
+}

@@ -1,0 +1,6 @@
+// Short ways for tests to write authorizations and routes.
+import ./roa { Roa, Route }
+
+pub fn roas(texts: [Str]) -> List<Roa> { texts.map(text => Roa.parse(text)) }
+
+pub fn routes(texts: [Str]) -> List<Route> { texts.map(text => Route.parse(text)) }
