@@ -1,0 +1,44 @@
+// What the operator is told about a plan.
+import ./plan { Plan, Refusal }
+import ./roa { Route, State }
+
+pub fn describe_plan(planned: Plan, routes: [Route]) -> Text {
+  var text = "Steps:\n  0: the current authorizations\n"
+  for index, step in planned.steps { text.add("  {index + 1}: {step}\n") }
+
+  text.add(if routes.is_empty() { "Routes: none\n" } else { "Routes, at each step:\n" })
+  for route in routes {
+    text.add("  {route}: {describe_states(planned.states_of(route))}\n")
+  }
+
+  text
+}
+
+// Joins the steps that have the same state, as in "unknown at 0, valid at 1-3".
+fn describe_states(states: [State]) -> Text {
+  var runs = List<Text>(), first = 0
+  for step, state in states {
+    if states.get(step + 1) == state { continue }
+    runs.push(
+      if first == step { "{state.name} at {step}" } else { "{state.name} at {first}-{step}" }
+    )
+    first = step + 1
+  }
+
+  runs.join(", ")
+}
+
+pub fn describe_refusal(refusal: Refusal) -> Text {
+  "the plan is refused\n"
+    + listed("The target set would drop these routes:", refusal.dropped_by_target)
+    + listed(
+      "Every order of the changes would drop one or more of these routes:",
+      refusal.dropped_on_the_way,
+    )
+    + "If a route may be dropped, name it with --allow-drop."
+}
+
+fn listed(heading: Str, routes: [Route]) -> Text {
+  if routes.is_empty() { return "" }
+  "{heading}\n{routes.map(route => "  {route}\n").join("")}"
+}
