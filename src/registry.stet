@@ -1,0 +1,75 @@
+// The registry's HTTP API, which README.md describes.
+import json { Json }
+import system
+import web
+import ./plan { Step }
+import ./prefix
+import ./roa { Roa }
+
+// The provider limits each request itself.
+pub port Registry {
+  list() within forever -> listed(List<Roa>) | unavailable(Text)
+
+  // `busy` and `rejected` mean that nothing was changed, and `busy` holds the wait that the
+  // registry asked for, if it named one. After `in_doubt`, the change may have been made.
+  write(step: Step) within forever -> done | busy(Duration?) | rejected(Text) | in_doubt(Text)
+}
+
+pub type Api { client: web.Client }
+
+// The token goes only to this URL's host.
+pub fn from_env(timeout: Duration) -> Api {
+  client = web.from_env(url: "REGISTRY_URL", bearer: "REGISTRY_TOKEN")
+  Api { client: web.Client { ..client, timeout } }
+}
+
+data Listing is Json { roas: List<Entry> }
+data Entry is Json { prefix: Text, max_length: Int, asn: u32 }
+
+fn Entry.to_roa(self) -> Roa? { Roa.checked(try prefix.parse(@prefix), @max_length, @asn) }
+
+pub Api is Registry {
+  fn list(self) -> Registry.list {
+    // The time limit is long so that a read waits as long as the registry asks, as a write does.
+    reader = web.Client { ..@client, retry: web.Retry { first_delay: 1s, time_limit: 24h } }
+    listing = reader.request("/roas", web.Request {
+      max_body: system.no_limit,
+    }).parse_json<Listing>() catch e {
+      return :unavailable(e.operator_message())
+    }
+
+    var roas = List<Roa>()
+    for entry in listing.roas {
+      roas.push(
+        entry.to_roa()
+          else return :unavailable("it lists a malformed authorization, {json.encode(entry)}")
+      )
+    }
+
+    :listed(roas)
+  }
+
+  fn write(self, step: Step) -> Registry.write {
+    Roa { prefix: network, max_length, origin } = step.subject()
+    method = match step {
+      :add(_) => "PUT"
+      :remove(_) => "DELETE"
+    }
+
+    // With status_only the client never sends it again by itself, which the limit wouldn't count.
+    sent = @client.send(
+      "/roas/{origin}/{network.first_address()}/{network.length}/{max_length}",
+      web.Request { method, status_only: true },
+    )
+
+    if sent is :response(response) {
+      if response.ok() { return :done }
+
+      wait = response.retry_after(Clock.now(), limit: forever)
+      asks_for_wait = response.status == 429 or (response.status == 503 and wait is not none)
+      if asks_for_wait and response.shows_not_done() { return :busy(wait) }
+    }
+
+    if sent.shows_not_done() { :rejected(sent.describe()) } else { :in_doubt(sent.describe()) }
+  }
+}

@@ -1,0 +1,84 @@
+// These tests script the registry's bytes, on a simulated network.
+import client
+import fake_net
+import test_peers { response_steps, with_peers }
+
+with fake_net, Http = client.new_pool(quiet: true)
+
+data Exchange<T> { answer: T, requests: List<Text> }
+
+// Gives the call's requests these replies, in order. `requests` has their first lines.
+fn exchange<T: Owned>(
+  replies: [List<test_peers.Step>],
+  call: concurrent fn(Api) -> T,
+) -> Exchange<T> {
+  api = Api { client: web.Client { site: web.site("http://registry:80"), timeout: 30s } }
+  var requests = List<Text>()
+  outcome = with_peers(
+    1h,
+    [test_peers.Server { port: 80 }],
+    [],
+    (_, received) => {
+      request = test_peers.read_http_message(edit received) else return []
+      requests.push(request.cut_text(" HTTP/").0)
+      replies[requests.size - 1]
+    },
+    () => call(api),
+  )
+  expect outcome.unfinished_steps.is_empty()
+  Exchange { answer: take outcome.result else panic("the call didn't end"), requests }
+}
+
+fn listing(replies: [List<test_peers.Step>]) -> Registry.list {
+  exchange(replies, api => with Registry = api { Registry.list() }).answer
+}
+
+fn writing(step: Step, reply: List<test_peers.Step>) -> Exchange<Registry.write> {
+  exchange([reply], api => with Registry = api { Registry.write(step) })
+}
+
+fn answer_to(reply: List<test_peers.Step>) -> Registry.write {
+  writing(:add(Roa.parse("10.0.0.0/8 AS1")), reply).answer
+}
+
+fn retry_after(status: Int, wait: Str) -> List<test_peers.Step> {
+  [test_peers.send(5, "HTTP/1.1 {status} Wait\r\nretry-after: {wait}\r\ncontent-length: 0\r\n\r\n")]
+}
+
+test "a listing is asked for again after an error" {
+  body = `{"roas": [{"prefix": "2001:db8::/32", "max_length": 48, "asn": 1}]}`
+  expect listing([response_steps(5, 502, ""), response_steps(5, 200, body)])
+    == :listed([Roa.parse("2001:db8::/32-48 AS1")])
+}
+
+test "a malformed listing is never taken for a shorter one" {
+  body = each(
+    "<html>",
+    `{}`,
+    `{"roas": null}`,
+    `{"roas": [{"prefix": "10.0.0.1/8", "max_length": 8, "asn": 1}]}`,
+    `{"roas": [{"prefix": "10.0.0.0/8", "max_length": 33, "asn": 1}]}`,
+    `{"roas": [{"prefix": "10.0.0.0/8", "max_length": 8, "asn": 4294967296}]}`,
+  )
+  expect listing([response_steps(5, 200, body)]) is :unavailable(_)
+}
+
+test "an addition is a PUT, and a removal is a DELETE" {
+  expect writing(:add(Roa.parse("192.0.2.0/24-26 AS7")), response_steps(5, 201, ""))
+    == Exchange { answer: :done, requests: ["PUT /roas/7/192.0.2.0/24/26"] }
+  expect writing(:remove(Roa.parse("2001:db8::/32 AS7")), response_steps(5, 200, ""))
+    == Exchange { answer: :done, requests: ["DELETE /roas/7/2001%3Adb8%3A%3A/32/32"] }
+}
+
+test "a registry that asks for a wait is busy, for all of that wait" {
+  expect answer_to(retry_after(each(429, 503), "90")) == :busy(90s)
+  expect answer_to(retry_after(429, "172800")) == :busy(48h)
+  expect answer_to(response_steps(5, 429, "")) == :busy(none)
+}
+
+test "a write that certainly wasn't made is told from one that may have been" {
+  expect answer_to(response_steps(5, each(400, 401, 404, 409), "")) is :rejected(_)
+  expect answer_to(response_steps(5, each(500, 502, 503), "")) is :in_doubt(_)
+  expect answer_to([test_peers.Step { action: :reset }]) is :in_doubt(_)
+  expect answer_to([]) is :in_doubt(_)
+}
