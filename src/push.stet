@@ -1,0 +1,94 @@
+// Carries out a plan, one write at a time and within the registry's limit.
+import rate_limit
+import ./plan { Plan, Step }
+import ./registry { Registry }
+import ./roa { Roa }
+
+pub type WriteCount = Int where 1 <= it <= 1_000_000_000
+pub type Period = Duration where 1ms <= it <= 8760h, "must be from 1ms to a year"
+
+// The registry allows `writes` in any `window`. A request arrives within `timeout`, or never.
+pub data Pace { writes: WriteCount, window: Period, timeout: Period }
+
+// Writes are spaced evenly and never sent in a burst. A run can then keep the limit by waiting for
+// one gap, without knowing what the run before it sent.
+fn Pace.gap(self) -> Duration { @window / @writes + 1ms }
+
+// Why a push ended early, after `steps_done` steps. Only `in_doubt` may have made the next one too.
+pub data Stop { steps_done: Size, reason: Reason }
+
+pub type Reason =
+  | rejected(Text)
+  | in_doubt(Text)
+  | unreadable(Text)
+  | unexpected(Roa)  // The registry has this, and the plan supposes that it doesn't.
+  | missing(Roa)
+  | canceled
+
+pub type Progress = done(Step) | asked_to_wait(Duration)
+
+port WriteLimit = rate_limit.Limiter
+
+// Makes the plan's steps, or fails with a Stop. `notify` gets the number of the step concerned.
+pub fn run(planned: Plan, pace: Pace, notify: fn(Int, Progress)) {
+  var held = copy planned.current
+  with WriteLimit =
+      rate_limit.Limiter.new(rate_limit.WindowLimit { n: 1, per: pace.gap() }, margin: 0s) {
+    // The last write of an earlier run may only just have been sent.
+    WriteLimit.pause(pace.timeout + pace.gap())
+
+    for index, step in planned.steps {
+      make_step(step, held, pace, wait => notify(index + 1, :asked_to_wait(wait))) catch reason {
+        fail Stop { steps_done: index, reason }
+      }
+
+      step.apply(edit held)
+      notify(index + 1, :done(step))
+    }
+  }
+
+  confirm_holds(held) catch reason { fail Stop { steps_done: planned.steps.size, reason } }
+}
+
+// Sends the step until the registry stops asking for a wait.
+fn make_step(step: Step, held: [Roa], pace: Pace, on_wait: fn(Duration)) {
+  loop {
+    rate_limit.wait_for_turn(WriteLimit) catch _ { fail Reason.canceled }
+    confirm_holds(held)
+    answer = Registry.write(step)
+
+    // The registry counted the write when it arrived, which may have been just before its answer.
+    WriteLimit.pause(pace.gap())
+
+    match answer {
+      :done => return
+      :busy(asked) => {
+        wait = asked else pace.window
+        WriteLimit.pause(wait)
+        on_wait(wait)
+      }
+      :rejected(why) => fail Reason.rejected(why)
+      :in_doubt(why) => fail Reason.in_doubt(why)
+      :timed_out | :canceled | :malformed => fail Reason.in_doubt("the call was interrupted")
+    }
+  }
+}
+
+// A step is only known to be safe from the state that the plan supposes. A push can take hours, so
+// someone else may have changed that, and a write that was acknowledged may not have been made.
+fn confirm_holds(expected: [Roa]) {
+  listed = match Registry.list() {
+    :listed(roas) => roas
+    :unavailable(why) => fail Reason.unreadable(why)
+    :timed_out | :canceled | :malformed => fail Reason.unreadable("the call was interrupted")
+  }
+
+  (expected_set, listed_set) = (Set.of(expected), Set.of(listed))
+  for roa in expected {
+    if not listed_set.has(roa) { fail Reason.missing(roa) }
+  }
+
+  for roa in listed {
+    if not expected_set.has(roa) { fail Reason.unexpected(roa) }
+  }
+}

@@ -1,0 +1,124 @@
+import sim
+import ./samples
+
+// `delays` says how long each write takes to arrive, and `answers` what the first writes get.
+shared type FakeRegistry {
+  held: List<Roa>,
+  delays: List<Duration> = [],
+  answers: List<Registry.write> = [],
+  arrivals: List<MonotonicTime> = [],
+}
+
+FakeRegistry is Registry {
+  fn list(self) -> Registry.list { :listed(@held) }
+
+  fn write(edit self, step: Step) -> Registry.write {
+    count = @arrivals.size
+    @arrivals.push(Clock.monotonic() + (@delays.get(count) else 0s))
+    if @delays.get(count) is some(delay) { Sim.delay(delay.ms()) }
+
+    answer = @answers.get(count) else :done
+    if answer is :done { step.apply(edit @held) }
+    answer
+  }
+}
+
+// Two routes get tighter authorizations.
+fn current() -> List<Roa> { samples.roas(["10.0.0.0/16-24 AS1", "2001:db8::/32-48 AS1"]) }
+fn target() -> List<Roa> { samples.roas(["10.0.0.0/16 AS1", "2001:db8::/32 AS1"]) }
+fn routes() -> List<roa.Route> { samples.routes(["10.0.0.0/16 AS1", "2001:db8::/32 AS1"]) }
+
+const pace = Pace { writes: 2, window: 1m, timeout: 30s }
+
+with Registry = FakeRegistry { held: current() }
+
+fn push_from(held: [Roa]) {
+  run(plan.make(held, target(), routes()), pace, (_, _) => {})
+}
+
+fn keeps_limit(arrivals: [MonotonicTime]) -> Bool {
+  arrivals.all(start => arrivals.count(other => start <= other <= start + 1m) <= 2)
+}
+
+test "each covering addition is written before the removal that it protects" {
+  push_from(current())
+
+  expect Set.of(Registry.held) == Set.of(target()) and Registry.write.calls.size == 4
+  expect before Registry.write(step) {
+    if step is :remove(loose) {
+      any Registry.write(earlier) returned answer {
+        answer is :done and earlier is :add(tight) and tight.prefix == loose.prefix
+      }
+    }
+  }
+}
+
+test "nothing is written after a write that fails" {
+  steps_done = each(0..4)
+  (answer, reason) = each(
+    (Registry.write.rejected("no"), Reason.rejected("no")),
+    (Registry.write.in_doubt("lost"), Reason.in_doubt("lost")),
+  )
+  Registry.answers = List.filled(steps_done, Registry.write.done) + [answer]
+
+  expect push_from(current()) fails Stop { steps_done: done, reason: why }
+    and done == steps_done
+    and why == reason
+  expect Registry.write.calls.size == steps_done + 1
+}
+
+test "a busy registry gets the same write again, after its wait" {
+  Registry.answers = [:done, :busy(48h), :busy(none), :busy(0s)]
+  push_from(current())
+
+  (times, calls) = (Registry.arrivals, Registry.write.calls)
+  expect times[2] - times[1] >= 48h and times[3] - times[2] >= 1m and keeps_limit(times)
+  expect calls.size == 7 and calls[1..5].all(call => call.args.step == calls[1].args.step)
+}
+
+type DelayMs = Int where 0 <= it <= 30_000
+
+test "the limit holds however late the writes arrive" (delays: [DelayMs; 4]) {
+  Registry.delays = delays.map(ms => 1ms * ms)
+  push_from(current())
+
+  expect Registry.arrivals.size == 4 and keeps_limit(Registry.arrivals)
+}
+
+test "the limit holds over runs that follow each other at once" {
+  Registry.answers = [:done, :rejected("no"), :rejected("no"), :in_doubt("lost")]
+  for _ in 0..3 { expect push_from(copy Registry.held) fails Stop { .. } }
+  push_from(copy Registry.held)
+
+  expect Registry.arrivals.size == 7 and keeps_limit(Registry.arrivals)
+}
+
+test "a push takes little longer than the limit makes it" {
+  start = Clock.monotonic()
+  push_from(current())
+
+  expect Clock.monotonic() - start < pace.timeout + 2m + 1s
+}
+
+test "a write that was acknowledged but not made stops the push" {
+  Registry.write.answer_next(:done)
+
+  expect push_from(current()) fails Stop { steps_done: 1, reason: :missing(_) }
+  expect Registry.write.calls.size == 1
+}
+
+test "someone else's change stops the push, and is noticed after the last step too" {
+  changed_after = each(1..=4)
+  expect run(plan.make(current(), target(), routes()), pace, (number, _) => {
+    if number == changed_after { Registry.held.push(Roa.parse("11.0.0.0/8 AS2")) }
+  }) fails Stop { reason: :unexpected(_), .. }
+
+  expect Registry.write.calls.size == changed_after
+}
+
+test "nothing is written to a registry that can't be read" {
+  Registry.list.answer_next(each(:unavailable("down"), :malformed))
+
+  expect push_from(current()) fails Stop { steps_done: 0, reason: :unreadable(_) }
+  expect Registry.write never called
+}
