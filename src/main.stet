@@ -2,6 +2,8 @@
 import cli
 import io
 import ./plan { Plan }
+import ./push
+import ./registry { Registry }
 import ./report
 import ./roa { Roa, Route }
 
@@ -9,22 +11,31 @@ import ./roa { Roa, Route }
 data Options { command: Command }
 
 type Command =
-  | plan(Inputs)  // show the steps, and each route's state at every step
+  | plan(Inputs)         // show the steps, and each route's state at every step
+  | push(Inputs, Limit)  // show the plan, and then write it to the registry at REGISTRY_URL
 
 data Inputs {
-  current: cli.File,       // the authorizations that are published now
-  target: cli.File,        // the authorizations to end up with
-  routes: cli.File,        // the routes that are announced
+  current: cli.File?,  // the authorizations that are published now, or else the registry is asked
+  target: cli.File,  // the authorizations to end up with
+  routes: cli.File,  // the routes that are announced
   allow_drop: List<Text>,  // a route that may become invalid, as in "192.0.2.0/24 AS64500"
+  timeout: push.Period = 30s,  // how long to wait for each of the registry's answers
+}
+
+data Limit {
+  limit: push.WriteCount,    // how many writes the registry allows in a window
+  window: push.Period = 1m,  // the length of that window
 }
 
 Options is cli.Cli { command as "COMMAND" }
 Inputs is cli.Cli { allow_drop as "--allow-drop ROUTE" }
+Limit is cli.Cli
 
 table Problem | exit_code: u8 {
   refused     | 1
   bad_input   | 2
   stopped     | 3
+  in_doubt    | 4
 }
 
 data Failure { problem: Problem, message: Text }
@@ -55,11 +66,25 @@ fn parse_allowed_drop(text: Str) -> Route {
   }
 }
 
+fn connect(timeout: Duration) -> registry.Api {
+  registry.from_env(timeout) catch e { fail Failure { problem: :bad_input, message: "{e}" } }
+}
+
+fn read_current(inputs: Inputs) -> List<Roa> {
+  if inputs.current is some(file) { return read_list(file, line => Roa.parse(line)) }
+
+  with Registry = connect(inputs.timeout) {
+    registry.read_roas() catch e {
+      fail Failure { problem: :stopped, message: "can't read the registry: {e.why}" }
+    }
+  }
+}
+
 fn show_plan(inputs: Inputs) -> Plan {
   target = read_list(inputs.target, line => Roa.parse(line))
   routes = Set.of(read_list(inputs.routes, line => Route.parse(line))).keys()
   may_drop = inputs.allow_drop.map(text => parse_allowed_drop(text))
-  current = read_list(inputs.current, line => Roa.parse(line))
+  current = read_current(inputs)
 
   planned = plan.make(
     current,
@@ -76,9 +101,28 @@ fn show_plan(inputs: Inputs) -> Plan {
   planned
 }
 
+fn push_plan(inputs: Inputs, limit: Limit) {
+  api = connect(inputs.timeout)
+  planned = show_plan(inputs)
+  total = planned.steps.size
+  pace = push.Pace { writes: limit.limit, window: limit.window, timeout: inputs.timeout }
+
+  with Registry = api {
+    push.run(planned, pace, (number, progress) => {
+      io.print_error(report.describe_progress(number, total, progress))
+    }) catch stop {
+      problem: Problem = if stop.reason is :in_doubt(_) { :in_doubt } else { :stopped }
+      fail Failure { problem, message: report.describe_stop(stop, total) }
+    }
+  }
+
+  io.print_error("The registry holds the target set.")
+}
+
 fn run(command: Command) {
   match command {
     :plan(inputs) => _ = show_plan(inputs)
+    :push(inputs, limit) => push_plan(inputs, limit)
   }
 }
 

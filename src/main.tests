@@ -1,5 +1,10 @@
-// These tests run the real main on a simulated machine.
-import server/scenarios { CommandResult, run_command, write_file }
+// These tests run the real main on a simulated machine, against a fake registry.
+import json
+import server/scenarios {
+  Behavior, CommandResult, FakeResponse, PeerRequest, Peers, peer_address, run_command, set_peer,
+  set_peer_behavior, set_peer_deadline, write_file,
+}
+import ./samples
 
 with scenarios
 
@@ -26,11 +31,64 @@ const shown_plan = """
   """
 
 const plan_command = "plan --current current --target target --routes routes"
+const push_command = "push --target target --routes routes --limit 2"
+
+// It fails the test at any write that breaks its limit of two a minute, or that harms a route.
+// `script` has its responses to the first writes, where a 200 makes the change.
+shared type FakeRegistry {
+  held: Set<Roa> = Set.of(samples.roas(["198.51.100.0/24-28 AS64500"])),
+  script: List<FakeResponse> = [],
+  writes: List<MonotonicTime> = [],
+}
+
+FakeRegistry is Peers {
+  fn respond(edit self, request: PeerRequest) -> FakeResponse {
+    expect request.header("authorization") == "Bearer placeholder-token"
+    if request.route is ["GET", "roas"] { return FakeResponse { body: listing_of(@held) } }
+
+    [method, "roas", asn, address, length, max_length] = request.route else panic("no such route")
+    response = @script.get(@writes.size) else FakeResponse {}
+    now = Clock.monotonic()
+    @writes.push(now)
+    expect @writes.count(at => now - at <= 1m) <= 2
+    if response.status != 200 { return response }
+
+    subject = samples.roas(["{address}/{length}-{max_length} AS{asn}"])[0]
+    if method == "PUT" { @held.add(subject) } else { _ = @held.swap_remove(subject) }
+
+    states = samples.routes(routes_file.lines()).map(route => roa.validate(@held.keys(), route))
+    expect states[0] == :valid and not states.has(:invalid)
+    response
+  }
+}
+
+fn listing_of(held: Set<Roa>) -> Text {
+  entries = held.map(
+    it => json.object()
+      .put("prefix", "{it.prefix}")
+      .put("max_length", it.max_length)
+      .put("asn", it.origin)
+      .finish()
+  )
+  json.object().raw_list("roas", entries).finish()
+}
+
+with Peers = FakeRegistry {}
+
+fn holds_target() -> Bool {
+  Peers.held == Set.of(samples.roas([
+    "198.51.100.0/24 AS64500",
+    "2001:db8::/32 AS64500",
+    "2001:db8:1::/48 AS64501",
+  ]))
+}
 
 fn with_tool(scene: fn()) {
+  variables: [Str] = ["REGISTRY_URL={peer_address("registry")}", "REGISTRY_TOKEN=placeholder-token"]
   scenarios.run(
     main,
     autostart: false,
+    settings: variables,
     files: [("current", current_file), ("target", target_file), ("routes", routes_file)],
     scene,
   )
@@ -97,5 +155,92 @@ test "a mistake in the input is reported with its place" {
       exit_code: 2,
       stderr: "roa-publisher: routes:3: AS0 can't announce a route\n",
     }
+  })
+}
+
+test "plan asks the registry for the current set, and writes nothing" {
+  with_tool(() => {
+    expect run_command("plan --target target --routes routes")
+      == CommandResult { stdout: shown_plan }
+    expect Peers.writes.is_empty()
+
+    set_peer("registry", :status(401))
+    run = run_command("plan --target target --routes routes")
+    expect run.exit_code == 3
+      and run.stdout == ""
+      and run.stderr.contains("can't read the registry")
+  })
+}
+
+// ## Pushing
+
+test "push shows the plan and makes it, and a second push has nothing to do" {
+  with_tool(() => {
+    stderr = """
+      Step 1 of 4 waits 60.001s for the registry's limit.
+      Step 1 of 4 is done: add 2001:db8:1::/48-48 AS64501
+      Step 2 of 4 is done: add 2001:db8::/32-32 AS64500
+      Step 3 of 4 is done: add 198.51.100.0/24-24 AS64500
+      Step 4 of 4 is done: remove 198.51.100.0/24-28 AS64500
+      The registry holds the target set.
+
+      """
+    expect run_command(push_command) == CommandResult { stdout: shown_plan, stderr }
+    expect holds_target()
+    expect run_command(push_command).exit_code == 0 and Peers.writes.size == 4
+  })
+}
+
+test "a refused plan writes nothing" {
+  with_tool(() => {
+    write_file("target", "198.51.100.0/24 AS2\n")
+    expect run_command(push_command).exit_code == 1 and Peers.writes.is_empty()
+  })
+}
+
+test "a stale --current writes nothing" {
+  with_tool(() => {
+    write_file("current", "")
+    run = run_command("{push_command} --current current")
+    expect run.exit_code == 3 and Peers.writes.is_empty()
+    expect run.stderr.contains(
+      "the registry holds 198.51.100.0/24-28 AS64500, which the plan didn't"
+    )
+  })
+}
+
+test "a push waits when it's asked to, stops at a rejected write, and can be finished" {
+  with_tool(() => {
+    busy = FakeResponse { status: 429, headers: [("retry-after", "100")] }
+    Peers.script = [FakeResponse {}, busy, FakeResponse {}, FakeResponse { status: 403 }]
+    run = run_command(push_command)
+    expect run.exit_code == 3
+      and run.stderr.contains("stopped after 2 of 4 steps: step 3 wasn't made")
+    expect Peers.writes.size == 4 and Peers.writes[2] - Peers.writes[1] >= 100s
+
+    expect run_command(push_command).exit_code == 0 and holds_target() and Peers.writes.size == 6
+  })
+}
+
+test "a write whose answer doesn't come is reported as in doubt" {
+  with_tool(() => {
+    Peers.script = [FakeResponse { delay_ms: 40_000 }]
+    run = run_command(push_command)
+    expect run.exit_code == 4 and run.stderr.contains("step 1 may or may not have been made")
+    expect Peers.writes.size == 1
+  })
+}
+
+test "whatever fails, no route is harmed, the limit holds and the next push finishes" {
+  with_tool(() => {
+    _ = simulate(() => (run_command(push_command), run_command(push_command)))
+    expect run_command(push_command).exit_code == 0 and holds_target()
+  })
+}
+
+test "a push needs a sensible limit" {
+  with_tool(() => {
+    options = each("", "--limit 0", "--limit 2 --window 0s", "--limit 2 --timeout 0s")
+    expect run_command("push --target target --routes routes {options}").exit_code == 2
   })
 }

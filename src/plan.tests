@@ -38,9 +38,7 @@ test "a target that drops a valid or an unknown route is refused" {
 }
 
 fn refusal_of(current: [Str], target: [Str], routes: [Str]) -> Refusal? {
-  _ = make(samples.roas(current), samples.roas(target), samples.routes(routes)) catch Refusal(e) {
-    return e
-  }
+  _ = make(samples.roas(current), samples.roas(target), samples.routes(routes)) catch e { return e }
 
   none
 }

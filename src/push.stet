@@ -25,7 +25,7 @@ pub type Reason =
   | missing(Roa)
   | canceled
 
-pub type Progress = done(Step) | asked_to_wait(Duration)
+pub type Progress = done(Step) | waiting(Duration)
 
 port WriteLimit = rate_limit.Limiter
 
@@ -35,10 +35,12 @@ pub fn run(planned: Plan, pace: Pace, notify: fn(Int, Progress)) {
   with WriteLimit =
       rate_limit.Limiter.new(rate_limit.WindowLimit { n: 1, per: pace.gap() }, margin: 0s) {
     // The last write of an earlier run may only just have been sent.
-    WriteLimit.pause(pace.timeout + pace.gap())
+    first_wait = pace.timeout + pace.gap()
+    WriteLimit.pause(first_wait)
+    if not planned.steps.is_empty() { notify(1, :waiting(first_wait)) }
 
     for index, step in planned.steps {
-      make_step(step, held, pace, wait => notify(index + 1, :asked_to_wait(wait))) catch reason {
+      make_step(step, held, pace, wait => notify(index + 1, :waiting(wait))) catch reason {
         fail Stop { steps_done: index, reason }
       }
 
@@ -77,12 +79,7 @@ fn make_step(step: Step, held: [Roa], pace: Pace, on_wait: fn(Duration)) {
 // A step is only known to be safe from the state that the plan supposes. A push can take hours, so
 // someone else may have changed that, and a write that was acknowledged may not have been made.
 fn confirm_holds(expected: [Roa]) {
-  listed = match Registry.list() {
-    :listed(roas) => roas
-    :unavailable(why) => fail Reason.unreadable(why)
-    :timed_out | :canceled | :malformed => fail Reason.unreadable("the call was interrupted")
-  }
-
+  listed = registry.read_roas() catch e { fail Reason.unreadable(e.why) }
   (expected_set, listed_set) = (Set.of(expected), Set.of(listed))
   for roa in expected {
     if not listed_set.has(roa) { fail Reason.missing(roa) }

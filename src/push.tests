@@ -109,8 +109,10 @@ test "a write that was acknowledged but not made stops the push" {
 
 test "someone else's change stops the push, and is noticed after the last step too" {
   changed_after = each(1..=4)
-  expect run(plan.make(current(), target(), routes()), pace, (number, _) => {
-    if number == changed_after { Registry.held.push(Roa.parse("11.0.0.0/8 AS2")) }
+  expect run(plan.make(current(), target(), routes()), pace, (number, progress) => {
+    if number == changed_after and progress is :done(_) {
+      Registry.held.push(Roa.parse("11.0.0.0/8 AS2"))
+    }
   }) fails Stop { reason: :unexpected(_), .. }
 
   expect Registry.write.calls.size == changed_after

@@ -15,6 +15,17 @@ pub port Registry {
   write(step: Step) within forever -> done | busy(Duration?) | rejected(Text) | in_doubt(Text)
 }
 
+pub data Unreadable { why: Text }
+
+// Returns the authorizations that the registry holds, or fails with Unreadable.
+pub fn read_roas() -> List<Roa> {
+  match Registry.list() {
+    :listed(roas) => roas
+    :unavailable(why) => fail Unreadable { why }
+    :timed_out | :canceled | :malformed => fail Unreadable { why: "the call was interrupted" }
+  }
+}
+
 pub type Api { client: web.Client }
 
 // The token goes only to this URL's host.

@@ -1,5 +1,6 @@
-// What the operator is told about a plan.
+// What the operator is told about a plan, and about pushing it.
 import ./plan { Plan, Refusal }
+import ./push { Progress, Stop }
 import ./roa { Route, State }
 
 pub fn describe_plan(planned: Plan, routes: [Route]) -> Text {
@@ -41,4 +42,26 @@ pub fn describe_refusal(refusal: Refusal) -> Text {
 fn listed(heading: Str, routes: [Route]) -> Text {
   if routes.is_empty() { return "" }
   "{heading}\n{routes.map(route => "  {route}\n").join("")}"
+}
+
+pub fn describe_progress(number: Int, total: Int, progress: Progress) -> Text {
+  match progress {
+    :done(step) => "Step {number} of {total} is done: {step}"
+    :waiting(wait) => "Step {number} of {total} waits {wait} for the registry's limit."
+  }
+}
+
+pub fn describe_stop(stop: Stop, total: Int) -> Text {
+  next = stop.steps_done + 1
+  cause = match stop.reason {
+    :rejected(why) => "step {next} wasn't made: {why}"
+    :in_doubt(why) => "step {next} may or may not have been made: {why}"
+    :unreadable(why) => "can't read the registry: {why}"
+    :unexpected(extra) => "the registry holds {extra}, which the plan didn't expect"
+    :missing(gone) => "the registry lacks {gone}, which the plan expected"
+    :canceled => "the push was canceled"
+  }
+
+  "stopped after {stop.steps_done} of {total} steps: {cause}\n"
+    + "To go on from what the registry holds, push again without --current."
 }
