@@ -1,6 +1,7 @@
 // roa-publisher changes a set of route origin authorizations in an order that drops no route.
 import cli
 import io
+import settings
 import ./plan { Plan }
 import ./push
 import ./registry { Registry }
@@ -101,8 +102,30 @@ fn show_plan(inputs: Inputs) -> Plan {
   planned
 }
 
+fn state_folder() -> Path {
+  folder = settings.path("XDG_STATE_HOME/roa-publisher")
+    else settings.path("HOME/.local/state/roa-publisher")
+    else fail settings.invalid("HOME", "it isn't set")
+  io.make_private_folders(folder)
+  folder
+}
+
+// Two pushes at once would each keep the limit, but break it together.
+fn lock_out_other_pushes() -> io.Lock {
+  io.lock("{state_folder()}/push.lock", wait: 0s) catch e {
+    fail match e {
+      io.Error { reason: :busy, .. } => Failure {
+        problem: :stopped,
+        message: "another push is running",
+      }
+      else => Failure { problem: :bad_input, message: "can't lock out other pushes: {e}" }
+    }
+  }
+}
+
 fn push_plan(inputs: Inputs, limit: Limit) {
   api = connect(inputs.timeout)
+  _lock = lock_out_other_pushes()
   planned = show_plan(inputs)
   total = planned.steps.size
   pace = push.Pace { writes: limit.limit, window: limit.window, timeout: inputs.timeout }

@@ -1,8 +1,8 @@
 // These tests run the real main on a simulated machine, against a fake registry.
 import json
+import tasks
 import server/scenarios {
-  Behavior, CommandResult, FakeResponse, PeerRequest, Peers, peer_address, run_command, set_peer,
-  set_peer_behavior, set_peer_deadline, write_file,
+  CommandResult, FakeResponse, PeerRequest, Peers, peer_address, run_command, set_peer, write_file,
 }
 import ./samples
 
@@ -84,7 +84,11 @@ fn holds_target() -> Bool {
 }
 
 fn with_tool(scene: fn()) {
-  variables: [Str] = ["REGISTRY_URL={peer_address("registry")}", "REGISTRY_TOKEN=placeholder-token"]
+  variables: [Str] = [
+    "REGISTRY_URL={peer_address("registry")}",
+    "REGISTRY_TOKEN=placeholder-token",
+    "HOME=/home/noc",
+  ]
   scenarios.run(
     main,
     autostart: false,
@@ -235,6 +239,15 @@ test "whatever fails, no route is harmed, the limit holds and the next push fini
   with_tool(() => {
     _ = simulate(() => (run_command(push_command), run_command(push_command)))
     expect run_command(push_command).exit_code == 0 and holds_target()
+  })
+}
+
+test "of several pushes at once, only one writes" {
+  with_tool(() => {
+    runs = simulate(only: [], () => tasks.map_index(3, _ => run_command(push_command)))
+    turned_away = CommandResult { exit_code: 3, stderr: "roa-publisher: another push is running\n" }
+    expect runs.count(run => run == turned_away) == 2 and runs.any(run => run.exit_code == 0)
+    expect holds_target() and Peers.writes.size == 4
   })
 }
 
