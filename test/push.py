@@ -1,0 +1,70 @@
+#!/usr/bin/env python3
+# Pushes to a registry on a real socket and a real clock. It asks for one wait and rejects one write.
+import http.server
+import json
+import os
+import pathlib
+import subprocess
+import threading
+import time
+import urllib.parse
+
+held = {("198.51.100.0/24", 28, 64500)}
+statuses = [200, 429, 200, 403, 200, 200]
+arrivals = []
+
+
+class Registry(http.server.BaseHTTPRequestHandler):
+    protocol_version = "HTTP/1.1"
+
+    def do_GET(self):
+        roas = [dict(zip(["prefix", "max_length", "asn"], roa)) for roa in held]
+        self.reply(200, json.dumps({"roas": roas}).encode())
+
+    def do_PUT(self):
+        self.write(held.add)
+
+    def do_DELETE(self):
+        self.write(held.remove)
+
+    def write(self, change):
+        arrivals.append(time.monotonic())
+        status = statuses.pop(0)
+        if status == 200:
+            asn, address, length, max_length = urllib.parse.unquote(self.path).split("/")[2:]
+            change((f"{address}/{length}", int(max_length), int(asn)))
+        self.reply(status, b"")
+
+    def reply(self, status, body):
+        self.send_response(status)
+        if status == 429:
+            self.send_header("Retry-After", "1")
+        self.send_header("Content-Length", str(len(body)))
+        self.end_headers()
+        self.wfile.write(body)
+
+
+server = http.server.ThreadingHTTPServer(("127.0.0.1", int(os.environ["PORT"])), Registry)
+threading.Thread(target=server.serve_forever, daemon=True).start()
+
+lines = "198.51.100.0/24 AS64500\n2001:db8::/32 AS64500\n2001:db8:1::/48 AS64501\n"
+pathlib.Path("target").write_text(lines)
+pathlib.Path("routes").write_text(lines)
+
+
+def push():
+    options = "--target target --routes routes --limit 2 --window 1s --timeout 3s"
+    settings = {
+        "REGISTRY_URL": f"http://127.0.0.1:{server.server_port}",
+        "REGISTRY_TOKEN": "placeholder-token",
+        "XDG_STATE_HOME": os.getcwd(),
+    }
+    command = [os.environ["PROGRAM"], "push", *options.split()]
+    return subprocess.run(command, env={**os.environ, **settings}, timeout=60).returncode
+
+
+assert push() == 3
+assert len(arrivals) == 4 and arrivals[2] - arrivals[1] >= 1, arrivals
+assert push() == 0
+assert held == {("198.51.100.0/24", 24, 64500), ("2001:db8::/32", 32, 64500), ("2001:db8:1::/48", 48, 64501)}, held
+assert all(third - first > 1 for first, third in zip(arrivals, arrivals[2:])), arrivals
