@@ -4,7 +4,9 @@
 // That leaves the routes that are unknown at one end. Such a route is invalid while it's covered
 // but not matched, so the first addition that covers it has to match it, and so does the last
 // removal. Removals are additions run backward from the target, so one search orders both.
-import ./roa { Roa, Route, State }
+part plan_proofs
+
+import ./roa { Roa, Route, State, state_under }
 
 pub type Step = add(Roa) | remove(Roa)
 
@@ -17,25 +19,45 @@ pub data Refusal { dropped_by_target: List<Route>, dropped_on_the_way: List<Rout
 // Returns a plan that drops none of `routes`, or fails with a Refusal. A route that's invalid
 // under `current` has been dropped already, so it doesn't count.
 pub fn make(current: [Roa], target: [Roa], routes: [Route]) -> Plan {
+  claim if succeeds {
+    result.current == current and leads_to(current, result.steps, target)
+  }
+
+  claim if succeeds {
+    every route in routes { is_never_dropped(current, result.steps, route) }
+  }
+
+  // This holds for any route, even one that the operator left off the list.
+  claim if succeeds {
+    every route: Route {
+      if state_under(current, route) == :valid and state_under(target, route) == :valid {
+        is_always_valid(current, result.steps, route)
+      }
+    }
+  }
+
   accepted = routes.filter(route => roa.validate(current, route) != :invalid)
   dropped_by_target = accepted.filter(route => roa.validate(target, route) == :invalid)
   staying = accepted.filter(route => roa.validate(target, route) != :invalid)
 
   forward = order_additions(current, missing_from(current, target), staying)
   backward = order_additions(target, missing_from(target, current), staying)
-  dropped_on_the_way = forward.blocking + backward.blocking
-  if not (dropped_by_target.is_empty() and dropped_on_the_way.is_empty()) {
-    fail Refusal { dropped_by_target, dropped_on_the_way }
+  if dropped_by_target.size > 0 or forward.blocking.size > 0 or backward.blocking.size > 0 {
+    fail Refusal { dropped_by_target, dropped_on_the_way: forward.blocking + backward.blocking }
   }
 
   additions = forward.order.map(added => Step.add(added))
   removals = backward.order.reversed().map(removed => Step.remove(removed))
-  Plan { current: copy current, steps: additions + removals }
+  steps = additions + removals
+  proof halves_are_safe(current, target, forward.order, backward.order, steps)
+  Plan { current: copy current, steps }
 }
 
 // Returns those of `wanted` that aren't in `held`, once each. They're sorted, so that a plan
 // doesn't depend on how its inputs were listed, and longest first, which is usually a safe order.
 fn missing_from(held: [Roa], wanted: [Roa]) -> List<Roa> {
+  claim is_difference(result, wanted, held)
+
   Set.of(wanted)
     .difference(Set.of(held))
     .keys()
@@ -50,12 +72,35 @@ data Ordering { order: List<Roa>, blocking: List<Route> }
 
 // A safe addition only turns unknown routes valid, so it never makes another one unsafe. The search
 // can therefore take any that's safe, and never has to go back.
-fn order_additions(base: [Roa], take additions: List<Roa>, routes: [Route]) -> Ordering {
+fn order_additions(base: [Roa], additions: [Roa], routes: [Route]) -> Ordering {
+  claim if result.blocking.is_empty() { is_permutation(result.order, additions) }
+  claim every route in routes {
+    if state_under(base, route) == :unknown { is_matched_first(result.order, route) }
+  }
+
   var uncovered = routes.filter(route => roa.validate(base, route) == :unknown)
-  var order = List<Roa>(), waiting = additions
+  var order = List<Roa>(), waiting = copy additions
   loop {
+    invariant every x: Roa {
+      order.count_of(x) + waiting.count_of(x) == additions.count_of(x)
+    }
+
+    invariant is_safe_so_far(base, routes, order, uncovered)
+
     var unsafe = List<Roa>()
-    for addition in waiting {
+    for at, addition in waiting {
+      invariant every x: Roa {
+        order.count_of(x) + unsafe.count_of(x) + waiting[at..].count_of(x) == additions.count_of(x)
+      }
+
+      invariant is_safe_so_far(base, routes, order, uncovered)
+      invariant unsafe.size <= at
+      invariant if unsafe.size == at {
+        unsafe == waiting[..at] and every stuck in unsafe {
+          any route in uncovered { would_drop(stuck, route) }
+        }
+      }
+
       if uncovered.any(route => would_drop(addition, route)) {
         unsafe.push(addition)
       } else {
@@ -84,6 +129,8 @@ pub fn Step.subject(self) -> Roa {
 }
 
 pub fn Step.apply(self, edit held: List<Roa>) {
+  claim held == applied(old held, self)
+
   match self {
     :add(added) => held.push(added)
     :remove(removed) => held.retain(other => other != removed)
@@ -92,15 +139,30 @@ pub fn Step.apply(self, edit held: List<Roa>) {
 
 // Returns the route's state before the first step, and after each one.
 pub fn Plan.states_of(self, route: Route) -> List<State> {
+  claim result.size == @steps.size + 1
+  claim every done, shown in result {
+    shown == state_under(held_after(@current, @steps[..done]), route)
+  }
+
   var covering = @current.filter(held => held.covers(route))
   var state = roa.validate(covering, route)
   var states: List<State> = [state]
-  for step in @steps {
+  for at, step in @steps {
+    invariant every x: Roa {
+      covering.has(x) == (x.covers(route) and held_after(@current, @steps[..at]).has(x))
+    }
+
+    invariant states.size == at + 1 and state == state_under(covering, route)
+    invariant every done, shown in states {
+      shown == state_under(held_after(@current, @steps[..done]), route)
+    }
+
     if step.subject().covers(route) {
       step.apply(edit covering)
       state = roa.validate(covering, route)
     }
 
+    proof only_covering_counts(covering, held_after(@current, @steps[..at + 1]), route)
     states.push(state)
   }
 
