@@ -36,13 +36,23 @@ pub fn make(current: [Roa], target: [Roa], routes: [Route]) -> Plan {
     }
   }
 
+  // A refusal names announced routes, and every way to the target would drop one of them.
+  claim if fails Refusal(refusal) {
+    named = refusal.dropped_by_target + refusal.dropped_on_the_way
+    named.all(route => routes.has(route)) and has_no_safe_order(current, target, named)
+  }
+
   accepted = routes.filter(route => roa.validate(current, route) != :invalid)
   dropped_by_target = accepted.filter(route => roa.validate(target, route) == :invalid)
   staying = accepted.filter(route => roa.validate(target, route) != :invalid)
 
   forward = order_additions(current, missing_from(current, target), staying)
   backward = order_additions(target, missing_from(target, current), staying)
-  if dropped_by_target.size > 0 or forward.blocking.size > 0 or backward.blocking.size > 0 {
+  if dropped_by_target.size > 0 or forward.stuck.size > 0 or backward.stuck.size > 0 {
+    spec named = dropped_by_target + (forward.blocking + backward.blocking)
+    proof bad_target_has_no_order(current, target, named)
+    proof stuck_has_no_order(current, target, true, forward, staying, named)
+    proof stuck_has_no_order(current, target, false, backward, staying, named)
     fail Refusal { dropped_by_target, dropped_on_the_way: forward.blocking + backward.blocking }
   }
 
@@ -66,14 +76,15 @@ fn missing_from(held: [Roa], wanted: [Roa]) -> List<Roa> {
     )
 }
 
-// `order` has the additions that can be made safely. If some can't, `blocking` has the routes that
-// they would drop.
-data Ordering { order: List<Roa>, blocking: List<Route> }
+// `order` has the additions that can be made safely, `stuck` has the rest, and `blocking` has the
+// routes that those would drop.
+data Ordering { order: List<Roa>, stuck: List<Roa>, blocking: List<Route> }
 
 // A safe addition only turns unknown routes valid, so it never makes another one unsafe. The search
 // can therefore take any that's safe, and never has to go back.
 fn order_additions(base: [Roa], additions: [Roa], routes: [Route]) -> Ordering {
-  claim if result.blocking.is_empty() { is_permutation(result.order, additions) }
+  claim is_permutation(result.order + result.stuck, additions)
+  claim result.is_blocked_by(base, routes)
   claim every route in routes {
     if state_under(base, route) == :unknown { is_matched_first(result.order, route) }
   }
@@ -86,6 +97,7 @@ fn order_additions(base: [Roa], additions: [Roa], routes: [Route]) -> Ordering {
     }
 
     invariant is_safe_so_far(base, routes, order, uncovered)
+    invariant every route in uncovered { routes.has(route) and is_uncovered(base, order, route) }
 
     var unsafe = List<Roa>()
     for at, addition in waiting {
@@ -94,6 +106,7 @@ fn order_additions(base: [Roa], additions: [Roa], routes: [Route]) -> Ordering {
       }
 
       invariant is_safe_so_far(base, routes, order, uncovered)
+      invariant every route in uncovered { routes.has(route) and is_uncovered(base, order, route) }
       invariant unsafe.size <= at
       invariant if unsafe.size == at {
         unsafe == waiting[..at] and every stuck in unsafe {
@@ -114,7 +127,7 @@ fn order_additions(base: [Roa], additions: [Roa], routes: [Route]) -> Ordering {
   }
 
   blocking = uncovered.filter(route => waiting.any(addition => would_drop(addition, route)))
-  Ordering { order, blocking }
+  Ordering { order, stuck: waiting, blocking }
 }
 
 // Whether the route would be invalid if this were the only authorization that covered it.

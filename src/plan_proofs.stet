@@ -32,6 +32,21 @@ spec fn is_always_valid(current: [Roa], steps: [Step], route: Route) -> Bool {
   }
 }
 
+// The steps may come in any order and any number, but may only add what the target has.
+spec fn has_no_safe_order(current: [Roa], target: [Roa], routes: [Route]) -> Bool {
+  every steps: [Step] {
+    if adds_only(steps, target) and leads_to(current, steps, target) {
+      any route in routes { not is_never_dropped(current, steps, route) }
+    }
+  }
+}
+
+spec fn adds_only(steps: [Step], target: [Roa]) -> Bool {
+  every step in steps {
+    if step is :add(added) { target.has(added) }
+  }
+}
+
 // ## Why it's safe
 
 // `items` has each of `wanted` that isn't in `held`, once.
@@ -190,6 +205,134 @@ proof fn route_is_safe(
       )
     }
   }
+}
+
+// ## Why a refusal is right
+
+spec fn is_uncovered(base: [Roa], order: [Roa], route: Route) -> Bool {
+  state_under(base, route) == :unknown and every added in order { not added.covers(route) }
+}
+
+spec fn Ordering.is_blocked_by(self, base: [Roa], routes: [Route]) -> Bool {
+  (every stuck in @stuck {
+    any route in @blocking { would_drop(stuck, route) }
+  }) and every route in @blocking { routes.has(route) and is_uncovered(base, @order, route) }
+}
+
+proof fn bad_target_has_no_order(current: [Roa], target: [Roa], routes: [Route]) {
+  claim if any route in routes {
+    state_under(current, route) != :invalid and state_under(target, route) == :invalid
+  } {
+    has_no_safe_order(current, target, routes)
+  }
+}
+
+// Holding exactly one of `stuck` drops a route, because only the others could match it.
+spec fn is_deadlock(current: [Roa], target: [Roa], stuck: [Roa], routes: [Route]) -> Bool {
+  every alone in stuck {
+    any route in routes {
+      state_under(current, route) != :invalid
+        and would_drop(alone, route)
+        and every other in current + target {
+          if other.matches(route) { stuck.has(other) }
+        }
+    }
+  }
+}
+
+spec fn has_any(held: [Roa], stuck: [Roa]) -> Bool {
+  any x in stuck { held.has(x) }
+}
+
+// A step changes one authorization, so safe steps can't get from none of `stuck` to some, or back.
+proof fn deadlock_is_never_crossed(
+  current: [Roa],
+  target: [Roa],
+  stuck: [Roa],
+  routes: [Route],
+  steps: [Step],
+  done: Int,
+) {
+  require is_deadlock(current, target, stuck, routes),
+    adds_only(steps, target),
+    0 <= done <= steps.size
+  require every route in routes { is_never_dropped(current, steps, route) }
+  claim every x in held_after(current, steps[..done]) { current.has(x) or target.has(x) }
+  claim has_any(held_after(current, steps[..done]), stuck) == has_any(current, stuck)
+
+  if done > 0 {
+    deadlock_is_never_crossed(current, target, stuck, routes, steps, done - 1)
+    earlier = held_after(current, steps[..done - 1])
+    later = held_after(current, steps[..done])
+    prove later == applied(earlier, steps[done - 1])
+    match steps[done - 1] {
+      :add(added) => never_alone(current, target, stuck, routes, later, added)
+      :remove(removed) => never_alone(current, target, stuck, routes, earlier, removed)
+    }
+  }
+}
+
+proof fn never_alone(
+  current: [Roa],
+  target: [Roa],
+  stuck: [Roa],
+  routes: [Route],
+  held: [Roa],
+  one: Roa,
+) {
+  require is_deadlock(current, target, stuck, routes)
+  require every x in held { current.has(x) or target.has(x) }
+  require every route in routes {
+    state_under(current, route) == :invalid or state_under(held, route) != :invalid
+  }
+
+  claim if stuck.has(one) and held.has(one) {
+    any other in stuck { other != one and held.has(other) }
+  }
+}
+
+proof fn deadlock_has_no_order(current: [Roa], target: [Roa], stuck: [Roa], routes: [Route]) {
+  require is_deadlock(current, target, stuck, routes)
+  claim if has_any(current, stuck) != has_any(target, stuck) {
+    has_no_safe_order(current, target, routes)
+  }
+
+  prove every steps: [Step] {
+    if adds_only(steps, target)
+        and leads_to(current, steps, target)
+        and every route in routes { is_never_dropped(current, steps, route) } {
+      has_any(current, stuck) == has_any(target, stuck)
+    }
+  } by {
+    deadlock_is_never_crossed(current, target, stuck, routes, steps, steps.size)
+  }
+}
+
+proof fn stuck_has_no_order(
+  current: [Roa],
+  target: [Roa],
+  is_forward: Bool,
+  found: Ordering,
+  routes: [Route],
+  named: [Route],
+) {
+  require every x: Roa {
+    (found.order.has(x) or found.stuck.has(x))
+      == (current.has(x) != is_forward and target.has(x) == is_forward)
+  }
+
+  require found.is_blocked_by(if is_forward { current } else { target }, routes)
+  require every route in routes { state_under(current, route) != :invalid }
+  require every route in found.blocking { named.has(route) }
+  claim if found.stuck.size > 0 { has_no_safe_order(current, target, named) }
+
+  prove every route in found.blocking {
+    every other in current + target {
+      if other.covers(route) { found.stuck.has(other) }
+    }
+  }
+
+  deadlock_has_no_order(current, target, found.stuck, named)
 }
 
 // ## Showing a route's states
