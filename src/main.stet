@@ -143,6 +143,8 @@ fn push_plan(inputs: Inputs, limit: Limit) {
 }
 
 fn run(command: Command) {
+  claim if command is :plan(_) { Registry.write never called }
+
   match command {
     :plan(inputs) => _ = show_plan(inputs)
     :push(inputs, limit) => push_plan(inputs, limit)

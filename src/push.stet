@@ -12,7 +12,12 @@ pub data Pace { writes: WriteCount, window: Period, timeout: Period }
 
 // Writes are spaced evenly and never sent in a burst. A run can then keep the limit by waiting for
 // one gap, without knowing what the run before it sent.
-fn Pace.gap(self) -> Duration { @window / @writes + 1ms }
+fn Pace.gap(self) -> Duration {
+  // One write more than the limit would span this many gaps, which don't fit in a window.
+  claim result.micros() * @writes > @window.micros()
+
+  @window / @writes + 1ms
+}
 
 // Why a push ended early, after `steps_done` steps. Only `in_doubt` may have made the next one too.
 pub data Stop { steps_done: Size, reason: Reason }
@@ -31,6 +36,14 @@ port WriteLimit = rate_limit.Limiter
 
 // Makes the plan's steps, or fails with a Stop. `notify` gets the number of the step concerned.
 pub fn run(planned: Plan, pace: Pace, notify: fn(Int, Progress)) {
+  // Each write is the plan's first step that isn't done, and none follows a write that failed.
+  claim before Registry.write(step) {
+    planned.steps.get(writes_done()) == step and not has_failed_write()
+  } except [notify]
+
+  claim if succeeds { writes_done() == planned.steps.size } except [notify]
+  claim if fails Stop(stop) { writes_done() == stop.steps_done } except [notify]
+
   var held = copy planned.current
   with WriteLimit =
       rate_limit.Limiter.new(rate_limit.WindowLimit { n: 1, per: pace.gap() }, margin: 0s) {
@@ -40,6 +53,8 @@ pub fn run(planned: Plan, pace: Pace, notify: fn(Int, Progress)) {
     if not planned.steps.is_empty() { notify(1, :waiting(first_wait)) }
 
     for index, step in planned.steps {
+      invariant writes_done() == index and not has_failed_write()
+
       make_step(step, held, pace, wait => notify(index + 1, :waiting(wait))) catch reason {
         fail Stop { steps_done: index, reason }
       }
@@ -50,6 +65,14 @@ pub fn run(planned: Plan, pace: Pace, notify: fn(Int, Progress)) {
   }
 
   confirm_holds(held) catch reason { fail Stop { steps_done: planned.steps.size, reason } }
+}
+
+spec fn writes_done() -> Int {
+  Registry.write.calls.count(call => call.result is some(:done))
+}
+
+spec fn has_failed_write() -> Bool {
+  any Registry.write(_) returned answer { answer is not :done | :busy(_) }
 }
 
 // Sends the step until the registry stops asking for a wait.
