@@ -2,7 +2,8 @@
 import json
 import tasks
 import server/scenarios {
-  CommandResult, FakeResponse, PeerRequest, Peers, peer_address, run_command, set_peer, write_file,
+  CommandResult, FakeResponse, PeerRequest, Peers, peer_address, run_command, set_peer,
+  start_command, wait, write_file,
 }
 import ./samples
 
@@ -223,6 +224,26 @@ test "a push waits when it's asked to, stops at a rejected write, and can be fin
     expect Peers.writes.size == 4 and Peers.writes[2] - Peers.writes[1] >= 100s
 
     expect run_command(push_command).exit_code == 0 and holds_target() and Peers.writes.size == 6
+  })
+}
+
+test "an absurdly long wait is still obeyed" {
+  with_tool(() => {
+    seconds = each("9223372036854775807", "99999999999999999999999")
+    Peers.script = [FakeResponse { status: 429, headers: [("retry-after", seconds)] }]
+    process = start_command(push_command)
+    wait(48h)
+    expect Peers.writes.size == 1 and process.stderr().contains("Step 1 of 4 waits")
+    expect not process.stderr().contains("panic")
+    process.signal(:kill)
+  })
+}
+
+test "nothing is written if the plan can't be shown" {
+  with_tool(() => {
+    process = start_command(push_command)
+    process.close_output()
+    expect process.wait_for_exit(1h) == 3 and Peers.writes.is_empty()
   })
 }
 

@@ -51,6 +51,12 @@ test "a listing is asked for again after an error" {
     == :listed([Roa.parse("2001:db8::/32-48 AS1")])
 }
 
+test "a listing waits for as long as the registry asks" {
+  start = Clock.monotonic()
+  expect listing([retry_after(429, "600"), response_steps(5, 200, `{"roas": []}`)]) == :listed([])
+  expect Clock.monotonic() - start >= 10m
+}
+
 test "a malformed listing is never taken for a shorter one" {
   body = each(
     "<html>",
