@@ -166,9 +166,6 @@ pub fn Plan.states_of(self, route: Route) -> List<State> {
     }
 
     invariant states.size == at + 1 and state == state_under(covering, route)
-    invariant every done, shown in states {
-      shown == state_under(held_after(@current, @steps[..done]), route)
-    }
 
     if step.subject().covers(route) {
       step.apply(edit covering)

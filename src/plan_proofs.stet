@@ -112,8 +112,6 @@ proof fn state_at(
 
   if done > 0 {
     state_at(current, target, forward, backward, steps, done - 1)
-    prove held_after(current, steps[..done])
-      == applied(held_after(current, steps[..done - 1]), steps[done - 1])
   }
 }
 
@@ -158,8 +156,6 @@ proof fn halves_are_safe(
     if state_under(current, route) == :valid and state_under(target, route) == :valid {
       is_always_valid(current, steps, route)
     }
-  } by {
-    route_is_safe(current, target, forward, backward, steps, route)
   }
 
   state_at(current, target, forward, backward, steps, steps.size)
@@ -326,6 +322,7 @@ proof fn stuck_has_no_order(
   require every route in found.blocking { named.has(route) }
   claim if found.stuck.size > 0 { has_no_safe_order(current, target, named) }
 
+  // Nothing at the starting end or in the safe order covers a blocking route.
   prove every route in found.blocking {
     every other in current + target {
       if other.covers(route) { found.stuck.has(other) }
