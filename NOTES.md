@@ -23,3 +23,24 @@
 5. Routes are rated as routers rate them: valid, invalid or unknown.
 6. Writes go out in the plan's order, and none follows one that failed.
 7. Writes never exceed the registry's limit in any window, or come during a wait that it asked for.
+
+## Other rules
+
+- A route that's invalid under the current set is shown, but isn't protected.
+- A route may go from valid to unknown, since routers still accept it.
+- A route's origin can't be AS0. An authorization's can, and then it matches no route.
+- A prefix with bits set after its length is an error, and repeated lines count once.
+- The steps don't depend on the order of the input's lines.
+- An empty target file removes every authorization, and an empty routes file protects only by rule 1.
+- After a 429, or a 503 with Retry-After, the same write is sent again, however often that happens.
+  It waits for Retry-After, or for one window if there's none. A later run doesn't know of that wait.
+- No other write is sent twice in a run. A read is tried up to four times, and doesn't count toward
+  the limit.
+- The limit is kept on the assumption that a write reaches the registry within `--timeout` or never,
+  and that nobody else uses the same allowance.
+- A user can run one push at a time, and a second exits with 3. The lock is in
+  `$XDG_STATE_HOME/roa-publisher`, or else in `~/.local/state/roa-publisher`.
+- The plan goes to standard output, and progress to standard error. If the plan can't be shown,
+  nothing is written.
+- Routers fetch authorizations some time after they're published. The tool orders the writes, and
+  doesn't wait for that.
