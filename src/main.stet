@@ -1,12 +1,12 @@
 // roa-publisher changes a set of route origin authorizations in an order that drops no route.
 import cli
 import io
-import settings
 import ./plan { Plan }
 import ./push
 import ./registry { Registry }
 import ./report
 import ./roa { Roa, Route }
+import ./state
 
 // Changes route origin authorizations in an order that drops no announced route.
 data Options { command: Command }
@@ -102,17 +102,9 @@ fn show_plan(inputs: Inputs) -> Plan {
   planned
 }
 
-fn state_folder() -> Path {
-  folder = settings.path("XDG_STATE_HOME/roa-publisher")
-    else settings.path("HOME/.local/state/roa-publisher")
-    else fail settings.invalid("HOME", "it isn't set")
-  io.make_private_folders(folder)
-  folder
-}
-
 // Two pushes at once would each keep the limit, but break it together.
 fn lock_out_other_pushes() -> io.Lock {
-  io.lock("{state_folder()}/push.lock", wait: 0s) catch e {
+  io.lock("{state.folder()}/push.lock", wait: 0s) catch e {
     fail match e {
       io.Error { reason: :busy, .. } => Failure {
         problem: :stopped,
@@ -129,9 +121,12 @@ fn push_plan(inputs: Inputs, limit: Limit) {
   planned = show_plan(inputs)
   total = planned.steps.size
   pace = push.Pace { writes: limit.limit, window: limit.window, timeout: inputs.timeout }
+  wait_left = state.wait_left() catch e {
+    fail Failure { problem: :bad_input, message: "can't tell whether a wait is owed: {e}" }
+  }
 
   with Registry = api {
-    push.run(planned, pace, (number, progress) => {
+    push.run(planned, pace, wait_left, (number, progress) => {
       io.print_error(report.describe_progress(number, total, progress))
     }) catch stop {
       problem: Problem = if stop.reason is :in_doubt(_) { :in_doubt } else { :stopped }

@@ -2,8 +2,8 @@
 import json
 import tasks
 import server/scenarios {
-  CommandResult, FakeResponse, PeerRequest, Peers, peer_address, run_command, set_peer,
-  start_command, wait, write_file,
+  CommandResult, FakeResponse, HostProcess, PeerRequest, Peers, becomes_true, peer_address,
+  power_loss, remove_file, run_command, set_disk_fault, set_peer, start_command, wait, write_file,
 }
 import ./samples
 
@@ -276,5 +276,87 @@ test "a push needs a sensible limit" {
   with_tool(() => {
     options = each("", "--limit 0", "--limit 2 --window 0s", "--limit 2 --timeout 0s")
     expect run_command("push --target target --routes routes {options}").exit_code == 2
+  })
+}
+
+// ## Waits that outlast a run
+
+const wait_file = "/home/noc/.local/state/roa-publisher/wait-until"
+
+fn asks_for_wait(seconds: Str, status: Int = 429) -> FakeResponse {
+  FakeResponse { status, headers: [("retry-after", seconds)] }
+}
+
+// Starts a push, and returns when it has begun to wait after its first write.
+fn start_push_that_waits(command: Str = push_command) -> HostProcess {
+  process = start_command(command)
+  expect becomes_true(2m, () => process.stderr().count("Step 1 of 4 waits") == 2)
+  process
+}
+
+test "a push that's ended during a wait leaves the rest of it to the next" {
+  with_tool(() => {
+    Peers.script = [asks_for_wait("600", each(429, 503))]
+    process = start_push_that_waits()
+    wait(100s)
+    if each(true, false) { process.signal(each(:int, :kill)) } else { power_loss() }
+    _ = process.wait_for_exit(1s)
+
+    expect run_command(push_command).exit_code == 0 and holds_target()
+    expect 600s <= Peers.writes[1] - Peers.writes[0] < 601s
+  })
+}
+
+test "a 429 that names no wait holds the next push back for a window too" {
+  with_tool(() => {
+    Peers.script = [FakeResponse { status: 429 }]
+    command = "push --target target --routes routes --limit 19 --window 10m"
+    start_push_that_waits(command).signal(:kill)
+
+    expect run_command(command).exit_code == 0 and Peers.writes[1] - Peers.writes[0] >= 10m
+  })
+}
+
+test "a wait that's over doesn't delay a push" {
+  with_tool(() => {
+    Peers.script = [asks_for_wait("600")]
+    start_push_that_waits().signal(:kill)
+    wait(10m)
+
+    expect run_command(push_command).stderr.starts_with("Step 1 of 4 waits 60.001s ")
+  })
+}
+
+test "an absurdly long wait holds until its file is removed" {
+  with_tool(() => {
+    Peers.script = [asks_for_wait("9223372036854775807")]
+    start_push_that_waits().signal(:kill)
+    second = start_command(push_command)
+    wait(48h)
+    expect Peers.writes.size == 1 and second.exit_code() is none
+
+    second.signal(:kill)
+    remove_file(wait_file)
+    expect run_command(push_command).exit_code == 0 and holds_target()
+  })
+}
+
+test "nothing is written if the saved wait can't be read" {
+  with_tool(() => {
+    write_file(wait_file, each("", "soon"))
+    run = run_command(push_command)
+    expect run.exit_code == 2 and run.stderr.contains(wait_file) and Peers.writes.is_empty()
+  })
+}
+
+test "a wait that can't be saved is still kept, with a warning" {
+  with_tool(() => {
+    Peers.script = [asks_for_wait("600")]
+    process = start_command(push_command)
+    wait(1s)
+    set_disk_fault(:full)
+
+    expect process.wait_for_exit(1h) == 0 and Peers.writes[1] - Peers.writes[0] >= 600s
+    expect process.stderr().contains("a later push won't know of this wait")
   })
 }

@@ -3,6 +3,7 @@ import rate_limit
 import ./plan { Plan, Step }
 import ./registry { Registry }
 import ./roa { Roa }
+import ./state
 
 pub type WriteCount = Int where 1 <= it <= 1_000_000_000
 pub type Period = Duration where 1ms <= it <= 8760h, "must be from 1ms to a year"
@@ -34,8 +35,9 @@ pub type Progress = done(Step) | waiting(Duration)
 
 port WriteLimit = rate_limit.Limiter
 
-// Makes the plan's steps, or fails with a Stop. `notify` gets the number of the step concerned.
-pub fn run(planned: Plan, pace: Pace, notify: fn(Int, Progress)) {
+// Makes the plan's steps, or fails with a Stop. `wait_left` is the rest of a wait that an earlier
+// run was asked for. `notify` gets the number of the step concerned.
+pub fn run(planned: Plan, pace: Pace, wait_left: Duration, notify: fn(Int, Progress)) {
   // Each write is the plan's first step that isn't done, and none follows a write that failed.
   claim before Registry.write(step) {
     planned.steps.get(writes_done()) == step and not has_failed_write()
@@ -48,7 +50,7 @@ pub fn run(planned: Plan, pace: Pace, notify: fn(Int, Progress)) {
   with WriteLimit =
       rate_limit.Limiter.new(rate_limit.WindowLimit { n: 1, per: pace.gap() }, margin: 0s) {
     // The last write of an earlier run may only just have been sent.
-    first_wait = pace.timeout + pace.gap()
+    first_wait = max(pace.timeout + pace.gap(), wait_left)
     WriteLimit.pause(first_wait)
     if not planned.steps.is_empty() { notify(1, :waiting(first_wait)) }
 
@@ -90,6 +92,7 @@ fn make_step(step: Step, held: [Roa], pace: Pace, on_wait: fn(Duration)) {
       :busy(asked) => {
         wait = asked else pace.window
         WriteLimit.pause(wait)
+        state.save_wait(wait)
         on_wait(wait)
       }
       :rejected(why) => fail Reason.rejected(why)

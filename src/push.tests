@@ -1,5 +1,6 @@
 import sim
 import ./samples
+import ./state { Waits }
 
 // `delays` says how long each write takes to arrive, and `answers` what the first writes get.
 shared type FakeRegistry {
@@ -30,10 +31,16 @@ fn routes() -> List<roa.Route> { samples.routes(["10.0.0.0/16 AS1", "2001:db8::/
 
 const pace = Pace { writes: 2, window: 1m, timeout: 30s }
 
-with Registry = FakeRegistry { held: current() }
+type NoWaitFile {}
+
+NoWaitFile is Waits {
+  fn save(self, _wait: Duration) -> Waits.save { :over }
+}
+
+with Registry = FakeRegistry { held: current() }, Waits = NoWaitFile {}
 
 fn push_from(held: [Roa]) {
-  run(plan.make(held, target(), routes()), pace, (_, _) => {})
+  run(plan.make(held, target(), routes()), pace, 0s, (_, _) => {})
 }
 
 fn keeps_limit(arrivals: [MonotonicTime]) -> Bool {
@@ -74,6 +81,7 @@ test "a busy registry gets the same write again, after its wait" {
   (times, calls) = (Registry.arrivals, Registry.write.calls)
   expect times[2] - times[1] >= 48h and times[3] - times[2] >= 1m and keeps_limit(times)
   expect calls.size == 7 and calls[1..5].all(call => call.args.step == calls[1].args.step)
+  expect Waits.save.calls.map(call => call.args.wait) == [48h, 1m, 0s]
 }
 
 type DelayMs = Int where 0 <= it <= 30_000
@@ -109,7 +117,7 @@ test "a write that was acknowledged but not made stops the push" {
 
 test "someone else's change stops the push, and is noticed after the last step too" {
   changed_after = each(1..=4)
-  expect run(plan.make(current(), target(), routes()), pace, (number, progress) => {
+  expect run(plan.make(current(), target(), routes()), pace, 0s, (number, progress) => {
     if number == changed_after and progress is :done(_) {
       Registry.held.push(Roa.parse("11.0.0.0/8 AS2"))
     }
