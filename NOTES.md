@@ -34,9 +34,9 @@
 - An empty target file removes every authorization, and an empty routes file protects only by rule 1.
 - After a 429, or a 503 with Retry-After, the same write is sent again, however often that happens.
   It waits for Retry-After, or for one window if there's none.
-- The end of that wait is saved as a date and time, and a later push doesn't write before it,
-  whichever registry it's for. If it can't be saved, the run warns and goes on. If it can't be read,
-  a push exits with 2.
+- The end of that wait, and of a Retry-After on any other error, even a read's, is saved as a date
+  and time. A later push doesn't write before it, whichever registry it's for. If it can't be saved,
+  the run warns and goes on. If it can't be read, a push exits with 2.
 - No other write is sent twice in a run. A read is tried up to four times, and doesn't count toward
   the limit.
 - The limit is kept on the assumption that a write reaches the registry within `--timeout` or never,

@@ -35,17 +35,21 @@ const plan_command = "plan --current current --target target --routes routes"
 const push_command = "push --target target --routes routes --limit 2"
 
 // It fails the test at any write that breaks its limit of two a minute, or that harms a route.
-// `script` has its responses to the first writes, where a 200 makes the change.
+// `script` has its responses to the first writes, where a 200 makes the change, and `read_error` is
+// its response to the next read.
 shared type FakeRegistry {
   held: Set<Roa> = Set.of(samples.roas(["198.51.100.0/24-28 AS64500"])),
   script: List<FakeResponse> = [],
+  read_error: FakeResponse? = none,
   writes: List<MonotonicTime> = [],
 }
 
 FakeRegistry is Peers {
   fn respond(edit self, request: PeerRequest) -> FakeResponse {
     expect request.header("authorization") == "Bearer placeholder-token"
-    if request.route is ["GET", "roas"] { return FakeResponse { body: listing_of(@held) } }
+    if request.route is ["GET", "roas"] {
+      return @read_error.take() else FakeResponse { body: listing_of(@held) }
+    }
 
     [method, "roas", asn, address, length, max_length] = request.route else panic("no such route")
     response = @script.get(@writes.size) else FakeResponse {}
@@ -314,6 +318,29 @@ test "a 429 that names no wait holds the next push back for a window too" {
     start_push_that_waits(command).signal(:kill)
 
     expect run_command(command).exit_code == 0 and Peers.writes[1] - Peers.writes[0] >= 10m
+  })
+}
+
+test "a wait that comes with a failed write holds the next push back" {
+  with_tool(() => {
+    (status, exit_code) = each((403, 3), (500, 4))
+    Peers.script = [asks_for_wait("600", status)]
+    expect run_command(push_command).exit_code == exit_code
+
+    expect run_command(push_command).exit_code == 0 and Peers.writes[1] - Peers.writes[0] >= 600s
+  })
+}
+
+test "a wait that a read was asked for holds the next push back, despite a shorter one" {
+  with_tool(() => {
+    start = Clock.monotonic()
+    Peers.read_error = asks_for_wait("600")
+    process = start_command(each(push_command, "plan --target target --routes routes"))
+    wait(1s)
+    process.signal(:kill)
+
+    Peers.read_error = asks_for_wait("1")
+    expect run_command(push_command).exit_code == 0 and Peers.writes[0] - start >= 600s
   })
 }
 

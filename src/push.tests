@@ -31,13 +31,7 @@ fn routes() -> List<roa.Route> { samples.routes(["10.0.0.0/16 AS1", "2001:db8::/
 
 const pace = Pace { writes: 2, window: 1m, timeout: 30s }
 
-type NoWaitFile {}
-
-NoWaitFile is Waits {
-  fn save(self, _wait: Duration) -> Waits.save { :over }
-}
-
-with Registry = FakeRegistry { held: current() }, Waits = NoWaitFile {}
+with Registry = FakeRegistry { held: current() }, Waits = samples.NoWaitFile {}
 
 fn push_from(held: [Roa]) {
   run(plan.make(held, target(), routes()), pace, 0s, (_, _) => {})

@@ -5,6 +5,7 @@ import web
 import ./plan { Step }
 import ./prefix
 import ./roa { Roa }
+import ./state
 
 // The provider limits each request itself.
 pub port Registry {
@@ -42,10 +43,15 @@ fn Entry.to_roa(self) -> Roa? { Roa.checked(try prefix.parse(@prefix), @max_leng
 pub Api is Registry {
   fn list(self) -> Registry.list {
     // The time limit is long so that a read waits as long as the registry asks, as a write does.
-    reader = web.Client { ..@client, retry: web.Retry { first_delay: 1s, time_limit: 24h } }
-    listing = reader.request("/roas", web.Request {
-      max_body: system.no_limit,
-    }).parse_json<Listing>() catch e {
+    retry = web.Retry { first_delay: 1s, time_limit: 24h }
+    call = web.Request { max_body: system.no_limit }
+    sent = web.with_retries(call, retry, () => {
+      attempt = @client.send("/roas", call)
+      save_any_wait(attempt)
+      attempt
+    })
+
+    listing = sent.require_success(call).parse_json<Listing>() catch e {
       return :unavailable(e.operator_message())
     }
 
@@ -76,11 +82,23 @@ pub Api is Registry {
     if sent is :response(response) {
       if response.ok() { return :done }
 
-      wait = response.retry_after(Clock.now(), limit: forever)
+      wait = wait_asked_by(response)
       asks_for_wait = response.status == 429 or (response.status == 503 and wait is not none)
       if asks_for_wait and response.shows_not_done() { return :busy(wait) }
     }
 
+    save_any_wait(sent)
     if sent.shows_not_done() { :rejected(sent.describe()) } else { :in_doubt(sent.describe()) }
+  }
+}
+
+fn wait_asked_by(response: web.Response) -> Duration? {
+  response.retry_after(Clock.now(), limit: forever)
+}
+
+// An error that ends this run may ask for a wait too, which the next run has to keep.
+fn save_any_wait(sent: web.SendResult) {
+  if sent is :response(response) and not response.ok() and wait_asked_by(response) is some(wait) {
+    state.save_wait(wait)
   }
 }

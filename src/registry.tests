@@ -2,8 +2,10 @@
 import client
 import fake_net
 import test_peers { response_steps, with_peers }
+import ./samples
+import ./state { Waits }
 
-with fake_net, Http = client.new_pool(quiet: true)
+with fake_net, Http = client.new_pool(quiet: true), Waits = samples.NoWaitFile {}
 
 data Exchange<T> { answer: T, requests: List<Text> }
 
@@ -55,6 +57,17 @@ test "a listing waits for as long as the registry asks" {
   start = Clock.monotonic()
   expect listing([retry_after(429, "600"), response_steps(5, 200, `{"roas": []}`)]) == :listed([])
   expect Clock.monotonic() - start >= 10m
+}
+
+test "a listing is tried four times, and each wait that it's asked for is saved" {
+  replies = [
+    response_steps(5, 502, ""),
+    retry_after(429, "7"),
+    retry_after(503, "8"),
+    retry_after(429, "9"),
+  ]
+  expect listing(replies) is :unavailable(_)
+  expect Waits.save.calls.map(call => call.args.wait) == [7s, 8s, 9s]
 }
 
 test "a malformed listing is never taken for a shorter one" {

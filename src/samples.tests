@@ -1,5 +1,6 @@
-// Short ways for tests to write authorizations and routes.
+// Short ways for tests to write authorizations and routes, and a fake that they share.
 import ./roa { Roa, Route }
+import ./state { Waits }
 
 pub fn roas(texts: [Str]) -> List<Roa> {
   texts.map(text => Roa.parse(text) catch _ { panic("bad sample: {text}") })
@@ -7,4 +8,10 @@ pub fn roas(texts: [Str]) -> List<Roa> {
 
 pub fn routes(texts: [Str]) -> List<Route> {
   texts.map(text => Route.parse(text) catch _ { panic("bad sample: {text}") })
+}
+
+pub data NoWaitFile {}
+
+pub NoWaitFile is Waits {
+  fn save(self, _wait: Duration) -> Waits.save { :over }
 }
