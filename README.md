@@ -43,6 +43,11 @@ an earlier run has just written. Before each write and after the last, the tool 
 and stops unless it holds what the plan supposes. It also stops at the first write that fails. Every
 step is a safe place to stop, so to go on, push again without `--current`.
 
+Ctrl-C, SIGTERM or SIGHUP stops a push with 3, once any write that's under way has its answer or has
+timed out. If the registry asked for a wait, the next push waits out the rest of it. Its end is saved
+in `wait-until`, in `$XDG_STATE_HOME/roa-publisher` or else `~/.local/state/roa-publisher`. Remove
+that file if the registry asked for too long by mistake.
+
 | Exit code | Meaning |
 |-|-|
 | 0 | The plan was shown, or the registry holds the target set |
@@ -50,6 +55,7 @@ step is a safe place to stop, so to go on, push again without `--current`.
 | 2 | An option, a file or a setting is wrong, and nothing was written |
 | 3 | It stopped, and says why and after how many steps |
 | 4 | The same, but one more step may have been made |
+| 128 + a signal's number | It was ended at once, as by a second Ctrl-C (130) or by the first in `plan`. A push may have made one more step than it reported |
 
 The registry gets the token as a bearer token, and has this API. The address is percent-encoded.
 

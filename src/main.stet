@@ -1,6 +1,8 @@
 // roa-publisher changes a set of route origin authorizations in an order that drops no route.
 import cli
 import io
+import sockets
+import tasks
 import ./plan { Plan }
 import ./push
 import ./registry { Registry }
@@ -115,16 +117,25 @@ fn lock_out_other_pushes() -> io.Lock {
   }
 }
 
-fn push_plan(inputs: Inputs, limit: Limit) {
-  api = connect(inputs.timeout)
-  _lock = lock_out_other_pushes()
-  planned = show_plan(inputs)
-  total = planned.steps.size
-  pace = push.Pace { writes: limit.limit, window: limit.window, timeout: inputs.timeout }
-  wait_left = state.wait_left() catch e {
+fn read_wait_left() -> Duration {
+  state.wait_left() catch e {
     fail Failure { problem: :bad_input, message: "can't tell whether a wait is owed: {e}" }
   }
+}
 
+fn push_plan(inputs: Inputs, limit: Limit) {
+  api = connect(inputs.timeout)
+  (_lock, planned, wait_left) = (
+    lock_out_other_pushes(),
+    show_plan(inputs),
+    read_wait_left(),
+  ) catch failure {
+    if not tasks.is_canceled() { fail failure }
+    fail Failure { problem: :stopped, message: "the push was interrupted before its first step" }
+  }
+
+  total = planned.steps.size
+  pace = push.Pace { writes: limit.limit, window: limit.window, timeout: inputs.timeout }
   with Registry = api {
     push.run(planned, pace, wait_left, (number, progress) => {
       io.print_error(report.describe_progress(number, total, progress))
@@ -137,21 +148,34 @@ fn push_plan(inputs: Inputs, limit: Limit) {
   io.print_error("The registry holds the target set.")
 }
 
-fn run(command: Command) {
-  claim if command is :plan(_) { Registry.write never called }
-
-  match command {
-    :plan(inputs) => _ = show_plan(inputs)
-    :push(inputs, limit) => push_plan(inputs, limit)
-  }
-}
-
-fn main() -> u8 {
-  options = cli.read<Options>("roa-publisher") catch e { return cli.report(e) }
-  run(options.command) catch failure {
+// Does the work, reports any failure, and returns the exit code.
+fn exit_code_of(work: fn() fails Failure) -> u8 {
+  work() catch failure {
     io.print_error("roa-publisher: {failure.message}")
     return failure.problem.exit_code
   }
 
   0
+}
+
+fn run(command: Command) -> u8 {
+  claim if command is :plan(_) { Registry.write never called }
+
+  match command {
+    :plan(inputs) => exit_code_of(() => { _ = show_plan(inputs) })
+    :push(inputs, limit) => {
+      // A write that's under way gets its answer, and then there's time to save a wait and report.
+      grace = inputs.timeout + 5s
+      (exit_code, _) = sockets.until_signal([:int, :term, :hup], grace, () => {
+        exit_code_of(() => push_plan(inputs, limit))
+      })
+
+      exit_code
+    }
+  }
+}
+
+fn main() -> u8 {
+  options = cli.read<Options>("roa-publisher") catch e { return cli.report(e) }
+  run(options.command)
 }

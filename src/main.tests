@@ -387,3 +387,72 @@ test "a wait that can't be saved is still kept, with a warning" {
     expect process.stderr().contains("a later push won't know of this wait")
   })
 }
+
+// ## Signals
+
+test "an interrupted push says how far it got, and can be finished" {
+  with_tool(() => {
+    steps_done = each(0..4)
+    process = start_command(push_command)
+    wait(45s + 30s * steps_done)
+    process.signal(each(:int, :term, :hup))
+
+    expect process.wait_for_exit(1s) == 3 and Peers.writes.size == steps_done
+    expect process.stderr().contains("after {steps_done} of 4 steps: the push was interrupted\n")
+    expect run_command(push_command).exit_code == 0 and holds_target() and Peers.writes.size == 4
+  })
+}
+
+// Presses Ctrl-C while the first write waits for this response.
+fn interrupt_write(response: FakeResponse) -> HostProcess {
+  Peers.script = [response]
+  process = start_command(push_command)
+  expect becomes_true(2m, () => Peers.writes.size == 1)
+  process.signal(:int)
+  process
+}
+
+test "Ctrl-C during a write waits for its answer, and reports it" {
+  with_tool(() => {
+    (delay_ms, exit_code, message) = each(
+      (29_000, 3, "stopped after 1 of 4 steps: the push was interrupted"),
+      (40_000, 4, "stopped after 0 of 4 steps: step 1 may or may not have been made"),
+    )
+    process = interrupt_write(FakeResponse { delay_ms })
+    expect process.wait_for_exit(31s) == exit_code and process.stderr().contains(message)
+    expect Peers.writes.size == 1
+  })
+}
+
+test "a wait that's asked for after Ctrl-C holds the next push back" {
+  with_tool(() => {
+    process = interrupt_write(FakeResponse { ..asks_for_wait("600"), delay_ms: 20_000 })
+    expect process.wait_for_exit(21s) == 3
+    expect run_command(push_command).exit_code == 0 and Peers.writes[1] - Peers.writes[0] >= 620s
+  })
+}
+
+test "a second Ctrl-C ends a push at once" {
+  with_tool(() => {
+    process = interrupt_write(FakeResponse { delay_ms: 29_000 })
+    wait(1s)
+    process.signal(:int)
+    expect process.wait_for_exit(1s) == 130
+  })
+}
+
+test "Ctrl-C during a read isn't blamed on the registry" {
+  with_tool(() => {
+    Peers.read_error = FakeResponse { delay_ms: 20_000 }
+    (options, delay, message) = each(
+      ("", 1s, "roa-publisher: the push was interrupted before its first step\n"),
+      ("--current current", 61s, "stopped after 0 of 4 steps: the push was interrupted\n"),
+    )
+    process = start_command("{push_command} {options}")
+    wait(delay)
+    process.signal(:int)
+
+    expect process.wait_for_exit(1s) == 3 and process.stderr().contains(message)
+    expect Peers.writes.is_empty()
+  })
+}

@@ -1,5 +1,6 @@
 // Carries out a plan, one write at a time and within the registry's limit.
 import rate_limit
+import tasks
 import ./plan { Plan, Step }
 import ./registry { Registry }
 import ./roa { Roa }
@@ -82,7 +83,10 @@ fn make_step(step: Step, held: [Roa], pace: Pace, on_wait: fn(Duration)) {
   loop {
     rate_limit.wait_for_turn(WriteLimit) catch _ { fail Reason.canceled }
     confirm_holds(held)
-    answer = Registry.write(step)
+    if tasks.is_canceled() { fail Reason.canceled }
+
+    // A cancel waits for the answer, which says whether the step was made and may ask for a wait.
+    answer = tasks.uncanceled(forever, () => Registry.write(step))
 
     // The registry counted the write when it arrived, which may have been just before its answer.
     WriteLimit.pause(pace.gap())
@@ -105,7 +109,10 @@ fn make_step(step: Step, held: [Roa], pace: Pace, on_wait: fn(Duration)) {
 // A step is only known to be safe from the state that the plan supposes. A push can take hours, so
 // someone else may have changed that, and a write that was acknowledged may not have been made.
 fn confirm_holds(expected: [Roa]) {
-  listed = registry.read_roas() catch e { fail Reason.unreadable(e.why) }
+  listed = registry.read_roas() catch e {
+    fail if tasks.is_canceled() { Reason.canceled } else { Reason.unreadable(e.why) }
+  }
+
   (expected_set, listed_set) = (Set.of(expected), Set.of(listed))
   for roa in expected {
     if not listed_set.has(roa) { fail Reason.missing(roa) }

@@ -59,7 +59,7 @@ pub fn describe_stop(stop: Stop, total: Int) -> Text {
     :unreadable(why) => "can't read the registry: {why}"
     :unexpected(extra) => "the registry holds {extra}, which the plan didn't expect"
     :missing(gone) => "the registry lacks {gone}, which the plan expected"
-    :canceled => "the push was canceled"
+    :canceled => "the push was interrupted"
   }
 
   "stopped after {stop.steps_done} of {total} steps: {cause}\n"

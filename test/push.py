@@ -1,16 +1,19 @@
 #!/usr/bin/env python3
-# Pushes to a registry on a real socket and a real clock. It asks for one wait and rejects one write.
+# Pushes to a registry on a real socket and a real clock. It asks for two waits and rejects one
+# write, and the push is stopped by Ctrl-C during the second wait.
 import http.server
 import json
 import os
 import pathlib
+import signal
 import subprocess
 import threading
 import time
 import urllib.parse
 
 held = {("198.51.100.0/24", 28, 64500)}
-statuses = [200, 429, 200, 403, 200, 200]
+statuses = [200, 429, 200, 403, 429, 200, 200]
+waits = [1, 8]  # The second is longer than a new push would wait anyway.
 arrivals = []
 
 
@@ -38,7 +41,7 @@ class Registry(http.server.BaseHTTPRequestHandler):
     def reply(self, status, body):
         self.send_response(status)
         if status == 429:
-            self.send_header("Retry-After", "1")
+            self.send_header("Retry-After", str(waits.pop(0)))
         self.send_header("Content-Length", str(len(body)))
         self.end_headers()
         self.wfile.write(body)
@@ -52,7 +55,7 @@ pathlib.Path("target").write_text(lines)
 pathlib.Path("routes").write_text(lines)
 
 
-def push():
+def start_push(**streams):
     options = "--target target --routes routes --limit 2 --window 1s --timeout 3s"
     settings = {
         "REGISTRY_URL": f"http://127.0.0.1:{server.server_port}",
@@ -60,11 +63,33 @@ def push():
         "XDG_STATE_HOME": os.getcwd(),
     }
     command = [os.environ["PROGRAM"], "push", *options.split()]
-    return subprocess.run(command, env={**os.environ, **settings}, timeout=60).returncode
+    return subprocess.Popen(command, env={**os.environ, **settings}, **streams)
+
+
+def push():
+    process = start_push()
+    try:
+        return process.wait(timeout=60)
+    finally:
+        process.kill()
+
+
+def push_until_second_wait():
+    # A script that's run in the background ignores Ctrl-C, and so would its children.
+    signal.signal(signal.SIGINT, signal.default_int_handler)
+    process = start_push(stderr=subprocess.PIPE, text=True)
+    for line in process.stderr:
+        if "waits 8s" in line:
+            process.send_signal(signal.SIGINT)
+            break
+    return process.stderr.read(), process.wait()
 
 
 assert push() == 3
 assert len(arrivals) == 4 and arrivals[2] - arrivals[1] >= 1, arrivals
+message, exit_code = push_until_second_wait()
+assert exit_code == 3 and "after 0 of 2 steps: the push was interrupted" in message, message
 assert push() == 0
+assert len(arrivals) == 7 and arrivals[5] - arrivals[4] >= 8, arrivals
 assert held == {("198.51.100.0/24", 24, 64500), ("2001:db8::/32", 32, 64500), ("2001:db8:1::/48", 48, 64501)}, held
 assert all(third - first > 1 for first, third in zip(arrivals, arrivals[2:])), arrivals
