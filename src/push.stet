@@ -1,4 +1,6 @@
 // Carries out a plan, one write at a time and within the registry's limit.
+part push_proofs
+
 import rate_limit
 import tasks
 import ./plan { Plan, Step }
@@ -17,6 +19,7 @@ pub data Pace { writes: WriteCount, window: Period, timeout: Period }
 fn Pace.gap(self) -> Duration {
   // One write more than the limit would span this many gaps, which don't fit in a window.
   claim result.micros() * @writes > @window.micros()
+  claim (result - 1ms).micros() * @writes <= @window.micros()
 
   @window / @writes + 1ms
 }
@@ -47,62 +50,87 @@ pub fn run(planned: Plan, pace: Pace, wait_left: Duration, notify: fn(Int, Progr
   claim if succeeds { writes_done() == planned.steps.size } except [notify]
   claim if fails Stop(stop) { writes_done() == stop.steps_done } except [notify]
 
-  var held = copy planned.current
+  // The first write waits for the last of an earlier run to arrive, and then for a gap.
+  claim before Registry.write(_) {
+    has_waited(pace.timeout + pace.gap()) and has_waited(wait_left)
+  } except [notify]
+
+  // A write has arrived by the time it's answered. Every later one comes a gap or more after that,
+  // and not during a wait that the answer asked for.
+  claim before Registry.write(_) {
+    after Registry.write(_) returned answer { has_waited(pace.owed_after(answer)) }
+  } except [notify]
+
+  // Each wait that the registry asks for is saved for later runs.
+  claim after Registry.write(_) returned :busy(asked) {
+    state.save_wait(asked else pace.window) called
+  } except [notify]
+
+  var held = copy planned.current, steps_done: Size = 0
+
+  // The last write of an earlier run may only just have been sent.
+  first_pause = max(pace.timeout + pace.gap(), wait_left)
+  var pause = first_pause
+  if not planned.steps.is_empty() { notify(1, :waiting(pause)) }
+
   with WriteLimit =
       rate_limit.Limiter.new(rate_limit.WindowLimit { n: 1, per: pace.gap() }, margin: 0s) {
-    // The last write of an earlier run may only just have been sent.
-    first_wait = max(pace.timeout + pace.gap(), wait_left)
-    WriteLimit.pause(first_wait)
-    if not planned.steps.is_empty() { notify(1, :waiting(first_wait)) }
-
-    for index, step in planned.steps {
-      invariant writes_done() == index and not has_failed_write()
-
-      make_step(step, held, pace, wait => notify(index + 1, :waiting(wait))) catch reason {
-        fail Stop { steps_done: index, reason }
+    while planned.steps.get(steps_done) is some(step) {
+      invariant writes_done() == steps_done <= planned.steps.size and not has_failed_write()
+      invariant pause == first_pause or has_waited(first_pause)
+      invariant after Registry.write(_) returned answer {
+        pace.owed_after(answer) <= pause or has_waited(pace.owed_after(answer))
       }
 
-      step.apply(edit held)
-      notify(index + 1, :done(step))
+      outcome = try_step(step, held, pause) catch reason { fail Stop { steps_done, reason } }
+      match outcome {
+        :made => {
+          step.apply(edit held)
+          steps_done += 1
+          pause = pace.gap()
+          notify(steps_done, :done(step))
+        }
+        :put_off(asked) => {
+          wait = asked else pace.window
+          state.save_wait(wait)
+          pause = max(wait, pace.gap())
+          notify(steps_done + 1, :waiting(wait))
+        }
+      }
     }
   }
 
-  confirm_holds(held) catch reason { fail Stop { steps_done: planned.steps.size, reason } }
+  confirm_holds(held) catch reason { fail Stop { steps_done, reason } }
 }
 
-spec fn writes_done() -> Int {
-  Registry.write.calls.count(call => call.result is some(:done))
+type Outcome = made | put_off(Duration?)
+
+// Sends the step once, after the pause, or fails with a Reason.
+fn try_step(step: Step, held: [Roa], pause: Duration) -> Outcome {
+  take_turn_after(pause)
+  confirm_holds(held)
+  if tasks.is_canceled() { fail Reason.canceled }
+
+  // A cancel waits for the answer, which says whether the step was made and may ask for a wait.
+  match tasks.uncanceled(forever, () => Registry.write(step)) {
+    :done => :made
+    :busy(asked) => :put_off(asked)
+    :rejected(why) => fail Reason.rejected(why)
+    :in_doubt(why) => fail Reason.in_doubt(why)
+    :timed_out | :canceled | :malformed => fail Reason.in_doubt("the call was interrupted")
+  }
 }
 
-spec fn has_failed_write() -> Bool {
-  any Registry.write(_) returned answer { answer is not :done | :busy(_) }
-}
+// The clock has the last word, so that the limit doesn't rest on how the limiter rounds or wakes.
+fn take_turn_after(pause: Duration) {
+  claim if succeeds { has_waited(pause) }
 
-// Sends the step until the registry stops asking for a wait.
-fn make_step(step: Step, held: [Roa], pace: Pace, on_wait: fn(Duration)) {
+  start = Clock.monotonic()
   loop {
+    left = pause - (Clock.monotonic() - start)
+    if left <= 0s { return }
+    WriteLimit.pause(left)
     rate_limit.wait_for_turn(WriteLimit) catch _ { fail Reason.canceled }
-    confirm_holds(held)
-    if tasks.is_canceled() { fail Reason.canceled }
-
-    // A cancel waits for the answer, which says whether the step was made and may ask for a wait.
-    answer = tasks.uncanceled(forever, () => Registry.write(step))
-
-    // The registry counted the write when it arrived, which may have been just before its answer.
-    WriteLimit.pause(pace.gap())
-
-    match answer {
-      :done => return
-      :busy(asked) => {
-        wait = asked else pace.window
-        WriteLimit.pause(wait)
-        state.save_wait(wait)
-        on_wait(wait)
-      }
-      :rejected(why) => fail Reason.rejected(why)
-      :in_doubt(why) => fail Reason.in_doubt(why)
-      :timed_out | :canceled | :malformed => fail Reason.in_doubt("the call was interrupted")
-    }
   }
 }
 

@@ -1,0 +1,54 @@
+// The terms that a push's claims use, and the lemmas behind them.
+part of push
+
+// ## What a push promises
+
+spec fn writes_done() -> Int {
+  Registry.write.calls.count(call => call.result is some(:done))
+}
+
+spec fn has_failed_write() -> Bool {
+  any Registry.write(_) returned answer { answer is not :done | :busy(_) }
+}
+
+// Two readings of the clock were at least this far apart.
+spec fn has_waited(wait: Duration) -> Bool {
+  any Clock.monotonic() returned start {
+    any Clock.monotonic() returned end { end - start >= wait }
+  }
+}
+
+spec fn Pace.owed_after(self, answer: Registry.write) -> Duration {
+  if answer is :busy(asked) { max(@gap(), asked else @window) } else { @gap() }
+}
+
+// ## Why a gap is enough
+
+spec fn Pace.is_spaced_out(self, arrivals: [MonotonicTime]) -> Bool {
+  every i in 1..arrivals.size { arrivals[i] - arrivals[i - 1] >= @gap() }
+}
+
+spec fn Pace.count_in_window(self, arrivals: [MonotonicTime], start: MonotonicTime) -> Int {
+  arrivals.count(at => 0s <= at - start <= @window)
+}
+
+// Writes that arrive a gap or more apart never exceed the limit, wherever a window begins.
+pub proof fn gaps_keep_the_limit(pace: Pace, arrivals: [MonotonicTime], start: MonotonicTime) {
+  require pace.is_spaced_out(arrivals)
+  claim pace.count_in_window(arrivals, start) <= pace.writes
+
+  gaps_fill_the_window(pace, arrivals, start)
+}
+
+proof fn gaps_fill_the_window(pace: Pace, arrivals: [MonotonicTime], start: MonotonicTime) {
+  require pace.is_spaced_out(arrivals)
+
+  spec count = pace.count_in_window(arrivals, start)
+  claim if count > 0 and arrivals.last() is some(latest) {
+    (count - 1) * pace.gap().micros() <= min(latest - start, pace.window).micros()
+  }
+
+  if arrivals.size > 0 {
+    gaps_fill_the_window(pace, arrivals[..arrivals.size - 1], start)
+  }
+}
