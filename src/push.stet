@@ -50,6 +50,14 @@ pub fn run(planned: Plan, pace: Pace, wait_left: Duration, notify: fn(Int, Progr
   claim if succeeds { writes_done() == planned.steps.size } except [notify]
   claim if fails Stop(stop) { writes_done() == stop.steps_done } except [notify]
 
+  // Before each write and after the last, the registry was seen to hold what the plan supposes.
+  claim before Registry.write(_) { was_seen_after(planned, writes_done()) } except [notify]
+  claim if succeeds { was_seen_after(planned, planned.steps.size) } except [notify]
+
+  // That reading is fresh, since no write or pause has come after it.
+  claim before Registry.write(_) { is_listing_fresh() } except [notify]
+  claim if succeeds { is_listing_fresh() } except [notify]
+
   // The first write waits for the last of an earlier run to arrive, and then for a gap.
   claim before Registry.write(_) {
     has_waited(pace.timeout + pace.gap()) and has_waited(wait_left)
@@ -77,6 +85,7 @@ pub fn run(planned: Plan, pace: Pace, wait_left: Duration, notify: fn(Int, Progr
       rate_limit.Limiter.new(rate_limit.WindowLimit { n: 1, per: pace.gap() }, margin: 0s) {
     while planned.steps.get(steps_done) is some(step) {
       invariant writes_done() == steps_done <= planned.steps.size and not has_failed_write()
+      invariant held == plan.held_after(planned.current, planned.steps[..steps_done])
       invariant pause == first_pause or has_waited(first_pause)
       invariant after Registry.write(_) returned answer {
         pace.owed_after(answer) <= pause or has_waited(pace.owed_after(answer))
@@ -137,6 +146,8 @@ fn take_turn_after(pause: Duration) {
 // A step is only known to be safe from the state that the plan supposes. A push can take hours, so
 // someone else may have changed that, and a write that was acknowledged may not have been made.
 fn confirm_holds(expected: [Roa]) {
+  claim if succeeds { was_seen_to_hold(expected) }
+
   listed = registry.read_roas() catch e {
     fail if tasks.is_canceled() { Reason.canceled } else { Reason.unreadable(e.why) }
   }

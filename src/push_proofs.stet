@@ -11,6 +11,22 @@ spec fn has_failed_write() -> Bool {
   any Registry.write(_) returned answer { answer is not :done | :busy(_) }
 }
 
+// The latest listing had exactly these.
+spec fn was_seen_to_hold(expected: [Roa]) -> Bool {
+  last Registry.list() returned :listed(listed)
+    and every x: Roa { listed.has(x) == expected.has(x) }
+}
+
+spec fn was_seen_after(planned: Plan, steps_done: Int) -> Bool {
+  0 <= steps_done <= planned.steps.size
+    and was_seen_to_hold(plan.held_after(planned.current, planned.steps[..steps_done]))
+}
+
+spec fn is_listing_fresh() -> Bool {
+  (after Registry.write(_) returned _ { Registry.list called })
+    and after take_turn_after(_) returned _ { Registry.list called }
+}
+
 // Two readings of the clock were at least this far apart.
 spec fn has_waited(wait: Duration) -> Bool {
   any Clock.monotonic() returned start {
