@@ -23,6 +23,9 @@ pub fn make(current: [Roa], target: [Roa], routes: [Route]) -> Plan {
     result.current == current and leads_to(current, result.steps, target)
   }
 
+  // It makes each change that's needed, once, and no other.
+  claim if succeeds { is_exact(current, result.steps, target) }
+
   claim if succeeds {
     every route in routes { is_never_dropped(current, result.steps, route) }
   }
@@ -60,6 +63,7 @@ pub fn make(current: [Roa], target: [Roa], routes: [Route]) -> Plan {
   removals = backward.order.reversed().map(removed => Step.remove(removed))
   steps = additions + removals
   proof halves_are_safe(current, target, forward.order, backward.order, steps)
+  proof halves_are_exact(current, target, forward.order, backward.order, steps)
   Plan { current: copy current, steps }
 }
 

@@ -20,6 +20,18 @@ spec fn leads_to(current: [Roa], steps: [Step], target: [Roa]) -> Bool {
   every x: Roa { held_after(current, steps).has(x) == target.has(x) }
 }
 
+spec fn is_exact(current: [Roa], steps: [Step], target: [Roa]) -> Bool {
+  steps.all_distinct(step => step)
+    and every step: Step { steps.has(step) == is_needed(current, step, target) }
+}
+
+spec fn is_needed(current: [Roa], step: Step, target: [Roa]) -> Bool {
+  match step {
+    :add(added) => target.has(added) and not current.has(added)
+    :remove(removed) => current.has(removed) and not target.has(removed)
+  }
+}
+
 spec fn is_never_dropped(current: [Roa], steps: [Step], route: Route) -> Bool {
   state_under(current, route) == :invalid or every done in 0..=steps.size {
     state_under(held_after(current, steps[..done]), route) != :invalid
@@ -201,6 +213,23 @@ proof fn route_is_safe(
       )
     }
   }
+}
+
+// ## Why it's exact
+
+proof fn halves_are_exact(
+  current: [Roa],
+  target: [Roa],
+  forward: [Roa],
+  backward: [Roa],
+  steps: [Step],
+) {
+  require is_difference(forward, target, current), is_difference(backward, current, target)
+  require is_made_of(steps, forward, backward)
+  claim is_exact(current, steps, target)
+
+  prove every i in 0..forward.size { steps[i] == Step.add(forward[i]) }
+  prove every i in 0..backward.size { steps[steps.size - 1 - i] == Step.remove(backward[i]) }
 }
 
 // ## Why a refusal is right
