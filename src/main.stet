@@ -1,4 +1,6 @@
 // roa-publisher changes a set of route origin authorizations in an order that drops no route.
+part main_proofs
+
 import cli
 import io
 import sockets
@@ -9,6 +11,10 @@ import ./registry { Registry }
 import ./report
 import ./roa { Roa, Route }
 import ./state
+
+// Every write is made by push.run, for push_plan, so their claims cover them all.
+claim never uses Registry.write except [push.run]
+claim never uses push.run except [push_plan]
 
 // Changes route origin authorizations in an order that drops no announced route.
 data Options { command: Command }
@@ -45,12 +51,24 @@ data Failure { problem: Problem, message: Text }
 
 // Reads a file that has an entry on each line. A # begins a comment.
 fn read_list<T: Owned>(file: cli.File, parse: fn(Str) -> T fails roa.Mistake) -> List<T> {
+  claim if fails Failure(failure) { failure.problem == :bad_input }
+
+  // No line is left out, and nothing is made up.
+  claim if succeeds {
+    any io.read_text(path, _) returned text {
+      path == file.path() and is_parsed(result, text.trim_prefix("\u{feff}").lines(), parse)
+    }
+  }
+
   text = io.read_text(file.path()) catch e {
     fail Failure { problem: :bad_input, message: e.unquoted() }
   }
 
   var entries = List<T>()
-  for index, line in text.trim_prefix("\u{feff}").lines() {
+  lines = text.trim_prefix("\u{feff}").lines()
+  for index, line in lines {
+    invariant is_parsed(entries, lines[..index], parse)
+
     (entry, _) = line.cut('#')
     if entry.is_blank() { continue }
     parsed = parse(entry) catch mistake {
@@ -63,10 +81,21 @@ fn read_list<T: Owned>(file: cli.File, parse: fn(Str) -> T fails roa.Mistake) ->
   entries
 }
 
-fn parse_allowed_drop(text: Str) -> Route {
-  Route.parse(text) catch mistake {
-    fail Failure { problem: :bad_input, message: "--allow-drop {text}: {mistake.message}" }
+fn routes_to_protect(announced: [Route], allow_drop: [Text]) -> List<Route> {
+  claim if succeeds { is_all_but_allowed(result, announced, allow_drop) }
+
+  var protected = copy announced
+  for index, text in allow_drop {
+    invariant is_all_but_allowed(protected, announced, allow_drop[..index])
+
+    allowed = Route.parse(text) catch mistake {
+      fail Failure { problem: :bad_input, message: "--allow-drop {text}: {mistake.message}" }
+    }
+
+    protected.retain(route => route != allowed)
   }
+
+  protected
 }
 
 fn connect(timeout: Duration) -> registry.Api {
@@ -74,6 +103,13 @@ fn connect(timeout: Duration) -> registry.Api {
 }
 
 fn read_current(inputs: Inputs) -> List<Roa> {
+  claim if succeeds {
+    match inputs.current {
+      some(file) => read_list<Roa>(file, _) returned result
+      none => registry.read_roas returned result
+    }
+  }
+
   if inputs.current is some(file) { return read_list(file, line => Roa.parse(line)) }
 
   with Registry = connect(inputs.timeout) {
@@ -84,16 +120,32 @@ fn read_current(inputs: Inputs) -> List<Roa> {
 }
 
 fn show_plan(inputs: Inputs) -> Plan {
+  // The planner gets the operator's own sets, and every announced route that may not be dropped.
+  claim before plan.make(current, target, routes) {
+    read_current(inputs) returned current
+      and read_list<Roa>(inputs.target, _) returned target
+      and any read_list<Route>(file, _) returned announced {
+        file == inputs.routes and is_all_but_allowed(routes, announced, inputs.allow_drop)
+      }
+  }
+
+  claim never fails Failure { problem: :in_doubt, .. }
+
+  // The result is the planner's, and it's printed with the states of all the announced routes.
+  claim if succeeds { last plan.make returned planned and planned == result }
+  claim if succeeds {
+    any read_list<Route>(file, _) returned announced {
+      file == inputs.routes
+        and io.printed() == report.describe_plan(result, Set.of(announced).keys())
+    }
+  }
+
   target = read_list(inputs.target, line => Roa.parse(line))
   routes = Set.of(read_list(inputs.routes, line => Route.parse(line))).keys()
-  may_drop = inputs.allow_drop.map(text => parse_allowed_drop(text))
+  protected = routes_to_protect(routes, inputs.allow_drop)
   current = read_current(inputs)
 
-  planned = plan.make(
-    current,
-    target,
-    routes.filter(route => not may_drop.has(route)),
-  ) catch refusal {
+  planned = plan.make(current, target, protected) catch refusal {
     fail Failure { problem: :refused, message: report.describe_refusal(refusal) }
   }
 
@@ -124,6 +176,25 @@ fn read_wait_left() -> Duration {
 }
 
 fn push_plan(inputs: Inputs, limit: Limit) {
+  // It pushes the plan that was shown, at the operator's pace and after any saved wait.
+  claim before push.run(planned, pace, wait_left, _) {
+    last show_plan(inputs) returned planned
+      and pace == push.Pace { writes: limit.limit, window: limit.window, timeout: inputs.timeout }
+      and last state.wait_left returned wait_left
+  }
+
+  claim before show_plan(_) { lock_out_other_pushes returned _ }
+  claim show_plan.calls.size <= 1 and push.run.calls.size <= 1
+
+  // The exit code is true to how the push ended.
+  claim succeeds == push.run returned _
+  claim if fails Failure(failure) and failure.problem is :refused | :bad_input {
+    push.run never called
+  }
+
+  claim (fails Failure { problem: :in_doubt, .. })
+    == push.run failed push.Stop { reason: :in_doubt(_), .. }
+
   api = connect(inputs.timeout)
   (_lock, planned, wait_left) = (
     lock_out_other_pushes(),

@@ -153,6 +153,16 @@ test "a prefix moves to another system once its old route may be dropped" {
   })
 }
 
+test "each --allow-drop lets off just its own route, however that's spelled" {
+  with_tool(() => {
+    write_file("target", "2001:db8::/32 AS9\n")
+    write_file("routes", "\u{feff}2001:db8::/32 AS1\n2001:db8::/32 AS2\n2001:db8::/48 AS1\n")
+    command = "{plan_command} --allow-drop '2001:0DB8:0::/32 AS1' --allow-drop '2001:db8::/32 AS2'"
+    expect run_command(command).stderr.contains("these routes:\n  2001:db8::/48 AS1\nIf a route")
+    expect run_command("{command} --allow-drop '2001:db8::/48 AS1'").exit_code == 0
+  })
+}
+
 test "a mistake in the input is reported with its place" {
   with_tool(() => {
     expect run_command("{plan_command} --allow-drop 10.0.0.0/8").exit_code == 2

@@ -16,7 +16,7 @@ pub spec fn held_after(current: [Roa], steps: [Step]) -> [Roa] {
   applied(held_after(current, steps[..steps.size - 1]), last)
 }
 
-spec fn leads_to(current: [Roa], steps: [Step], target: [Roa]) -> Bool {
+pub spec fn leads_to(current: [Roa], steps: [Step], target: [Roa]) -> Bool {
   every x: Roa { held_after(current, steps).has(x) == target.has(x) }
 }
 
@@ -32,7 +32,7 @@ spec fn is_needed(current: [Roa], step: Step, target: [Roa]) -> Bool {
   }
 }
 
-spec fn is_never_dropped(current: [Roa], steps: [Step], route: Route) -> Bool {
+pub spec fn is_never_dropped(current: [Roa], steps: [Step], route: Route) -> Bool {
   state_under(current, route) == :invalid or every done in 0..=steps.size {
     state_under(held_after(current, steps[..done]), route) != :invalid
   }

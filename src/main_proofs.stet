@@ -1,0 +1,24 @@
+// The terms that the command's claims use.
+part of main
+
+// `entries` has what `parse` makes of each line that's more than a comment, in order.
+spec fn is_parsed<T: Exact>(
+  entries: [T],
+  lines: [Str],
+  parse: fn(Str) -> T fails roa.Mistake,
+) -> Bool {
+  wanted = lines.filter(line => not line.cut('#').0.is_blank())
+  entries.size == wanted.size
+    and every i, line in wanted { parse(line.cut('#').0) returns entry and entry == entries[i] }
+}
+
+// `protected` has just the announced routes that --allow-drop doesn't name.
+spec fn is_all_but_allowed(protected: [Route], announced: [Route], allow_drop: [Text]) -> Bool {
+  every route: Route {
+    protected.has(route) == (announced.has(route) and not is_named(route, allow_drop))
+  }
+}
+
+spec fn is_named(route: Route, texts: [Text]) -> Bool {
+  any text in texts { Route.parse(text) returns named and named == route }
+}
