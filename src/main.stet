@@ -15,6 +15,7 @@ import ./state
 // Every write is made by push.run, for push_plan, so their claims cover them all.
 claim never uses Registry.write except [push.run]
 claim never uses push.run except [push_plan]
+claim never uses network except [registry.Api.list, registry.Api.write]
 
 // Changes route origin authorizations in an order that drops no announced route.
 data Options { command: Command }

@@ -5,7 +5,7 @@ import rate_limit
 import tasks
 import ./plan { Plan, Step }
 import ./registry { Registry }
-import ./roa { Roa }
+import ./roa { Roa, Route }
 import ./state
 
 pub type WriteCount = Int where 1 <= it <= 1_000_000_000
@@ -50,9 +50,19 @@ pub fn run(planned: Plan, pace: Pace, wait_left: Duration, notify: fn(Int, Progr
   claim if succeeds { writes_done() == planned.steps.size } except [notify]
   claim if fails Stop(stop) { writes_done() == stop.steps_done } except [notify]
 
+  // It only stops in doubt if that's what it says.
+  claim if fails Stop(stop) and stop.reason is not :in_doubt(_) {
+    every Registry.write(_) returned answer { answer is :done | :busy(_) | :rejected(_) }
+  } except [notify]
+
   // Before each write and after the last, the registry was seen to hold what the plan supposes.
   claim before Registry.write(_) { was_seen_after(planned, writes_done()) } except [notify]
   claim if succeeds { was_seen_after(planned, planned.steps.size) } except [notify]
+
+  // So a route that the plan protects isn't dropped when the write is made to what was just seen.
+  claim before Registry.write(step) {
+    last Registry.list() returned :listed(listed) and is_harmless(planned, listed, step)
+  } except [notify]
 
   // That reading is fresh, since no write or pause has come after it.
   claim before Registry.write(_) { is_listing_fresh() } except [notify]
@@ -91,6 +101,7 @@ pub fn run(planned: Plan, pace: Pace, wait_left: Duration, notify: fn(Int, Progr
         pace.owed_after(answer) <= pause or has_waited(pace.owed_after(answer))
       }
 
+      proof next_step_is_harmless(planned, steps_done)
       outcome = try_step(step, held, pause) catch reason { fail Stop { steps_done, reason } }
       match outcome {
         :made => {

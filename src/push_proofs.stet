@@ -13,13 +13,26 @@ spec fn has_failed_write() -> Bool {
 
 // The latest listing had exactly these.
 spec fn was_seen_to_hold(expected: [Roa]) -> Bool {
-  last Registry.list() returned :listed(listed)
-    and every x: Roa { listed.has(x) == expected.has(x) }
+  last Registry.list() returned :listed(listed) and is_same_set(listed, expected)
+}
+
+spec fn is_same_set(a: [Roa], b: [Roa]) -> Bool {
+  every x: Roa { a.has(x) == b.has(x) }
 }
 
 spec fn was_seen_after(planned: Plan, steps_done: Int) -> Bool {
   0 <= steps_done <= planned.steps.size
     and was_seen_to_hold(plan.held_after(planned.current, planned.steps[..steps_done]))
+}
+
+// Making the step to `held` drops no route that's accepted before the plan and all through it.
+spec fn is_harmless(planned: Plan, held: [Roa], step: Step) -> Bool {
+  every route: Route {
+    if roa.state_under(planned.current, route) != :invalid
+        and plan.is_never_dropped(planned.current, planned.steps, route) {
+      roa.state_under(plan.applied(held, step), route) != :invalid
+    }
+  }
 }
 
 spec fn is_listing_fresh() -> Bool {
@@ -36,6 +49,28 @@ spec fn has_waited(wait: Duration) -> Bool {
 
 spec fn Pace.owed_after(self, answer: Registry.write) -> Duration {
   if answer is :busy(asked) { max(@gap(), asked else @window) } else { @gap() }
+}
+
+// ## Why the plan's safety is the registry's
+
+proof fn next_step_is_harmless(planned: Plan, steps_done: Int) {
+  require 0 <= steps_done < planned.steps.size
+
+  spec supposed = plan.held_after(planned.current, planned.steps[..steps_done])
+  spec step = planned.steps[steps_done]
+  claim every listed: [Roa] {
+    if is_same_set(listed, supposed) { is_harmless(planned, listed, step) }
+  } by {
+    next = plan.held_after(planned.current, planned.steps[..steps_done + 1])
+    prove next == plan.applied(supposed, step)
+    same_sets_rate_alike(plan.applied(listed, step), next)
+  }
+}
+
+proof fn same_sets_rate_alike(a: [Roa], b: [Roa]) {
+  claim if is_same_set(a, b) {
+    every route: Route { roa.state_under(a, route) == roa.state_under(b, route) }
+  }
 }
 
 // ## Why a gap is enough

@@ -20,6 +20,10 @@ pub data Unreadable { why: Text }
 
 // Returns the authorizations that the registry holds, or fails with Unreadable.
 pub fn read_roas() -> List<Roa> {
+  claim if succeeds {
+    last Registry.list() returned :listed(roas) and roas == result
+  }
+
   match Registry.list() {
     :listed(roas) => roas
     :unavailable(why) => fail Unreadable { why }
@@ -42,6 +46,8 @@ fn Entry.to_roa(self) -> Roa? { Roa.checked(try prefix.parse(@prefix), @max_leng
 
 pub Api is Registry {
   fn list(self) -> Registry.list {
+    claim before web.Client.send(_, _, call) { call.method == "GET" }
+
     // The time limit is long so that a read waits as long as the registry asks, as a write does.
     retry = web.Retry { first_delay: 1s, time_limit: 24h }
     call = web.Request { max_body: system.no_limit }
@@ -67,6 +73,19 @@ pub Api is Registry {
   }
 
   fn write(self, step: Step) -> Registry.write {
+    // The limit counts requests, so a write is never more than one.
+    claim web.Http.send.calls.size <= 1
+    claim before web.Client.send(_, _, call) {
+      call.method == if step is :add(_) { "PUT" } else { "DELETE" }
+    }
+
+    // A write is only called done after a 2xx, and only called unmade if the reply shows that.
+    claim (result is :done)
+      == any web.Client.send returned :response(reply) { 200 <= reply.status <= 299 }
+    claim if result is :busy(_) | :rejected(_) {
+      every web.Client.send returned sent { sent.shows_not_done() }
+    }
+
     Roa { prefix: network, max_length, origin } = step.subject()
     method = match step {
       :add(_) => "PUT"
