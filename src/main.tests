@@ -286,6 +286,16 @@ test "of several pushes at once, only one writes" {
   })
 }
 
+test "a push that's under way keeps others out, but not a plan" {
+  with_tool(() => {
+    first = start_command(push_command)
+    wait(each(1s, 70s, 140s))
+    expect run_command(push_command).stderr == "roa-publisher: another push is running\n"
+    expect run_command("plan --target target --routes routes").exit_code == 0
+    expect first.wait_for_exit(1h) == 0 and Peers.writes.size == 4
+  })
+}
+
 test "a push needs a sensible limit" {
   with_tool(() => {
     options = each("", "--limit 0", "--limit 2 --window 0s", "--limit 2 --timeout 0s")
@@ -464,5 +474,37 @@ test "Ctrl-C during a read isn't blamed on the registry" {
 
     expect process.wait_for_exit(1s) == 3 and process.stderr().contains(message)
     expect Peers.writes.is_empty()
+  })
+}
+
+type Seconds = u8
+type ReplyKind = made | too_many | unavailable | forbidden | broken
+data ScriptedReply { kind: ReplyKind, retry_after: Seconds, delay_ms: u16 } where delay_ms < 29_000
+
+test "however pushes are interrupted, no write breaks the limit or comes during a wait" (
+  replies: [ScriptedReply; 5],
+  run_times: [Seconds; 4],
+) {
+  with_tool(() => {
+    Peers.script = replies.map(reply => FakeResponse {
+      ..asks_for_wait("{reply.retry_after}", [200, 429, 503, 403, 500][Int(reply.kind)]),
+      delay_ms: reply.delay_ms,
+    })
+
+    for run_time in run_times {
+      process = start_command(push_command)
+      wait(1s * run_time + 500ms)
+      if process.exit_code() is none { process.signal(:int) }
+      expect process.wait_for_exit(30s) is some(0 | 3 | 4)
+    }
+
+    for index, reply in replies {
+      if reply.kind != :made and Peers.writes.get(index + 1) is some(next) {
+        expect next - Peers.writes[index] >= 1ms * reply.delay_ms + 1s * reply.retry_after
+      }
+    }
+
+    Peers.script = []
+    expect run_command(push_command).exit_code == 0 and holds_target()
   })
 }

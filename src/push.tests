@@ -68,6 +68,13 @@ test "nothing is written after a write that fails" {
   expect Registry.write.calls.size == steps_done + 1
 }
 
+test "a write whose call breaks is in doubt" {
+  Registry.write.answer_next(:malformed)
+
+  expect push_from(current()) fails Stop { steps_done: 0, reason: :in_doubt(_) }
+  expect Registry.write.calls.size == 1
+}
+
 test "a busy registry gets the same write again, after its wait" {
   Registry.answers = [:done, :busy(48h), :busy(none), :busy(0s)]
   push_from(current())
