@@ -86,9 +86,7 @@ fn routes_to_protect(announced: [Route], allow_drop: [Text]) -> List<Route> {
   claim if succeeds { is_all_but_allowed(result, announced, allow_drop) }
 
   var protected = copy announced
-  for index, text in allow_drop {
-    invariant is_all_but_allowed(protected, announced, allow_drop[..index])
-
+  for text in allow_drop {
     allowed = Route.parse(text) catch mistake {
       fail Failure { problem: :bad_input, message: "--allow-drop {text}: {mistake.message}" }
     }

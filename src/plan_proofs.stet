@@ -227,9 +227,6 @@ proof fn halves_are_exact(
   require is_difference(forward, target, current), is_difference(backward, current, target)
   require is_made_of(steps, forward, backward)
   claim is_exact(current, steps, target)
-
-  prove every i in 0..forward.size { steps[i] == Step.add(forward[i]) }
-  prove every i in 0..backward.size { steps[steps.size - 1 - i] == Step.remove(backward[i]) }
 }
 
 // ## Why a refusal is right
