@@ -67,20 +67,41 @@ The registry gets the token as a bearer token, and has this API. The address is 
 
 ## What's proved
 
+Of a plan:
+
 - One prefix contains another exactly when they're of the same family, it's no longer, and their
   bits agree up to its length. A route is rated valid, invalid or unknown exactly as SPEC.md says.
-- At every step of a plan, a route that's valid before and after is valid, whether or not it's on
-  the list. No route that the planner is asked to protect becomes invalid.
-- A plan ends at exactly the target set, and the states worked out for each step are the true ones.
+- The planner is asked to protect every route in the routes file but those that `--allow-drop` names.
+  No line of a file is skipped, unless it's blank or a comment. Parsing a line is only tested.
+- No protected route that's accepted now becomes invalid at any step. A route that's valid before
+  and after is valid at every step, whether or not it's on the list.
+- A plan adds what only the target has and removes what only the current set has, once each, and has
+  no other step. The states worked out for each step are the true ones.
 - When a plan is refused, every order of the changes would drop one of the routes that it names.
+
+Of a push:
+
+- It pushes the plan that it printed, and writes nothing if that was refused or couldn't be printed.
+  `plan` writes nothing. The printed wording is only tested.
 - Each write is the plan's first step that isn't done, and none follows a write that failed. A push
-  succeeds only if every step was acknowledged. `plan` makes no such writes.
+  succeeds only if every step was acknowledged, and one that stops counts its steps truly.
+- Before each write, and after any pause for it, the registry was read and held just what the plan
+  supposes, so making that write to what was read drops no protected route. A push succeeds only if
+  a last reading showed the target set. Someone else can still make a change between a reading and
+  the write, which the next reading then shows.
+- Within a run, the clock shows a whole gap between each write's answer and the next write, or the
+  wait that a 429 or 503 asked for if that's longer. Writes that arrive a gap apart never exceed
+  `--limit` in any `--window`. The first write waits for `--timeout` and a gap, or for what was found
+  to be left of a saved wait if that's longer. Saving and finding that wait are only tested.
+- A write is at most one HTTP request, a PUT to add or a DELETE to remove, and it's acknowledged only
+  by a 2xx. Every other request is a GET.
 
 ## What's only tested
 
-- That writes keep the limit and the registry's waits. The gap is proved long enough, but waiting
-  for it is tested, with late writes, failures, kills and runs that follow or overlap each other.
-- Reading the files, applying `--allow-drop`, printing the plan, and that it has no needless step.
-- The HTTP requests, what each answer is taken to mean, and noticing someone else's change.
+- That the limit and the registry's waits hold from one run to the next, with late writes, failures,
+  kills, a power cut and runs that overlap. NOTES.md has what that assumes.
+- That a read waits when it's asked to, and that a push ends, and is no slower than its limit.
+- Stopping at a signal, the lock, the messages and the exit codes.
+- The requests' paths, reading the registry's list and Retry-After, and which errors mean a wait.
 
 Planning takes time in proportion to routes times authorizations: about 4 seconds for 20,000 of each.

@@ -185,7 +185,7 @@ fn push_plan(inputs: Inputs, limit: Limit) {
   claim before show_plan(_) { lock_out_other_pushes returned _ }
   claim show_plan.calls.size <= 1 and push.run.calls.size <= 1
 
-  // The exit code is true to how the push ended.
+  // The Problem, which picks the exit code, is true to how the push ended.
   claim succeeds == push.run returned _
   claim if fails Failure(failure) and failure.problem is :refused | :bad_input {
     push.run never called

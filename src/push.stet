@@ -50,7 +50,7 @@ pub fn run(planned: Plan, pace: Pace, wait_left: Duration, notify: fn(Int, Progr
   claim if succeeds { writes_done() == planned.steps.size } except [notify]
   claim if fails Stop(stop) { writes_done() == stop.steps_done } except [notify]
 
-  // It only stops in doubt if that's what it says.
+  // If a write may or may not have been made, the Stop says so.
   claim if fails Stop(stop) and stop.reason is not :in_doubt(_) {
     every Registry.write(_) returned answer { answer is :done | :busy(_) | :rejected(_) }
   } except [notify]
