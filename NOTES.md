@@ -43,6 +43,8 @@
   and that nobody else uses the same allowance.
 - A later push can't keep a wait whose answer was lost, or that came just as the tool was killed.
   Setting the clock forward between two runs shortens a saved wait.
+- A write that an earlier run left in doubt may land after the next push has shown its plan. That
+  counts as someone else's change, so the push stops with 3 before it writes, and has to be run again.
 - A user can run one push at a time, and a second exits with 3. The lock is in
   `$XDG_STATE_HOME/roa-publisher`, or else in `~/.local/state/roa-publisher`.
 - The plan goes to standard output, and progress to standard error. If the plan can't be shown,

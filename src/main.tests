@@ -270,10 +270,38 @@ test "a write whose answer doesn't come is reported as in doubt" {
   })
 }
 
-test "whatever fails, no route is harmed, the limit holds and the next push finishes" {
+// Pushes at once, and expects that to finish. But if an earlier run's write lands after the plan is
+// shown, that plan is out of date, so the push has to stop without writing and the next one
+// finishes. Returns whether that happened.
+fn finish_despite_late_write() -> Bool {
+  process = start_command(push_command)
+  expect becomes_true(1s, () => process.stdout().contains("Routes"))
+  (planned_from, has_steps) = (copy Peers.held, process.stdout().contains("\n  1: "))
+  wait(30s)  // Any late write has landed by now, and the push's own come later.
+  (is_outdated, writes) = (has_steps and Peers.held != planned_from, Peers.writes.size)
+
+  if is_outdated {
+    expect process.wait_for_exit(1h) == 3 and Peers.writes.size == writes
+    expect run_command(push_command).exit_code == 0
+  } else {
+    expect process.wait_for_exit(1h) == 0
+  }
+
+  expect holds_target()
+  is_outdated
+}
+
+test "whatever fails, no route is harmed, the limit holds and the push can be finished" {
   with_tool(() => {
     _ = simulate(() => (run_command(push_command), run_command(push_command)))
-    expect run_command(push_command).exit_code == 0 and holds_target()
+    _ = finish_despite_late_write()
+  })
+}
+
+test "a killed push's write that lands late stops the next push before it writes" {
+  with_tool(() => {
+    _ = simulate(replay: "crash_before_work(peer_call, 5)", () => run_command(push_command))
+    expect finish_despite_late_write()
   })
 }
 
