@@ -177,6 +177,17 @@ test "a mistake in the input is reported with its place" {
   })
 }
 
+test "a file whose lines end with CR alone isn't taken for one long comment" {
+  with_tool(() => {
+    file = each("current", "target", "routes")
+    write_file(file, "# Ours\r198.51.100.0/24 AS64500\r")
+    expect run_command(plan_command) == CommandResult {
+      exit_code: 2,
+      stderr: "roa-publisher: {file}:1: a line has to end with LF or CR LF\n",
+    }
+  })
+}
+
 test "plan asks the registry for the current set, and writes nothing" {
   with_tool(() => {
     expect run_command("plan --target target --routes routes")
