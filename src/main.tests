@@ -188,6 +188,43 @@ test "a file whose lines end with CR alone isn't taken for one long comment" {
   })
 }
 
+// Everything that Unicode counts as the end of a line.
+table LineEnd         | text: Str {
+  lf                  | "\n"
+  cr_lf               | "\r\n"
+  cr                  | "\r"
+  vertical_tab        | "\u{b}"
+  form_feed           | "\u{c}"
+  next_line           | "\u{85}"
+  line_separator      | "\u{2028}"
+  paragraph_separator | "\u{2029}"
+}
+
+data DrawnLine { has_entry: Bool, has_comment: Bool, end: LineEnd }
+
+test "however its lines end, a file is read in full or not at all" (lines: [DrawnLine; 3]) {
+  var text = "", shown = ""
+  for index, line in lines {
+    if line.has_entry {
+      text.add("{index}.0.0.0/8 AS1")
+      shown.add("  {index}.0.0.0/8 AS1: valid at 0\n")
+    }
+
+    if line.has_comment { text.add(" # Zürich") }
+    text.add(line.end.text)
+  }
+
+  with_tool(() => {
+    write_file("drawn", text)
+    run = run_command("plan --current drawn --target drawn --routes drawn")
+    if run.exit_code == 0 {
+      expect (run.stdout.cut_text("at each step:\n").1 else "") == shown
+    } else {
+      expect run.exit_code == 2 and lines.any(line => line.end is not :lf | :cr_lf)
+    }
+  })
+}
+
 test "plan asks the registry for the current set, and writes nothing" {
   with_tool(() => {
     expect run_command("plan --target target --routes routes")
