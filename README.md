@@ -8,8 +8,8 @@ Build it with `stet release -o out/roa-publisher`, and keep the files in out/ to
 
 ## Planning
 
-A file has one authorization or route on each line, and `#` begins a comment. In an authorization,
-`-28` is the maximum length, which is the prefix's own if it's left out.
+A file has one authorization or route on each line, and `#` begins a comment. Lines end with LF or
+CR LF. In an authorization, `-28` is the maximum length, which is the prefix's own if it's left out.
 
     printf '198.51.100.0/24-28 AS64500\n' > current.txt
     printf '198.51.100.0/24 AS64500\n2001:db8::/32 AS64500\n2001:db8:1::/48 AS64501\n' > target.txt

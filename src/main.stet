@@ -50,6 +50,9 @@ table Problem | exit_code: u8 {
 
 data Failure { problem: Problem, message: Text }
 
+// What Unicode counts as the end of a line, apart from LF and CR LF.
+const other_line_ends: [Str] = ["\r", "\u{b}", "\u{c}", "\u{85}", "\u{2028}", "\u{2029}"]
+
 // Reads a file that has an entry on each line. A # begins a comment.
 fn read_list<T: Owned>(file: cli.File, parse: fn(Str) -> T fails roa.Mistake) -> List<T> {
   claim if fails Failure(failure) { failure.problem == :bad_input }
@@ -70,16 +73,22 @@ fn read_list<T: Owned>(file: cli.File, parse: fn(Str) -> T fails roa.Mistake) ->
   for index, line in lines {
     invariant is_parsed(entries, lines[..index], parse)
 
-    (entry, _) = line.cut('#')
-    if entry.is_blank() { continue }
-    parsed = parse(entry) catch mistake {
-      fail Failure { problem: :bad_input, message: "{file.text()}:{index + 1}: {mistake.message}" }
+    // An editor may show several lines here, and a comment would hide all that come after it.
+    if other_line_ends.any(end => line.trim().contains(end)) {
+      fail mistake_at(file, index, "a line has to end with LF or CR LF")
     }
 
+    (entry, _) = line.cut('#')
+    if entry.is_blank() { continue }
+    parsed = parse(entry) catch mistake { fail mistake_at(file, index, mistake.message) }
     entries.push(parsed)
   }
 
   entries
+}
+
+fn mistake_at(file: cli.File, line_index: Size, why: Str) -> Failure {
+  Failure { problem: :bad_input, message: "{file.text()}:{line_index + 1}: {why}" }
 }
 
 fn routes_to_protect(announced: [Route], allow_drop: [Text]) -> List<Route> {
