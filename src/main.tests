@@ -225,6 +225,16 @@ test "however its lines end, a file is read in full or not at all" (lines: [Draw
   })
 }
 
+test "a second file for an option doesn't silently replace the first" {
+  with_tool(() => {
+    write_file("more", "")
+    option = each("--current", "--target", "--routes")
+    run = run_command("{each(plan_command, "{push_command} --current current")} {option} more")
+    expect run.exit_code == 2 and run.stdout == "" and Peers.writes.is_empty()
+    expect run.stderr.contains("{option} was given twice")
+  })
+}
+
 test "plan asks the registry for the current set, and writes nothing" {
   with_tool(() => {
     expect run_command("plan --target target --routes routes")
