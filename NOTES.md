@@ -30,6 +30,7 @@
 - A route may go from valid to unknown, since routers still accept it.
 - A route's origin can't be AS0. An authorization's can, and then it matches no route.
 - A prefix with bits set after its length is an error, and repeated lines count once.
+- Only `--allow-drop` may be given more than once. Repeating another option is an error.
 - The steps don't depend on the order of the input's lines.
 - An empty target file removes every authorization, and an empty routes file protects only by rule 1.
 - After a 429, or a 503 with Retry-After, the same write is sent again, however often that happens.

@@ -255,6 +255,9 @@ fn run(command: Command) -> u8 {
 }
 
 fn main() -> u8 {
-  options = cli.read<Options>("roa-publisher") catch e { return cli.report(e) }
+  options = cli.read<Options>("roa-publisher", reject_repeats: true) catch e {
+    return cli.report(e)
+  }
+
   run(options.command)
 }
