@@ -363,6 +363,20 @@ test "a killed push's write that lands late stops the next push before it writes
   })
 }
 
+test "a push that undoes a killed one doesn't succeed while that one's write is on its way" {
+  with_tool(() => {
+    original = copy Peers.held
+    _ = simulate(replay: "crash_before_work(peer_call, 3)", () => run_command(push_command))
+    write_file("target", current_file)
+    run = run_command(push_command)
+    wait(30s)
+
+    expect not run.stdout.contains("\n  1: ") and Peers.held != original
+    expect run.exit_code == 3 and run.stderr.contains("the registry holds 2001:db8:1::/48-48")
+    expect run_command(push_command).exit_code == 0 and Peers.held == original
+  })
+}
+
 test "of several pushes at once, only one writes" {
   with_tool(() => {
     runs = simulate(only: [], () => tasks.map_index(3, _ => run_command(push_command)))
