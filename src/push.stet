@@ -68,6 +68,9 @@ pub fn run(planned: Plan, pace: Pace, wait_left: Duration, notify: fn(Int, Progr
   claim before Registry.write(_) { is_listing_fresh() } except [notify]
   claim if succeeds { is_listing_fresh() } except [notify]
 
+  // No reading is trusted while the last write of an earlier run could still be on its way.
+  claim before Registry.list() { has_waited(pace.timeout) } except [notify]
+
   // The first write waits for the last of an earlier run to arrive, and then for a gap.
   claim before Registry.write(_) {
     has_waited(pace.timeout + pace.gap()) and has_waited(wait_left)
