@@ -39,9 +39,10 @@ With `REGISTRY_URL` and `REGISTRY_TOKEN` set, this shows the plan and then carri
     out/roa-publisher push --target target.txt --routes routes.txt --limit 5 --window 1m
 
 Writes are spaced evenly, here 12 seconds apart. The first also waits for `--timeout` (30s), in case
-an earlier run has just written. Before each write and after the last, the tool reads the registry,
-and stops unless it holds what the plan supposes. It also stops at the first write that fails. Every
-step is a safe place to stop, so to go on, push again without `--current`.
+an earlier run has just written, and so does a push that has no steps. Before each write and after
+the last, the tool reads the registry, and stops unless it holds what the plan supposes. It also
+stops at the first write that fails. Every step is a safe place to stop, so to go on, push again
+without `--current`.
 
 Ctrl-C, SIGTERM or SIGHUP stops a push with 3, once any write that's under way has its answer or has
 timed out. If the registry asked for a wait, the next push waits out the rest of it. Its end is saved

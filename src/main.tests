@@ -264,7 +264,10 @@ test "push shows the plan and makes it, and a second push has nothing to do" {
       """
     expect run_command(push_command) == CommandResult { stdout: shown_plan, stderr }
     expect holds_target()
-    expect run_command(push_command).exit_code == 0 and Peers.writes.size == 4
+
+    second = run_command(push_command)
+    expect second.exit_code == 0 and Peers.writes.size == 4
+    expect second.stderr.starts_with("There are no steps. Waiting 30s, ")
   })
 }
 

@@ -35,7 +35,10 @@ pub type Reason =
   | missing(Roa)
   | canceled
 
-pub type Progress = done(Step) | waiting(Duration)
+pub type Progress =
+  | done(Step)
+  | waiting(Duration)
+  | waiting_to_check(Duration)  // There's no step, and only the last reading is left.
 
 port WriteLimit = rate_limit.Limiter
 
@@ -92,10 +95,16 @@ pub fn run(planned: Plan, pace: Pace, wait_left: Duration, notify: fn(Int, Progr
   // The last write of an earlier run may only just have been sent.
   first_pause = max(pace.timeout + pace.gap(), wait_left)
   var pause = first_pause
-  if not planned.steps.is_empty() { notify(1, :waiting(pause)) }
 
   with WriteLimit =
       rate_limit.Limiter.new(rate_limit.WindowLimit { n: 1, per: pace.gap() }, margin: 0s) {
+    if planned.steps.is_empty() {
+      notify(0, :waiting_to_check(pace.timeout))
+      take_turn_after(pace.timeout) catch reason { fail Stop { steps_done, reason } }
+    } else {
+      notify(1, :waiting(pause))
+    }
+
     while planned.steps.get(steps_done) is some(step) {
       invariant writes_done() == steps_done <= planned.steps.size and not has_failed_write()
       invariant held == plan.held_after(planned.current, planned.steps[..steps_done])

@@ -48,6 +48,7 @@ pub fn describe_progress(number: Int, total: Int, progress: Progress) -> Text {
   match progress {
     :done(step) => "Step {number} of {total} is done: {step}"
     :waiting(wait) => "Step {number} of {total} waits {wait} for the registry's limit."
+    :waiting_to_check(wait) => "There are no steps. Waiting {wait}, in case a write is on its way."
   }
 }
 
