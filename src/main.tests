@@ -467,6 +467,20 @@ test "a wait that a read was asked for holds the next push back, despite a short
   })
 }
 
+test "a wait that a plan was asked for holds back a push that's under way" {
+  with_tool(() => {
+    writes_made = each(0..4)
+    process = start_command(push_command)
+    wait(45s + 30s * writes_made)
+    start = Clock.monotonic()
+    Peers.read_error = asks_for_wait("600")
+    expect run_command("plan --target target --routes routes").exit_code == 0
+
+    expect process.wait_for_exit(1h) == 0 and holds_target()
+    expect 600s <= Peers.writes[writes_made] - start < 601s
+  })
+}
+
 test "a wait that's over doesn't delay a push" {
   with_tool(() => {
     Peers.script = [asks_for_wait("600")]
