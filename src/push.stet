@@ -85,6 +85,11 @@ pub fn run(planned: Plan, pace: Pace, wait_left: Duration, notify: fn(Int, Progr
     after Registry.write(_) returned answer { has_waited(pace.owed_after(answer)) }
   } except [notify]
 
+  // Whichever run saved a wait, and whenever, it's over. That was checked after the last reading.
+  claim before Registry.write(_) {
+    last state.wait_left returned 0s and after Registry.list() returned _ { state.wait_left called }
+  } except [notify]
+
   // Each wait that the registry asks for is saved for later runs.
   claim after Registry.write(_) returned :busy(asked) {
     state.save_wait(asked else pace.window) called
