@@ -178,9 +178,7 @@ fn lock_out_other_pushes() -> io.Lock {
 }
 
 fn read_wait_left() -> Duration {
-  state.wait_left() catch e {
-    fail Failure { problem: :bad_input, message: "can't tell whether a wait is owed: {e}" }
-  }
+  state.wait_left() catch e { fail Failure { problem: :bad_input, message: "{e}" } }
 }
 
 fn push_plan(inputs: Inputs, limit: Limit) {

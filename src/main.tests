@@ -513,6 +513,18 @@ test "nothing is written if the saved wait can't be read" {
   })
 }
 
+test "a push stops if the saved wait becomes unreadable" {
+  with_tool(() => {
+    process = start_command(push_command)
+    wait(75s)
+    write_file(wait_file, "soon")
+
+    expect process.wait_for_exit(1h) == 3 and Peers.writes.size == 1
+    expect process.stderr().contains("after 1 of 4 steps: can't tell whether a wait is owed: ")
+    expect process.stderr().contains(wait_file)
+  })
+}
+
 test "a wait that can't be saved is still kept, with a warning" {
   with_tool(() => {
     Peers.script = [asks_for_wait("600")]

@@ -31,6 +31,7 @@ pub type Reason =
   | rejected(Text)
   | in_doubt(Text)
   | unreadable(Text)
+  | unknown_wait(state.UnknownWait)
   | unexpected(Roa)  // The registry has this, and the plan supposes that it doesn't.
   | missing(Roa)
   | canceled
@@ -133,6 +134,10 @@ pub fn run(planned: Plan, pace: Pace, wait_left: Duration, notify: fn(Int, Progr
           pause = max(wait, pace.gap())
           notify(steps_done + 1, :waiting(wait))
         }
+        :held_back(wait) => {
+          pause = wait
+          notify(steps_done + 1, :waiting(wait))
+        }
       }
     }
   }
@@ -140,12 +145,20 @@ pub fn run(planned: Plan, pace: Pace, wait_left: Duration, notify: fn(Int, Progr
   confirm_holds(held) catch reason { fail Stop { steps_done, reason } }
 }
 
-type Outcome = made | put_off(Duration?)
+// `put_off` is the registry's answer to the write. After `held_back`, no write was sent.
+type Outcome = made | put_off(Duration?) | held_back(Duration)
 
-// Sends the step once, after the pause, or fails with a Reason.
+// Sends the step at most once, after the pause, or fails with a Reason.
 fn try_step(step: Step, held: [Roa], pause: Duration) -> Outcome {
   take_turn_after(pause)
   confirm_holds(held)
+
+  // Another run, such as a plan, may have been asked for a wait in the meantime.
+  wait_left = state.wait_left() catch e {
+    fail if tasks.is_canceled() { Reason.canceled } else { Reason.unknown_wait(e) }
+  }
+
+  if wait_left != 0s { return :held_back(wait_left) }
   if tasks.is_canceled() { fail Reason.canceled }
 
   // A cancel waits for the answer, which says whether the step was made and may ask for a wait.

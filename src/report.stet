@@ -58,6 +58,7 @@ pub fn describe_stop(stop: Stop, total: Int) -> Text {
     :rejected(why) => "step {next} wasn't made: {why}"
     :in_doubt(why) => "step {next} may or may not have been made: {why}"
     :unreadable(why) => "can't read the registry: {why}"
+    :unknown_wait(e) => "{e}"
     :unexpected(extra) => "the registry holds {extra}, which the plan didn't expect"
     :missing(gone) => "the registry lacks {gone}, which the plan expected"
     :canceled => "the push was interrupted"

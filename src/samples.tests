@@ -14,4 +14,5 @@ pub data NoWaitFile {}
 
 pub NoWaitFile is Waits {
   fn save(self, _wait: Duration) -> Waits.save { :over }
+  fn left(self) -> Waits.left { :known(0s) }
 }

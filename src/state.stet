@@ -14,22 +14,38 @@ pub fn folder() -> Path {
 
 fn wait_file() -> Path { "{folder()}/wait-until" }
 
-// Tells later runs not to write until `wait` has passed.
+// Tells every run not to write until `wait` has passed.
 pub fn save_wait(wait: Duration) {
   // A cancel mustn't stop this, since that's just when another run will need it.
   _ = tasks.uncanceled(forever, () => Waits.save(wait))
 }
 
+pub data UnknownWait { why: Text }
+
+pub UnknownWait is Shown {
+  fn text(self) -> Text { "can't tell whether a wait is owed: {@why}" }
+}
+
+// Returns what's left of the waits that were saved, or fails with UnknownWait.
+pub fn wait_left() -> Duration {
+  match Waits.left() {
+    :known(left) => left
+    :unknown(why) => fail UnknownWait { why }
+    :timed_out | :canceled | :malformed => fail UnknownWait { why: "the call was interrupted" }
+  }
+}
+
 pub port Waits {
   save(wait: Duration) within forever -> over
+  left() within forever -> known(Duration) | unknown(Text)
 }
 
 default Waits = WaitFile {}
 
 type WaitFile {}
 
-// If the file can't be saved, the run goes on. It still keeps the wait, which a rerun wouldn't.
 WaitFile is Waits {
+  // If the file can't be saved, the run goes on. It still keeps the wait, which a rerun wouldn't.
   fn save(self, wait: Duration) -> Waits.save {
     end = Clock.now() + wait
     io.update(wait_file(), saved => {
@@ -41,22 +57,25 @@ WaitFile is Waits {
 
     :over
   }
+
+  fn left(self) -> Waits.left {
+    end = read_end() catch e { return :unknown("{e}") }
+    :known(if end is some(at) { max(at - Clock.now(), 0s) } else { 0s })
+  }
 }
 
-pub data Damaged { file: Text }
+data Damaged { file: Text }
 
-pub Damaged is Shown {
+Damaged is Shown {
   fn text(self) -> Text {
     "{@file} doesn't hold a time, so remove it once any wait is over"
   }
 }
 
-// Returns what's left of the waits that were saved. It fails if that can't be known.
-pub fn wait_left() -> Duration {
+fn read_end() -> Moment? {
   file = wait_file()
-  saved = io.read(file) catch io.Error { reason: :missing, .. } { return 0s }
-  end = parse_end(saved) else fail Damaged { file: file.display() }
-  max(end - Clock.now(), 0s)
+  saved = io.read(file) catch io.Error { reason: :missing, .. } { return none }
+  parse_end(saved) else fail Damaged { file: file.display() }
 }
 
 fn parse_end(saved: [u8]) -> Moment? { time.parse(saved.trim()) }
