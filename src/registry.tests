@@ -95,6 +95,12 @@ test "a registry that asks for a wait is busy, for all of that wait" {
   expect answer_to(response_steps(5, 429, "")) == :busy(none)
 }
 
+test "a wait that's given as a date is kept though our clock is ahead of the registry's" {
+  head = "HTTP/1.1 429 Wait\r\ndate: Thu, 01 Jan 1970 00:00:00 GMT\r\n"
+    + "retry-after: Thu, 01 Jan 1970 00:01:30 GMT\r\ncontent-length: 0\r\n\r\n"
+  expect answer_to([test_peers.send(5, head)]) == :busy(90s)
+}
+
 test "a write that certainly wasn't made is told from one that may have been" {
   expect answer_to(response_steps(5, each(400, 401, 404, 409), "")) is :rejected(_)
   expect answer_to(response_steps(5, each(500, 502, 503), "")) is :in_doubt(_)
