@@ -2,6 +2,7 @@
 import client
 import fake_net
 import test_peers { response_steps, with_peers }
+import time
 import ./samples
 import ./state { Waits }
 
@@ -99,6 +100,54 @@ test "a wait that's given as a date is kept though our clock is ahead of the reg
   head = "HTTP/1.1 429 Wait\r\ndate: Thu, 01 Jan 1970 00:00:00 GMT\r\n"
     + "retry-after: Thu, 01 Jan 1970 00:01:30 GMT\r\ncontent-length: 0\r\n\r\n"
   expect answer_to([test_peers.send(5, head)]) == :busy(90s)
+}
+
+table ErrorStatus | code: Int {
+  too_many        | 429
+  unavailable     | 503
+  forbidden       | 403
+  broken          | 500
+}
+
+// An error that asks for a wait. The registry's clock is `ahead_seconds` ahead of ours.
+data WaitRequest { status: ErrorStatus, seconds: u8, is_date: Bool, ahead_seconds: i8 }
+
+fn WaitRequest.reply(self) -> List<test_peers.Step> {
+  now = Clock.now() + 1s * @ahead_seconds
+  wait = if @is_date { time.format_http(now + 1s * @seconds) } else { "{@seconds}" }
+  fields = "date: {time.format_http(now)}\r\nretry-after: {wait}\r\ncontent-length: 0\r\n"
+  [test_peers.send(5, "HTTP/1.1 {@status.code} Wait\r\n{fields}\r\n")]
+}
+
+// A date is rounded down to a second.
+fn WaitRequest.least(self) -> Duration {
+  1s * @seconds - if @is_date { 1s } else { 0s }
+}
+
+// It's all of the wait, and is longer by no more than our clock is behind.
+fn WaitRequest.is_met_by(self, wait: Duration) -> Bool {
+  @least() <= wait <= 1s * @seconds + max(1s * @ahead_seconds, 0s)
+}
+
+fn saved_wait() -> Duration {
+  [call] = Waits.save.calls else panic("one wait should have been saved")
+  call.args.wait
+}
+
+test "a write learns of all of a wait, however it's asked for" (asked: WaitRequest) {
+  match answer_to(asked.reply()) {
+    :busy(some(wait)) => expect asked.status is :too_many | :unavailable and asked.is_met_by(wait)
+    else => expect asked.status is :forbidden | :broken and asked.is_met_by(saved_wait())
+  }
+}
+
+test "a read saves and keeps all of a wait, however it's asked for" (asked: WaitRequest) {
+  start = Clock.monotonic()
+  answer = listing([asked.reply(), response_steps(5, 200, `{"roas": []}`)])
+
+  expect asked.is_met_by(saved_wait())
+  expect (answer is :listed(_)) == (asked.status is :too_many | :unavailable)
+  if answer is :listed(_) { expect Clock.monotonic() - start >= asked.least() }
 }
 
 test "a write that certainly wasn't made is told from one that may have been" {
