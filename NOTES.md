@@ -35,6 +35,8 @@
 - An empty target file removes every authorization, and an empty routes file protects only by rule 1.
 - After a 429, or a 503 with Retry-After, the same write is sent again, however often that happens.
   It waits for Retry-After, or for one window if there's none.
+- A Retry-After that's a date is counted from the response's Date, or from the tool's own clock if
+  that gives a longer wait or there's no Date.
 - The end of that wait, and of a Retry-After on any other error, even a read's, is saved as a date
   and time. No push writes before it, even one that's under way or is for another registry. If it
   can't be saved, the run warns and goes on. If it can't be read, a push exits with 2 at its start,

@@ -1,6 +1,8 @@
 // The registry's HTTP API, which README.md describes.
 import json { Json }
 import system
+import tasks
+import time
 import web
 import ./plan { Step }
 import ./prefix
@@ -51,9 +53,12 @@ pub Api is Registry {
     // The time limit is long so that a read waits as long as the registry asks, as a write does.
     retry = web.Retry { first_delay: 1s, time_limit: 24h }
     call = web.Request { max_body: system.no_limit }
+    var not_before = Clock.monotonic()
     sent = web.with_retries(call, retry, () => {
+      // with_retries reads a date by our clock alone, so its own wait may have been too short.
+      _ = tasks.sleep(max(not_before - Clock.monotonic(), 0s))
       attempt = @client.send("/roas", call)
-      save_any_wait(attempt)
+      if save_any_wait(attempt) is some(wait) { not_before = Clock.monotonic() + wait }
       attempt
     })
 
@@ -106,18 +111,24 @@ pub Api is Registry {
       if asks_for_wait and response.shows_not_done() { return :busy(wait) }
     }
 
-    save_any_wait(sent)
+    _ = save_any_wait(sent)
     if sent.shows_not_done() { :rejected(sent.describe()) } else { :in_doubt(sent.describe()) }
   }
 }
 
+// Retry-After may be a date by the registry's clock, which needn't agree with ours. So it's counted
+// from the response's own date, if that's earlier.
 fn wait_asked_by(response: web.Response) -> Duration? {
-  response.retry_after(Clock.now(), limit: forever)
+  now = Clock.now()
+  sent_at = time.parse_http(response.header("date") else "", now) else now
+  response.retry_after(min(sent_at, now), limit: forever)
 }
 
-// An error that ends this run may ask for a wait too, which the next run has to keep.
-fn save_any_wait(sent: web.SendResult) {
-  if sent is :response(response) and not response.ok() and wait_asked_by(response) is some(wait) {
-    state.save_wait(wait)
-  }
+// An error that ends this run may ask for a wait too, which the next run has to keep. Returns it.
+fn save_any_wait(sent: web.SendResult) -> Duration? {
+  :response(response) = sent else return none
+  if response.ok() { return none }
+  wait = try wait_asked_by(response)
+  state.save_wait(wait)
+  wait
 }
