@@ -102,6 +102,22 @@ test "a wait that's given as a date is kept though our clock is ahead of the reg
   expect answer_to([test_peers.send(5, head)]) == :busy(90s)
 }
 
+test "a write's wait is kept if its header comes a little after the status" {
+  expect answer_to([
+    test_peers.send(5, "HTTP/1.1 429 Wait\r\n"),
+    test_peers.send(300, "retry-after: 600\r\ncontent-length: 0\r\n\r\n"),
+  ]) == :busy(10m)
+}
+
+test "a read's wait is kept if the error's body is cut off" {
+  cut_off = [
+    test_peers.send(5, "HTTP/1.1 429 Wait\r\nretry-after: 600\r\ncontent-length: 9\r\n\r\nslow"),
+    test_peers.Step { action: :close },
+  ]
+  answer = listing([cut_off, response_steps(5, 200, `{"roas": []}`)])
+  expect Waits.save.calls.map(call => call.args.wait) == [10m] and answer == :listed([])
+}
+
 table ErrorStatus | code: Int {
   too_many        | 429
   unavailable     | 503
