@@ -125,14 +125,37 @@ table ErrorStatus | code: Int {
   broken          | 500
 }
 
-// An error that asks for a wait. The registry's clock is `ahead_seconds` ahead of ours.
-data WaitRequest { status: ErrorStatus, seconds: u8, is_date: Bool, ahead_seconds: i8 }
+type BodyEnd = whole | closed | reset | stalled
+type PauseMs = Int where 0 <= it <= 29_000
+
+// An error that asks for a wait. The registry's clock is `ahead_seconds` ahead of ours. The head
+// comes in two pieces, with a pause between them.
+data WaitRequest {
+  status: ErrorStatus,
+  seconds: u8,
+  is_date: Bool,
+  ahead_seconds: i8,
+  split_at: u8,
+  pause_ms: PauseMs,
+  body: BodyEnd,
+}
 
 fn WaitRequest.reply(self) -> List<test_peers.Step> {
   now = Clock.now() + 1s * @ahead_seconds
   wait = if @is_date { time.format_http(now + 1s * @seconds) } else { "{@seconds}" }
-  fields = "date: {time.format_http(now)}\r\nretry-after: {wait}\r\ncontent-length: 0\r\n"
-  [test_peers.send(5, "HTTP/1.1 {@status.code} Wait\r\n{fields}\r\n")]
+  fields = "date: {time.format_http(now)}\r\nretry-after: {wait}\r\ncontent-length: 9\r\n"
+  head = "HTTP/1.1 {@status.code} Wait\r\n{fields}\r\n"
+  at = Int(@split_at) % head.size
+
+  var steps: List<test_peers.Step> = [
+    test_peers.send(5, head[..at]),
+    test_peers.send(@pause_ms, head[at..] + if @body is :whole { "slow down" } else { "slow" }),
+  ]
+  if @body is :closed { steps.push(test_peers.Step { action: :close }) }
+
+  // A reset overtakes what's still on its way, so it's sent once the head has arrived.
+  if @body is :reset { steps.push(test_peers.Step { after_ms: 50, action: :reset }) }
+  steps
 }
 
 // A date is rounded down to a second.
