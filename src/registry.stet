@@ -52,7 +52,9 @@ pub Api is Registry {
 
     // The time limit is long so that a read waits as long as the registry asks, as a write does.
     retry = web.Retry { first_delay: 1s, time_limit: 24h }
-    call = web.Request { max_body: system.no_limit }
+
+    // With truncate_body, an error's Retry-After is seen even if its body breaks off.
+    call = web.Request { max_body: system.no_limit, truncate_body: true }
     var not_before = Clock.monotonic()
     sent = web.with_retries(call, retry, () => {
       // with_retries reads a date by our clock alone, so its own wait may have been too short.
@@ -98,9 +100,10 @@ pub Api is Registry {
     }
 
     // With status_only the client never sends it again by itself, which the limit wouldn't count.
+    // With truncate_body it waits for the headers, which may ask for a wait. The body isn't needed.
     sent = @client.send(
       "/roas/{origin}/{network.first_address()}/{network.length}/{max_length}",
-      web.Request { method, status_only: true },
+      web.Request { method, status_only: true, truncate_body: true, max_body: 0 },
     )
 
     if sent is :response(response) {

@@ -83,11 +83,22 @@ test "a malformed listing is never taken for a shorter one" {
   expect listing([response_steps(5, 200, body)]) is :unavailable(_)
 }
 
+test "a listing that's cut off is never taken for a whole one" {
+  head = "HTTP/1.1 200 OK\r\ncontent-length: 99\r\n\r\n"
+  cut_off = [test_peers.send(5, head + `{"roas": []}`), test_peers.Step { action: :close }]
+  expect listing([cut_off]) is :unavailable(_)
+}
+
 test "an addition is a PUT, and a removal is a DELETE" {
   expect writing(:add(Roa.parse("192.0.2.0/24-26 AS7")), response_steps(5, 201, ""))
     == Exchange { answer: :done, requests: ["PUT /roas/7/192.0.2.0/24/26"] }
   expect writing(:remove(Roa.parse("2001:db8::/32 AS7")), response_steps(5, 200, ""))
     == Exchange { answer: :done, requests: ["DELETE /roas/7/2001%3Adb8%3A%3A/32/32"] }
+}
+
+test "a write is done after a 2xx, even if the rest of the answer never comes" {
+  rest = each("", "content-length: 9\r\n\r\nokay")
+  expect answer_to([test_peers.send(5, "HTTP/1.1 200 OK\r\n{rest}")]) == :done
 }
 
 test "a registry that asks for a wait is busy, for all of that wait" {
