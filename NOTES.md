@@ -13,6 +13,16 @@
 3. **What is the registry's API?** The spec gives none, so README.md defines a small one. It
    supposes one change for each write, no quota on authorizations, and that two which differ only
    in maximum length can be held at once.
+4. **Should an empty file be refused?** An empty target removes every authorization, and an empty
+   routes file protects only by rule 1. A failed export looks just like that, and `push` doesn't ask
+   before it starts. The alternative is a flag that allows an empty file.
+5. **Should a long push read the routes again?** It reads them once, so a route that's first
+   announced during the push is protected only by rule 1.
+6. **Which answers ask for a wait?** A Retry-After on a 2xx is ignored, and so is a read's 429 that
+   has none. A registry that means "no more writes for now" by those would get one too soon.
+7. **Can several people or machines push?** The lock and the saved wait belong to one user on one
+   machine, for all registries. Pushes from two places can break the limit, and one's write can
+   fall between the other's reading and its write. Only the registry could prevent that.
 
 ## Rules that must always hold
 
@@ -32,7 +42,6 @@
 - A prefix with bits set after its length is an error, and repeated lines count once.
 - Only `--allow-drop` may be given more than once. Repeating another option is an error.
 - The steps don't depend on the order of the input's lines.
-- An empty target file removes every authorization, and an empty routes file protects only by rule 1.
 - After a 429, or a 503 with Retry-After, the same write is sent again, however often that happens.
   It waits for Retry-After, or for one window if there's none.
 - A Retry-After that's a date is counted from the response's Date, or from the tool's own clock if
@@ -42,11 +51,11 @@
   can't be saved, the run warns and goes on. If it can't be read, a push exits with 2 at its start,
   or stops with 3 later.
 - No other write is sent twice in a run. A read is tried up to four times, and doesn't count toward
-  the limit.
+  the limit. It waits for any Retry-After without a message, for up to 24 hours in all.
 - The limit is kept on the assumption that a write reaches the registry within `--timeout` or never,
   and that nobody else uses the same allowance.
 - A later push can't keep a wait whose answer was lost, or that came just as the tool was killed.
-  Setting the clock forward between two runs shortens a saved wait.
+  Setting the clock forward shortens a wait that another run saved.
 - A write that an earlier run left in doubt may land after the next push has shown its plan. That
   counts as someone else's change, so the push stops with 3 before it writes, and has to be run again.
 - A user can run one push at a time, and a second exits with 3. The lock is in

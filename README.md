@@ -45,9 +45,10 @@ stops at the first write that fails. Every step is a safe place to stop, so to g
 without `--current`.
 
 Ctrl-C, SIGTERM or SIGHUP stops a push with 3, once any write that's under way has its answer or has
-timed out. If the registry asked for a wait, the next push waits out the rest of it. Its end is saved
-in `wait-until`, in `$XDG_STATE_HOME/roa-publisher` or else `~/.local/state/roa-publisher`. Remove
-that file if the registry asked for too long by mistake.
+timed out. If the registry asks any run for a wait, even a `plan`, no push writes until it's over.
+Its end is saved in `wait-until`, in `$XDG_STATE_HOME/roa-publisher` or else
+`~/.local/state/roa-publisher`. If the registry asked for too long by mistake, stop the push, remove
+that file and push again.
 
 | Exit code | Meaning |
 |-|-|
@@ -73,12 +74,14 @@ Of a plan:
 - One prefix contains another exactly when they're of the same family, it's no longer, and their
   bits agree up to its length. A route is rated valid, invalid or unknown exactly as SPEC.md says.
 - The planner is asked to protect every route in the routes file but those that `--allow-drop` names.
-  No line of a file is skipped, unless it's blank or a comment. Parsing a line is only tested.
+  No line of a file is skipped, unless it's blank or a comment. Reading the command line, refusing
+  odd line ends and parsing a line are only tested.
 - No protected route that's accepted now becomes invalid at any step. A route that's valid before
   and after is valid at every step, whether or not it's on the list.
 - A plan adds what only the target has and removes what only the current set has, once each, and has
   no other step. The states worked out for each step are the true ones.
 - When a plan is refused, every order of the changes would drop one of the routes that it names.
+  It may name more routes than have to be dropped.
 
 Of a push:
 
@@ -92,8 +95,11 @@ Of a push:
   the write, which the next reading then shows.
 - Within a run, the clock shows a whole gap between each write's answer and the next write, or the
   wait that a 429 or 503 asked for if that's longer. Writes that arrive a gap apart never exceed
-  `--limit` in any `--window`. The first write waits for `--timeout` and a gap, or for what was found
-  to be left of a saved wait if that's longer. Saving and finding that wait are only tested.
+  `--limit` in any `--window`.
+- A push waits for `--timeout` before it checks the registry against its plan, even if it has no
+  steps, and for a gap more before its first write.
+- Just before each write, it looked for a saved wait and found none left. Saving and finding that
+  wait are only tested.
 - A write is at most one HTTP request, a PUT to add or a DELETE to remove, and it's acknowledged only
   by a 2xx. Every other request is a GET.
 
@@ -105,4 +111,4 @@ Of a push:
 - Stopping at a signal, the lock, the messages and the exit codes.
 - The requests' paths, reading the registry's list and Retry-After, and which errors mean a wait.
 
-Planning takes time in proportion to routes times authorizations: about 4 seconds for 20,000 of each.
+Planning takes time in proportion to routes times authorizations: 4 to 10 seconds for 20,000 of each.
