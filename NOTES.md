@@ -44,12 +44,12 @@
 - The steps don't depend on the order of the input's lines.
 - After a 429, or a 503 with Retry-After, the same write is sent again, however often that happens.
   It waits for Retry-After, or for one window if there's none.
-- A Retry-After that's a date is counted from the response's Date, or from the tool's own clock if
-  that gives a longer wait or there's no Date.
 - The end of that wait, and of a Retry-After on any other error, even a read's, is saved as a date
   and time. No push writes before it, even one that's under way or is for another registry. If it
   can't be saved, the run warns and goes on. If it can't be read, a push exits with 2 at its start,
   or stops with 3 later.
+- A Retry-After that's a date is counted from the response's Date, or from the tool's own clock if
+  that gives a longer wait or there's no Date.
 - No other write is sent twice in a run. A read is tried up to four times, and doesn't count toward
   the limit. It waits for any Retry-After without a message, for up to 24 hours in all.
 - The limit is kept on the assumption that a write reaches the registry within `--timeout` or never,
