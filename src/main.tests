@@ -249,6 +249,27 @@ test "plan asks the registry for the current set, and writes nothing" {
   })
 }
 
+// ## Files that have no entry
+
+test "a failed export of the target removes nothing" {
+  with_tool(() => {
+    write_file("target", "")
+    stderr = "roa-publisher: target has no entries. If that's intended, add --allow-empty-target.\n"
+    expect run_command(each(plan_command, push_command)) == CommandResult { exit_code: 2, stderr }
+    expect Peers.respond never called
+  })
+}
+
+test "a failed export of the routes doesn't let a live route be dropped" {
+  with_tool(() => {
+    write_file("target", "198.51.100.0/24 AS2\n")
+    write_file("routes", "# export failed\r\n\r\n  \r\n")
+    stderr = "roa-publisher: routes has no entries. If that's intended, add --allow-empty-routes.\n"
+    expect run_command(each(plan_command, push_command)) == CommandResult { exit_code: 2, stderr }
+    expect Peers.respond never called
+  })
+}
+
 // ## Pushing
 
 test "push shows the plan and makes it, and a second push has nothing to do" {
