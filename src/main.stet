@@ -29,6 +29,8 @@ data Inputs {
   target: cli.File,  // the authorizations to end up with
   routes: cli.File,  // the routes that are announced
   allow_drop: List<Text>,  // a route that may become invalid, as in "192.0.2.0/24 AS64500"
+  allow_empty_target: Bool,  // accept a target file with no entries, which removes everything
+  allow_empty_routes: Bool,  // accept a routes file with no entries
   timeout: push.Period = 30s,  // how long to wait for each of the registry's answers
 }
 
@@ -135,6 +137,13 @@ fn show_plan(inputs: Inputs) -> Plan {
       and any read_list<Route>(file, _) returned announced {
         file == inputs.routes and is_all_but_allowed(routes, announced, inputs.allow_drop)
       }
+  }
+
+  // A file with no entries may be a failed export. Unless the operator allowed that very file to be
+  // empty, the registry isn't asked and nothing is planned.
+  claim before read_current(_) { has_usable_files(inputs) }
+  claim before plan.make(_, target, _) {
+    has_usable_files(inputs) and (target.size > 0 or inputs.allow_empty_target)
   }
 
   claim never fails Failure { problem: :in_doubt, .. }

@@ -12,6 +12,16 @@ spec fn is_parsed<T: Exact>(
     and every i, line in wanted { parse(line.cut('#').0) returns entry and entry == entries[i] }
 }
 
+// The target and the routes have been read, and each has an entry or was allowed to have none.
+spec fn has_usable_files(inputs: Inputs) -> Bool {
+  (any read_list<Roa>(file, _) returned target {
+    file == inputs.target and (target.size > 0 or inputs.allow_empty_target)
+  })
+    and any read_list<Route>(file, _) returned routes {
+      file == inputs.routes and (routes.size > 0 or inputs.allow_empty_routes)
+    }
+}
+
 // `protected` has just the announced routes that --allow-drop doesn't name.
 spec fn is_all_but_allowed(protected: [Route], announced: [Route], allow_drop: [Text]) -> Bool {
   every route: Route {
