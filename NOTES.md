@@ -13,9 +13,6 @@
 3. **What is the registry's API?** The spec gives none, so README.md defines a small one. It
    supposes one change for each write, no quota on authorizations, and that two which differ only
    in maximum length can be held at once.
-4. **Should an empty file be refused?** An empty target removes every authorization, and an empty
-   routes file protects only by rule 1. A failed export looks just like that, and `push` doesn't ask
-   before it starts. The alternative is a flag that allows an empty file.
 5. **Should a long push read the routes again?** It reads them once, so a route that's first
    announced during the push is protected only by rule 1.
 6. **Which answers ask for a wait?** A Retry-After on a 2xx is ignored, and so is a read's 429 that
@@ -33,6 +30,8 @@
 5. Routes are rated as routers rate them: valid, invalid or unknown.
 6. Writes go out in the plan's order, and none follows one that failed.
 7. Writes never exceed the registry's limit in any window, or come during a wait that it asked for.
+8. A target or routes file with no entry leads to no plan and no write, unless I allowed that file to
+   be empty.
 
 ## Other rules
 
@@ -40,7 +39,9 @@
 - A route may go from valid to unknown, since routers still accept it.
 - A route's origin can't be AS0. An authorization's can, and then it matches no route.
 - A prefix with bits set after its length is an error, and repeated lines count once.
-- Only `--allow-drop` may be given more than once. Repeating another option is an error.
+- If both the target and the routes file are empty and neither may be, the message names the target.
+- Of the options that take a value, only `--allow-drop` may be given more than once, and repeating
+  another is an error. Repeating a flag changes nothing.
 - The steps don't depend on the order of the input's lines.
 - After a 429, or a 503 with Retry-After, the same write is sent again, however often that happens.
   It waits for Retry-After, or for one window if there's none.
@@ -58,8 +59,8 @@
   Setting the clock forward shortens a wait that another run saved.
 - A write that an earlier run left in doubt may land after the next push has shown its plan. That
   counts as someone else's change, so the push stops with 3 before it writes, and has to be run again.
-- A user can run one push at a time, and a second exits with 3. The lock is in
-  `$XDG_STATE_HOME/roa-publisher`, or else in `~/.local/state/roa-publisher`.
+- A user can run one push at a time, and a second exits with 3 before it reads its files. The lock
+  is in `$XDG_STATE_HOME/roa-publisher`, or else in `~/.local/state/roa-publisher`.
 - The plan goes to standard output, and progress to standard error. If the plan can't be shown,
   nothing is written.
 - Routers fetch authorizations some time after they're published. The tool orders the writes, and

@@ -32,6 +32,11 @@ That prints:
 Without `--current`, it asks the registry. To let a route become invalid, such as the old origin of
 a prefix that moves, add `--allow-drop '198.51.100.0/24 AS64500'`.
 
+A target or routes file with no entries looks like a failed export, so `plan` and `push` exit with 2
+before they ask the registry anything. If it's meant to be empty, add `--allow-empty-target` or
+`--allow-empty-routes`. An empty `--current` needs no flag. A file that was cut short can't be
+detected, so check that your export succeeded.
+
 ## Pushing
 
 With `REGISTRY_URL` and `REGISTRY_TOKEN` set, this shows the plan and then carries it out:
@@ -76,6 +81,8 @@ Of a plan:
 - The planner is asked to protect every route in the routes file but those that `--allow-drop` names.
   No line of a file is skipped, unless it's blank or a comment. Reading the command line, refusing
   odd line ends and parsing a line are only tested.
+- If the target or routes file has no entries, and its own flag wasn't given, the registry isn't
+  asked and no plan is made. That the flag lets it through is only tested.
 - No protected route that's accepted now becomes invalid at any step. A route that's valid before
   and after is valid at every step, whether or not it's on the list.
 - A plan adds what only the target has and removes what only the current set has, once each, and has

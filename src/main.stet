@@ -93,6 +93,11 @@ fn mistake_at(file: cli.File, line_index: Size, why: Str) -> Failure {
   Failure { problem: :bad_input, message: "{file.text()}:{line_index + 1}: {why}" }
 }
 
+fn no_entries_in(file: cli.File, flag: Str) -> Failure {
+  message = "{file.text()} has no entries. If that's intended, add {flag}."
+  Failure { problem: :bad_input, message }
+}
+
 fn routes_to_protect(announced: [Route], allow_drop: [Text]) -> List<Route> {
   claim if succeeds { is_all_but_allowed(result, announced, allow_drop) }
 
@@ -158,7 +163,15 @@ fn show_plan(inputs: Inputs) -> Plan {
   }
 
   target = read_list(inputs.target, line => Roa.parse(line))
+  if target.is_empty() and not inputs.allow_empty_target {
+    fail no_entries_in(inputs.target, "--allow-empty-target")
+  }
+
   routes = Set.of(read_list(inputs.routes, line => Route.parse(line))).keys()
+  if routes.is_empty() and not inputs.allow_empty_routes {
+    fail no_entries_in(inputs.routes, "--allow-empty-routes")
+  }
+
   protected = routes_to_protect(routes, inputs.allow_drop)
   current = read_current(inputs)
 

@@ -33,6 +33,7 @@ const shown_plan = """
 
 const plan_command = "plan --current current --target target --routes routes"
 const push_command = "push --target target --routes routes --limit 2"
+const allow_empty = "--allow-empty-target --allow-empty-routes"
 
 // It fails the test at any write that breaks its limit of two a minute, or that harms a route.
 // `script` has its responses to the first writes, where a 200 makes the change, and `read_error` is
@@ -111,10 +112,10 @@ test "plan shows each route's state at every step" {
   })
 }
 
-test "empty files make an empty plan" {
+test "empty files make an empty plan, if they're allowed" {
   with_tool(() => {
     write_file("empty", "")
-    expect run_command("plan --current empty --target empty --routes empty")
+    expect run_command("plan --current empty --target empty --routes empty {allow_empty}")
       == CommandResult { stdout: "Steps:\n  0: the current authorizations\nRoutes: none\n" }
   })
 }
@@ -216,7 +217,7 @@ test "however its lines end, a file is read in full or not at all" (lines: [Draw
 
   with_tool(() => {
     write_file("drawn", text)
-    run = run_command("plan --current drawn --target drawn --routes drawn")
+    run = run_command("plan --current drawn --target drawn --routes drawn {allow_empty}")
     if run.exit_code == 0 {
       expect (run.stdout.cut_text("at each step:\n").1 else "") == shown
     } else {
@@ -267,6 +268,101 @@ test "a failed export of the routes doesn't let a live route be dropped" {
     stderr = "roa-publisher: routes has no entries. If that's intended, add --allow-empty-routes.\n"
     expect run_command(each(plan_command, push_command)) == CommandResult { exit_code: 2, stderr }
     expect Peers.respond never called
+  })
+}
+
+test "each flag lets just its own file be empty, however that's written" {
+  with_tool(() => {
+    nothing = each("", "\u{feff}", " \t\n\r\n", "# 198.51.100.0/24 AS64500")
+    (is_target_empty, is_routes_empty) = (each(false, true), each(false, true))
+    if is_target_empty { write_file("target", nothing) }
+    if is_routes_empty { write_file("routes", nothing) }
+
+    flags = each("", "--allow-empty-target", "--allow-empty-routes", allow_empty)
+    run = run_command("plan --target target --routes routes {flags}")
+    is_refused = (is_target_empty and not flags.contains("target"))
+      or (is_routes_empty and not flags.contains("routes"))
+    if is_refused {
+      expect run.exit_code == 2 and run.stdout == "" and Peers.respond never called
+    } else {
+      expect run.exit_code == 0 and run.stderr == ""
+      if not is_target_empty and not is_routes_empty { expect run.stdout == shown_plan }
+    }
+  })
+}
+
+test "a flag for an empty file takes no value, and may be repeated" {
+  with_tool(() => {
+    flag = each("--allow-empty-target", "--allow-empty-routes")
+    run = run_command("{plan_command} {flag}{each("=false", "=true", " true")}")
+    expect run.exit_code == 2 and run.stdout == ""
+    expect run_command("{plan_command} {flag} {flag}") == CommandResult { stdout: shown_plan }
+  })
+}
+
+fn plan_for(current: Str, target: Str, routes: Str, flags: Str = "") -> CommandResult {
+  write_file("current", current)
+  write_file("target", target)
+  write_file("routes", routes)
+  run_command("{plan_command} {flags}")
+}
+
+test "an empty target that's allowed removes everything, if that drops no route" {
+  with_tool(() => {
+    one = "198.51.100.0/24 AS64500\n"
+    stdout = """
+      Steps:
+        0: the current authorizations
+        1: remove 198.51.100.0/24-24 AS64500
+      Routes, at each step:
+        198.51.100.0/24 AS64500: valid at 0, unknown at 1
+
+      """
+    expect plan_for(one, "# none left\n", one, "--allow-empty-target") == CommandResult { stdout }
+
+    two = "{one}198.51.100.0/24 AS64501\n"
+    run = plan_for(two, "", two, allow_empty)
+    expect run.exit_code == 1 and run.stdout == "" and run.stderr.contains("AS64501")
+
+    run_without_routes = plan_for(one, "", "", "--allow-empty-target")
+    expect run_without_routes.stderr.contains("--allow-empty-routes")
+  })
+}
+
+test "an empty routes file that's allowed makes a plan with no routes" {
+  with_tool(() => {
+    stdout = """
+      Steps:
+        0: the current authorizations
+        1: add 198.51.100.0/22-22 AS64500
+        2: remove 198.51.100.0/22-24 AS64500
+      Routes: none
+
+      """
+    (current, target) = ("198.51.100.0/22-24 AS64500\n", "198.51.100.0/22 AS64500\n")
+    expect plan_for(current, target, "", "--allow-empty-routes") == CommandResult { stdout }
+  })
+}
+
+test "an empty --current needs no flag" {
+  with_tool(() => {
+    one = "198.51.100.0/24 AS64500\n"
+    stdout = """
+      Steps:
+        0: the current authorizations
+        1: add 198.51.100.0/24-24 AS64500
+      Routes, at each step:
+        198.51.100.0/24 AS64500: unknown at 0, valid at 1
+
+      """
+    expect plan_for("", one, one) == CommandResult { stdout }
+  })
+}
+
+test "a push takes the flags too" {
+  with_tool(() => {
+    write_file("routes", "")
+    expect run_command("{push_command} --allow-empty-routes").exit_code == 0 and holds_target()
   })
 }
 
