@@ -571,6 +571,26 @@ test "a wait that comes with a failed write holds the next push back" {
   })
 }
 
+test "a wait that comes with a success is kept, and that step isn't sent again" {
+  with_tool(() => {
+    Peers.script = [asks_for_wait("600", 200)]
+    expect run_command(push_command).exit_code == 0 and holds_target() and Peers.writes.size == 4
+    expect 600s <= Peers.writes[1] - Peers.writes[0] < 601s
+  })
+}
+
+test "a wait that comes with the last step is left to the next push" {
+  with_tool(() => {
+    Peers.script = List.filled(3, FakeResponse {}) + [asks_for_wait("600", 200)]
+    expect run_command(push_command).exit_code == 0 and holds_target()
+    expect Clock.monotonic() - Peers.writes[3] < 1s
+
+    write_file("target", "{target_file}192.0.2.0/24 AS1\n")
+    expect run_command(push_command).exit_code == 0
+    expect 600s <= Peers.writes[4] - Peers.writes[3] < 601s
+  })
+}
+
 test "a wait that a read was asked for holds the next push back, despite a shorter one" {
   with_tool(() => {
     start = Clock.monotonic()
