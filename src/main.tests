@@ -765,7 +765,7 @@ test "however pushes are interrupted, no write breaks the limit or comes during 
     }
 
     for index, reply in replies {
-      if reply.kind != :made and Peers.writes.get(index + 1) is some(next) {
+      if Peers.writes.get(index + 1) is some(next) {
         expect next - Peers.writes[index] >= 1ms * reply.delay_ms + 1s * reply.retry_after
       }
     }

@@ -93,6 +93,12 @@ pub Api is Registry {
       every web.Client.send returned sent { sent.shows_not_done() }
     }
 
+    // Whatever the status, a wait that the reply asks for is passed on or saved.
+    claim after web.Client.send returned :response(reply) { wait_asked_by(reply) called }
+    claim after wait_asked_by(_) returned some(wait) {
+      result == :busy(wait) or state.save_wait(wait) called
+    }
+
     Roa { prefix: network, max_length, origin } = step.subject()
     method = match step {
       :add(_) => "PUT"
