@@ -15,8 +15,6 @@
    in maximum length can be held at once.
 5. **Should a long push read the routes again?** It reads them once, so a route that's first
    announced during the push is protected only by rule 1.
-6. **Which answers ask for a wait?** A Retry-After on a 2xx is ignored, and so is a read's 429 that
-   has none. A registry that means "no more writes for now" by those would get one too soon.
 7. **Can several people or machines push?** The lock and the saved wait belong to one user on one
    machine, for all registries. Pushes from two places can break the limit, and one's write can
    fall between the other's reading and its write. Only the registry could prevent that.
@@ -32,6 +30,7 @@
 7. Writes never exceed the registry's limit in any window, or come during a wait that it asked for.
 8. A target or routes file with no entry leads to no plan and no write, unless I allowed that file to
    be empty.
+9. No write comes during a wait that any write's answer asked for, in this run or a later one.
 
 ## Other rules
 
@@ -45,10 +44,13 @@
 - The steps don't depend on the order of the input's lines.
 - After a 429, or a 503 with Retry-After, the same write is sent again, however often that happens.
   It waits for Retry-After, or for one window if there's none.
-- The end of that wait, and of a Retry-After on any other error, even a read's, is saved as a date
-  and time. No push writes before it, even one that's under way or is for another registry. If it
-  can't be saved, the run warns and goes on. If it can't be read, a push exits with 2 at its start,
-  or stops with 3 later.
+- After a 2xx with Retry-After, the step is done, and the next write waits. After the last step, the
+  push saves the wait, checks the registry and ends without waiting it out.
+- The end of each of those waits, and of a Retry-After on any other error, even a read's, is saved
+  as a date and time. No push writes before it, even one that's under way or is for another
+  registry. If it can't be saved, the run warns and goes on. If it can't be read, a push exits with
+  2 at its start, or stops with 3 later.
+- Retry-After on a successful read is ignored, and a read's 429 without one is only retried.
 - A Retry-After that's a date is counted from the response's Date, or from the tool's own clock if
   that gives a longer wait or there's no Date.
 - No other write is sent twice in a run. A read is tried up to four times, and doesn't count toward

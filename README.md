@@ -101,8 +101,9 @@ Of a push:
   a last reading showed the target set. Someone else can still make a change between a reading and
   the write, which the next reading then shows.
 - Within a run, the clock shows a whole gap between each write's answer and the next write, or the
-  wait that a 429 or 503 asked for if that's longer. Writes that arrive a gap apart never exceed
-  `--limit` in any `--window`.
+  wait that the answer asked for if that's longer, even if it was a success. Writes that arrive a
+  gap apart never exceed `--limit` in any `--window`.
+- Whatever a write's status, any wait that's read from its answer is handed over to be saved.
 - A push waits for `--timeout` before it checks the registry against its plan, even if it has no
   steps, and for a gap more before its first write.
 - Just before each write, it looked for a saved wait and found none left. Saving and finding that

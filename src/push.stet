@@ -56,7 +56,7 @@ pub fn run(planned: Plan, pace: Pace, wait_left: Duration, notify: fn(Int, Progr
 
   // If a write may or may not have been made, the Stop says so.
   claim if fails Stop(stop) and stop.reason is not :in_doubt(_) {
-    every Registry.write(_) returned answer { answer is :done | :busy(_) | :rejected(_) }
+    every Registry.write(_) returned answer { answer is :done(_) | :busy(_) | :rejected(_) }
   } except [notify]
 
   // Before each write and after the last, the registry was seen to hold what the plan supposes.
@@ -96,6 +96,10 @@ pub fn run(planned: Plan, pace: Pace, wait_left: Duration, notify: fn(Int, Progr
     state.save_wait(asked else pace.window) called
   } except [notify]
 
+  claim after Registry.write(_) returned :done(some(wait)) { state.save_wait(wait) called } except [
+    notify,
+  ]
+
   var held = copy planned.current, steps_done: Size = 0
 
   // The last write of an earlier run may only just have been sent.
@@ -122,11 +126,15 @@ pub fn run(planned: Plan, pace: Pace, wait_left: Duration, notify: fn(Int, Progr
       proof next_step_is_harmless(planned, steps_done)
       outcome = try_step(step, held, pause) catch reason { fail Stop { steps_done, reason } }
       match outcome {
-        :made => {
+        :made(asked) => {
+          if asked is some(wait) { state.save_wait(wait) }
           step.apply(edit held)
           steps_done += 1
-          pause = pace.gap()
+          pause = max(asked else 0s, pace.gap())
           notify(steps_done, :done(step))
+          if asked is some(wait) and steps_done < planned.steps.size {
+            notify(steps_done + 1, :waiting(wait))
+          }
         }
         :put_off(asked) => {
           wait = asked else pace.window
@@ -145,8 +153,8 @@ pub fn run(planned: Plan, pace: Pace, wait_left: Duration, notify: fn(Int, Progr
   confirm_holds(held) catch reason { fail Stop { steps_done, reason } }
 }
 
-// `put_off` is the registry's answer to the write. After `held_back`, no write was sent.
-type Outcome = made | put_off(Duration?) | held_back(Duration)
+// `made` and `put_off` are the registry's answers to the write. After `held_back`, none was sent.
+type Outcome = made(Duration?) | put_off(Duration?) | held_back(Duration)
 
 // Sends the step at most once, after the pause, or fails with a Reason.
 fn try_step(step: Step, held: [Roa], pause: Duration) -> Outcome {
@@ -163,7 +171,7 @@ fn try_step(step: Step, held: [Roa], pause: Duration) -> Outcome {
 
   // A cancel waits for the answer, which says whether the step was made and may ask for a wait.
   match tasks.uncanceled(forever, () => Registry.write(step)) {
-    :done => :made
+    :done(asked) => :made(asked)
     :busy(asked) => :put_off(asked)
     :rejected(why) => fail Reason.rejected(why)
     :in_doubt(why) => fail Reason.in_doubt(why)

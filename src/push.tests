@@ -18,8 +18,8 @@ FakeRegistry is Registry {
     @arrivals.push(Clock.monotonic() + (@delays.get(count) else 0s))
     if @delays.get(count) is some(delay) { Sim.delay(delay.ms()) }
 
-    answer = @answers.get(count) else :done
-    if answer is :done { step.apply(edit @held) }
+    answer = @answers.get(count) else :done(none)
+    if answer is :done(_) { step.apply(edit @held) }
     answer
   }
 }
@@ -48,7 +48,7 @@ test "each covering addition is written before the removal that it protects" {
   expect before Registry.write(step) {
     if step is :remove(loose) {
       any Registry.write(earlier) returned answer {
-        answer is :done and earlier is :add(tight) and tight.prefix == loose.prefix
+        answer is :done(_) and earlier is :add(tight) and tight.prefix == loose.prefix
       }
     }
   }
@@ -60,7 +60,7 @@ test "nothing is written after a write that fails" {
     (Registry.write.rejected("no"), Reason.rejected("no")),
     (Registry.write.in_doubt("lost"), Reason.in_doubt("lost")),
   )
-  Registry.answers = List.filled(steps_done, Registry.write.done) + [answer]
+  Registry.answers = List.filled(steps_done, Registry.write.done(none)) + [answer]
 
   expect push_from(current()) fails Stop { steps_done: done, reason: why }
     and done == steps_done
@@ -76,7 +76,7 @@ test "a write whose call breaks is in doubt" {
 }
 
 test "a busy registry gets the same write again, after its wait" {
-  Registry.answers = [:done, :busy(48h), :busy(none), :busy(0s)]
+  Registry.answers = [:done(none), :busy(48h), :busy(none), :busy(0s)]
   push_from(current())
 
   (times, calls) = (Registry.arrivals, Registry.write.calls)
@@ -95,7 +95,7 @@ test "the limit holds however late the writes arrive" (delays: [DelayMs; 4]) {
 }
 
 test "the limit holds over runs that follow each other at once" {
-  Registry.answers = [:done, :rejected("no"), :rejected("no"), :in_doubt("lost")]
+  Registry.answers = [:done(none), :rejected("no"), :rejected("no"), :in_doubt("lost")]
   for _ in 0..3 { expect push_from(copy Registry.held) fails Stop { .. } }
   push_from(copy Registry.held)
 
@@ -110,7 +110,7 @@ test "a push takes little longer than the limit makes it" {
 }
 
 test "a write that was acknowledged but not made stops the push" {
-  Registry.write.answer_next(:done)
+  Registry.write.answer_next(:done(none))
 
   expect push_from(current()) fails Stop { steps_done: 1, reason: :missing(_) }
   expect Registry.write.calls.size == 1

@@ -4,11 +4,11 @@ part of push
 // ## What a push promises
 
 spec fn writes_done() -> Int {
-  Registry.write.calls.count(call => call.result is some(:done))
+  Registry.write.calls.count(call => call.result is some(:done(_)))
 }
 
 spec fn has_failed_write() -> Bool {
-  any Registry.write(_) returned answer { answer is not :done | :busy(_) }
+  any Registry.write(_) returned answer { answer is not :done(_) | :busy(_) }
 }
 
 // The latest listing had exactly these.
@@ -48,7 +48,11 @@ spec fn has_waited(wait: Duration) -> Bool {
 }
 
 spec fn Pace.owed_after(self, answer: Registry.write) -> Duration {
-  if answer is :busy(asked) { max(@gap(), asked else @window) } else { @gap() }
+  match answer {
+    :done(some(wait)) | :busy(some(wait)) => max(@gap(), wait)
+    :busy(none) => max(@gap(), @window)
+    else => @gap()
+  }
 }
 
 // ## Why the plan's safety is the registry's

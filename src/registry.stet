@@ -13,9 +13,10 @@ import ./state
 pub port Registry {
   list() within forever -> listed(List<Roa>) | unavailable(Text)
 
-  // `busy` and `rejected` mean that nothing was changed, and `busy` holds the wait that the
-  // registry asked for, if it named one. After `in_doubt`, the change may have been made.
-  write(step: Step) within forever -> done | busy(Duration?) | rejected(Text) | in_doubt(Text)
+  // `done` and `busy` hold the wait that the registry asked for, if it named one. `busy` and
+  // `rejected` mean that nothing was changed. After `in_doubt`, the change may have been made.
+  write(step: Step) within forever
+    -> done(Duration?) | busy(Duration?) | rejected(Text) | in_doubt(Text)
 }
 
 pub data Unreadable { why: Text }
@@ -87,7 +88,7 @@ pub Api is Registry {
     }
 
     // A write is only called done after a 2xx, and only called unmade if the reply shows that.
-    claim (result is :done)
+    claim (result is :done(_))
       == any web.Client.send returned :response(reply) { 200 <= reply.status <= 299 }
     claim if result is :busy(_) | :rejected(_) {
       every web.Client.send returned sent { sent.shows_not_done() }
@@ -96,7 +97,7 @@ pub Api is Registry {
     // Whatever the status, a wait that the reply asks for is passed on or saved.
     claim after web.Client.send returned :response(reply) { wait_asked_by(reply) called }
     claim after wait_asked_by(_) returned some(wait) {
-      result == :busy(wait) or state.save_wait(wait) called
+      result == :done(wait) or result == :busy(wait) or state.save_wait(wait) called
     }
 
     Roa { prefix: network, max_length, origin } = step.subject()
@@ -113,14 +114,16 @@ pub Api is Registry {
     )
 
     if sent is :response(response) {
-      if response.ok() { return :done }
-
       wait = wait_asked_by(response)
+      if response.ok() { return :done(wait) }
+
       asks_for_wait = response.status == 429 or (response.status == 503 and wait is not none)
       if asks_for_wait and response.shows_not_done() { return :busy(wait) }
+
+      // This error ends the run, so the next one has to keep its wait.
+      if wait is some(asked) { state.save_wait(asked) }
     }
 
-    _ = save_any_wait(sent)
     if sent.shows_not_done() { :rejected(sent.describe()) } else { :in_doubt(sent.describe()) }
   }
 }
@@ -133,7 +136,7 @@ fn wait_asked_by(response: web.Response) -> Duration? {
   response.retry_after(min(sent_at, now), limit: forever)
 }
 
-// An error that ends this run may ask for a wait too, which the next run has to keep. Returns it.
+// A read's error may ask for a wait, which every push has to keep too. Returns it.
 fn save_any_wait(sent: web.SendResult) -> Duration? {
   :response(response) = sent else return none
   if response.ok() { return none }

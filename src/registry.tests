@@ -71,6 +71,13 @@ test "a listing is tried four times, and each wait that it's asked for is saved"
   expect Waits.save.calls.map(call => call.args.wait) == [7s, 8s, 9s]
 }
 
+test "a successful read's Retry-After asks for no wait, and nor does a 429 without one" {
+  start = Clock.monotonic()
+  success = "HTTP/1.1 200 OK\r\nretry-after: 600\r\ncontent-length: 12\r\n\r\n" + `{"roas": []}`
+  expect listing([response_steps(5, 429, ""), [test_peers.send(5, success)]]) == :listed([])
+  expect Waits.save never called and Clock.monotonic() - start < 2s
+}
+
 test "a malformed listing is never taken for a shorter one" {
   body = each(
     "<html>",
@@ -91,14 +98,14 @@ test "a listing that's cut off is never taken for a whole one" {
 
 test "an addition is a PUT, and a removal is a DELETE" {
   expect writing(:add(Roa.parse("192.0.2.0/24-26 AS7")), response_steps(5, 201, ""))
-    == Exchange { answer: :done, requests: ["PUT /roas/7/192.0.2.0/24/26"] }
+    == Exchange { answer: :done(none), requests: ["PUT /roas/7/192.0.2.0/24/26"] }
   expect writing(:remove(Roa.parse("2001:db8::/32 AS7")), response_steps(5, 200, ""))
-    == Exchange { answer: :done, requests: ["DELETE /roas/7/2001%3Adb8%3A%3A/32/32"] }
+    == Exchange { answer: :done(none), requests: ["DELETE /roas/7/2001%3Adb8%3A%3A/32/32"] }
 }
 
 test "a write is done after a 2xx, even if the rest of the answer never comes" {
   rest = each("", "content-length: 9\r\n\r\nokay")
-  expect answer_to([test_peers.send(5, "HTTP/1.1 200 OK\r\n{rest}")]) == :done
+  expect answer_to([test_peers.send(5, "HTTP/1.1 200 OK\r\n{rest}")]) == :done(none)
 }
 
 test "a registry that asks for a wait is busy, for all of that wait" {
@@ -129,20 +136,22 @@ test "a read's wait is kept if the error's body is cut off" {
   expect Waits.save.calls.map(call => call.args.wait) == [10m] and answer == :listed([])
 }
 
-table ErrorStatus | code: Int {
-  too_many        | 429
-  unavailable     | 503
-  forbidden       | 403
-  broken          | 500
+table Status  | code: Int {
+  ok          | 200
+  accepted    | 202
+  too_many    | 429
+  unavailable | 503
+  forbidden   | 403
+  broken      | 500
 }
 
 type BodyEnd = whole | closed | reset | stalled
 type PauseMs = Int where 0 <= it <= 29_000
 
-// An error that asks for a wait. The registry's clock is `ahead_seconds` ahead of ours. The head
+// An answer that asks for a wait. The registry's clock is `ahead_seconds` ahead of ours. The head
 // comes in two pieces, with a pause between them.
 data WaitRequest {
-  status: ErrorStatus,
+  status: Status,
   seconds: u8,
   is_date: Bool,
   ahead_seconds: i8,
@@ -186,14 +195,19 @@ fn saved_wait() -> Duration {
 
 test "a write learns of all of a wait, however it's asked for" (asked: WaitRequest) {
   match answer_to(asked.reply()) {
+    :done(some(wait)) => expect asked.status is :ok | :accepted and asked.is_met_by(wait)
     :busy(some(wait)) => expect asked.status is :too_many | :unavailable and asked.is_met_by(wait)
     else => expect asked.status is :forbidden | :broken and asked.is_met_by(saved_wait())
   }
 }
 
-test "a read saves and keeps all of a wait, however it's asked for" (asked: WaitRequest) {
+test "a read saves and keeps all of an error's wait, however it's asked for" (asked: WaitRequest) {
   start = Clock.monotonic()
   answer = listing([asked.reply(), response_steps(5, 200, `{"roas": []}`)])
+  if asked.status is :ok | :accepted {
+    expect Waits.save never called
+    return
+  }
 
   expect asked.is_met_by(saved_wait())
   expect (answer is :listed(_)) == (asked.status is :too_many | :unavailable)
