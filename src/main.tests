@@ -1,9 +1,11 @@
 // These tests run the real main on a simulated machine, against a fake registry.
 import json
 import tasks
+import time
 import server/scenarios {
-  CommandResult, FakeResponse, HostProcess, PeerRequest, Peers, becomes_true, peer_address,
-  power_loss, remove_file, run_command, set_disk_fault, set_peer, start_command, wait, write_file,
+  CommandResult, FakeResponse, HostProcess, PeerRequest, Peers, becomes_true, move_clock,
+  peer_address, power_loss, remove_file, run_command, set_disk_fault, set_peer, start_command, wait,
+  write_file,
 }
 import ./samples
 
@@ -671,6 +673,38 @@ test "a wait that can't be saved is still kept, with a warning" {
 
     expect process.wait_for_exit(1h) == 0 and Peers.writes[1] - Peers.writes[0] >= 600s
     expect process.stderr().contains("a later push won't know of this wait")
+  })
+}
+
+// ## Explaining waits
+
+// Lets a test spell out the times that it expects.
+fn set_clock(shown: Str) {
+  move_clock((time.parse(shown) else panic("not a time: {shown}")) - Clock.now())
+}
+
+test "a read says how long it was asked to wait" {
+  with_tool(() => {
+    set_clock("2027-01-07T09:16:34.200Z")
+    Peers.read_error = asks_for_wait("3600")
+    process = start_command("plan --target target --routes routes")
+    wait(100ms)
+    expect process.stderr()
+      == "The registry asked for a wait of 3600s, until 2027-01-07T10:16:35Z.\n"
+    expect process.wait_for_exit(3601s) == 0 and process.stdout() == shown_plan
+  })
+}
+
+test "a push that's held by an earlier run's wait says until when, and where that's saved" {
+  with_tool(() => {
+    set_clock("2027-01-07T09:16:34.200Z")
+    write_file(wait_file, each("2027-01-07T10:16:34.536501Z\n", "2027-01-07T10:16:35.000Z\n"))
+    process = start_command(push_command)
+    wait(100ms)
+    expect process.stderr()
+      == "Step 1 of 4 waits 3601s, until 2027-01-07T10:16:35Z, as the registry asked. "
+        + "That wait is saved in {wait_file}\n"
+    process.signal(:kill)
   })
 }
 
