@@ -4,8 +4,8 @@ import tasks
 import time
 import server/scenarios {
   CommandResult, FakeResponse, HostProcess, PeerRequest, Peers, becomes_true, move_clock,
-  peer_address, power_loss, remove_file, run_command, set_disk_fault, set_peer, start_command, wait,
-  write_file,
+  peer_address, power_loss, read_file, remove_file, run_command, set_disk_fault, set_peer,
+  start_command, wait, write_file,
 }
 import ./samples
 
@@ -45,11 +45,13 @@ shared type FakeRegistry {
   script: List<FakeResponse> = [],
   read_error: FakeResponse? = none,
   writes: List<MonotonicTime> = [],
+  answered_at: Moment = Moment.epoch(),
 }
 
 FakeRegistry is Peers {
   fn respond(edit self, request: PeerRequest) -> FakeResponse {
     expect request.header("authorization") == "Bearer placeholder-token"
+    @answered_at = Clock.now()
     if request.route is ["GET", "roas"] {
       return @read_error.take() else FakeResponse { body: listing_of(@held) }
     }
@@ -704,6 +706,69 @@ test "a push that's held by an earlier run's wait says until when, and where tha
     expect process.stderr()
       == "Step 1 of 4 waits 3601s, until 2027-01-07T10:16:35Z, as the registry asked. "
         + "That wait is saved in {wait_file}\n"
+    process.signal(:kill)
+  })
+}
+
+// What's asked for the wait. A `bare_429` has no Retry-After, so it asks for a window.
+type Asked = first_read | later_read | plan_beside | success | too_many | unavailable | bare_429
+
+// The wait outlasts a push's own first pause, which is the timeout and a gap of up to 10s.
+type WaitSeconds = Int where 60 <= it <= 100_000
+type TimeoutMs = Int where 2000 <= it <= 20_000
+
+// Returns the one line that gives `end`, rounded up. An answer takes a moment to arrive.
+fn line_with_end(stderr: Str, end: Moment) -> Text {
+  ends = [end, end + 50ms].map(it => time.Timestamp.of(it.round_up(1s)).format_fixed(0))
+  [line] = stderr.lines().filter(line => ends.any(shown => line.contains("until {shown}")))
+    else panic("the end should be given once")
+  line
+}
+
+fn has_only_whole_seconds(stderr: Str) -> Bool {
+  stderr.replace(",", "").words().all(word => match time.parse_duration(word) {
+    some(length) => word.to_int() is not none or word == "{length.seconds()}s"
+    none => true
+  })
+}
+
+test "whatever is asked for a wait, and whichever run keeps it, it's explained in time" (
+  asked: Asked,
+  is_restarted: Bool,
+  seconds: WaitSeconds,
+  timeout_ms: TimeoutMs,
+) {
+  with_tool(() => {
+    files = "--target target --routes routes"
+    command = "push {files} --limit 10000 --window {seconds}s --timeout {timeout_ms}ms"
+    var process = start_command(command)
+    if asked is not :first_read { wait(1s) }
+    match asked {
+      :first_read | :later_read | :plan_beside => Peers.read_error = asks_for_wait("{seconds}")
+      :success => Peers.script = [asks_for_wait("{seconds}", 200)]
+      :too_many => Peers.script = [asks_for_wait("{seconds}", 429)]
+      :unavailable => Peers.script = [asks_for_wait("{seconds}", 503)]
+      :bare_429 => Peers.script = [FakeResponse { status: 429 }]
+    }
+
+    if asked is :plan_beside { _ = start_command("plan {files}") }
+    expect becomes_true(1m, () => read_file(wait_file) is not none)
+    end = Peers.answered_at + 1s * seconds
+    if is_restarted {
+      process.signal(:kill)
+      process = start_command(command)
+    }
+
+    // A push learns of a plan's wait when its own pause is over.
+    wait(if asked is :plan_beside and not is_restarted { 30s } else { 100ms })
+    line = line_with_end(process.stderr(), end)
+    if is_restarted or asked is :plan_beside {
+      expect line.contains(wait_file)
+    } else {
+      expect line.contains(" {seconds}s, ") and not process.stderr().contains(wait_file)
+    }
+
+    expect has_only_whole_seconds(process.stderr())
     process.signal(:kill)
   })
 }
