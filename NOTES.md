@@ -54,7 +54,9 @@
 - A Retry-After that's a date is counted from the response's Date, or from the tool's own clock if
   that gives a longer wait or there's no Date.
 - No other write is sent twice in a run. A read is tried up to four times, and doesn't count toward
-  the limit. It waits for any Retry-After without a message, for up to 24 hours in all.
+  the limit. It waits for an error's Retry-After, for up to 24 hours in all, and reports that wait
+  even if it then gives up.
+- Every wait's length is shown in whole seconds, rounded up.
 - The limit is kept on the assumption that a write reaches the registry within `--timeout` or never,
   and that nobody else uses the same allowance.
 - A later push can't keep a wait whose answer was lost, or that came just as the tool was killed.

@@ -55,6 +55,9 @@ Its end is saved in `wait-until`, in `$XDG_STATE_HOME/roa-publisher` or else
 `~/.local/state/roa-publisher`. If the registry asked for too long by mistake, stop the push, remove
 that file and push again.
 
+Before it takes a wait that the registry asked for, the tool gives its length and its end in UTC on
+standard error, both rounded up to the second. If another run saved the wait, it names the file too.
+
 | Exit code | Meaning |
 |-|-|
 | 0 | The plan was shown, or the registry holds the target set |

@@ -199,7 +199,7 @@ fn lock_out_other_pushes() -> io.Lock {
   }
 }
 
-fn read_wait_left() -> Duration {
+fn read_wait_left() -> state.Wait? {
   state.wait_left() catch e { fail Failure { problem: :bad_input, message: "{e}" } }
 }
 

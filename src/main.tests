@@ -375,7 +375,7 @@ test "a push takes the flags too" {
 test "push shows the plan and makes it, and a second push has nothing to do" {
   with_tool(() => {
     stderr = """
-      Step 1 of 4 waits 60.001s for the registry's limit.
+      Step 1 of 4 waits 61s for the registry's limit.
       Step 1 of 4 is done: add 2001:db8:1::/48-48 AS64501
       Step 2 of 4 is done: add 2001:db8::/32-32 AS64500
       Step 3 of 4 is done: add 198.51.100.0/24-24 AS64500
@@ -430,6 +430,7 @@ test "an absurdly long wait is still obeyed" {
     process = start_command(push_command)
     wait(48h)
     expect Peers.writes.size == 1 and process.stderr().contains("Step 1 of 4 waits")
+    expect process.stderr().contains("waits 1000000000s, until 20")
     expect not process.stderr().contains("panic")
     process.signal(:kill)
   })
@@ -586,8 +587,9 @@ test "a wait that comes with a success is kept, and that step isn't sent again" 
 test "a wait that comes with the last step is left to the next push" {
   with_tool(() => {
     Peers.script = List.filled(3, FakeResponse {}) + [asks_for_wait("600", 200)]
-    expect run_command(push_command).exit_code == 0 and holds_target()
-    expect Clock.monotonic() - Peers.writes[3] < 1s
+    run = run_command(push_command)
+    expect run.exit_code == 0 and holds_target()
+    expect Clock.monotonic() - Peers.writes[3] < 1s and not run.stderr.contains("Step 5")
 
     write_file("target", "{target_file}192.0.2.0/24 AS1\n")
     expect run_command(push_command).exit_code == 0
@@ -628,7 +630,7 @@ test "a wait that's over doesn't delay a push" {
     start_push_that_waits().signal(:kill)
     wait(10m)
 
-    expect run_command(push_command).stderr.starts_with("Step 1 of 4 waits 60.001s ")
+    expect run_command(push_command).stderr.starts_with("Step 1 of 4 waits 61s ")
   })
 }
 
@@ -707,6 +709,28 @@ test "a push that's held by an earlier run's wait says until when, and where tha
       == "Step 1 of 4 waits 3601s, until 2027-01-07T10:16:35Z, as the registry asked. "
         + "That wait is saved in {wait_file}\n"
     process.signal(:kill)
+  })
+}
+
+test "a saved wait is explained even if the push's own first pause is longer" {
+  with_tool(() => {
+    set_clock("2027-01-07T10:16:30.200Z")
+    write_file(wait_file, "2027-01-07T10:16:35.000Z\n")
+    expect run_command(push_command).stderr.starts_with(
+      "Step 1 of 4 waits 5s, until 2027-01-07T10:16:35Z, as the registry asked. "
+        + "That wait is saved in {wait_file}\n"
+        + "Step 1 of 4 waits 61s for the registry's limit.\nStep 1 of 4 is done"
+    )
+  })
+}
+
+test "a wait is rounded up where it's shown, but lasts no longer" {
+  with_tool(() => {
+    write_file("target", current_file)
+    start = Clock.monotonic()
+    run = run_command("{push_command} --timeout 200ms")
+    expect run.exit_code == 0 and run.stderr.starts_with("There are no steps. Waiting 1s, ")
+    expect 200ms <= Clock.monotonic() - start < 300ms
   })
 }
 

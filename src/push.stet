@@ -6,7 +6,7 @@ import tasks
 import ./plan { Plan, Step }
 import ./registry { Registry }
 import ./roa { Roa, Route }
-import ./state
+import ./state { Wait }
 
 pub type WriteCount = Int where 1 <= it <= 1_000_000_000
 pub type Period = Duration where 1ms <= it <= 8760h, "must be from 1ms to a year"
@@ -38,14 +38,15 @@ pub type Reason =
 
 pub type Progress =
   | done(Step)
-  | waiting(Duration)
+  | waiting(Duration)  // The first step waits, in case an earlier run has just written.
+  | waiting_as_asked(Wait)
   | waiting_to_check(Duration)  // There's no step, and only the last reading is left.
 
 port WriteLimit = rate_limit.Limiter
 
 // Makes the plan's steps, or fails with a Stop. `wait_left` is the rest of a wait that an earlier
 // run was asked for. `notify` gets the number of the step concerned.
-pub fn run(planned: Plan, pace: Pace, wait_left: Duration, notify: fn(Int, Progress)) {
+pub fn run(planned: Plan, pace: Pace, wait_left: Wait?, notify: fn(Int, Progress)) {
   // Each write is the plan's first step that isn't done, and none follows a write that failed.
   claim before Registry.write(step) {
     planned.steps.get(writes_done()) == step and not has_failed_write()
@@ -77,7 +78,7 @@ pub fn run(planned: Plan, pace: Pace, wait_left: Duration, notify: fn(Int, Progr
 
   // The first write waits for the last of an earlier run to arrive, and then for a gap.
   claim before Registry.write(_) {
-    has_waited(pace.timeout + pace.gap()) and has_waited(wait_left)
+    has_waited(pace.timeout + pace.gap()) and has_waited(wait_left?.left else 0s)
   } except [notify]
 
   // A write has arrived by the time it's answered. Every later one comes a gap or more after that,
@@ -88,7 +89,8 @@ pub fn run(planned: Plan, pace: Pace, wait_left: Duration, notify: fn(Int, Progr
 
   // Whichever run saved a wait, and whenever, it's over. That was checked after the last reading.
   claim before Registry.write(_) {
-    last state.wait_left returned 0s and after Registry.list() returned _ { state.wait_left called }
+    last state.wait_left returned none
+      and after Registry.list() returned _ { state.wait_left called }
   } except [notify]
 
   // Each wait that the registry asks for is saved for later runs.
@@ -103,7 +105,8 @@ pub fn run(planned: Plan, pace: Pace, wait_left: Duration, notify: fn(Int, Progr
   var held = copy planned.current, steps_done: Size = 0
 
   // The last write of an earlier run may only just have been sent.
-  first_pause = max(pace.timeout + pace.gap(), wait_left)
+  (own_pause, saved_pause) = (pace.timeout + pace.gap(), wait_left?.left else 0s)
+  first_pause = max(own_pause, saved_pause)
   var pause = first_pause
 
   with WriteLimit =
@@ -112,7 +115,8 @@ pub fn run(planned: Plan, pace: Pace, wait_left: Duration, notify: fn(Int, Progr
       notify(0, :waiting_to_check(pace.timeout))
       take_turn_after(pace.timeout) catch reason { fail Stop { steps_done, reason } }
     } else {
-      notify(1, :waiting(pause))
+      if wait_left is some(wait) { notify(1, :waiting_as_asked(wait)) }
+      if own_pause > saved_pause { notify(1, :waiting(own_pause)) }
     }
 
     while planned.steps.get(steps_done) is some(step) {
@@ -127,24 +131,23 @@ pub fn run(planned: Plan, pace: Pace, wait_left: Duration, notify: fn(Int, Progr
       outcome = try_step(step, held, pause) catch reason { fail Stop { steps_done, reason } }
       match outcome {
         :made(asked) => {
-          if asked is some(wait) { state.save_wait(wait) }
+          saved = asked.map(length => state.save_wait(length))
           step.apply(edit held)
           steps_done += 1
           pause = max(asked else 0s, pace.gap())
           notify(steps_done, :done(step))
-          if asked is some(wait) and steps_done < planned.steps.size {
-            notify(steps_done + 1, :waiting(wait))
+          if saved is some(wait) and steps_done < planned.steps.size {
+            notify(steps_done + 1, :waiting_as_asked(wait))
           }
         }
         :put_off(asked) => {
-          wait = asked else pace.window
-          state.save_wait(wait)
-          pause = max(wait, pace.gap())
-          notify(steps_done + 1, :waiting(wait))
+          wait = state.save_wait(asked else pace.window)
+          pause = max(wait.left, pace.gap())
+          notify(steps_done + 1, :waiting_as_asked(wait))
         }
         :held_back(wait) => {
-          pause = wait
-          notify(steps_done + 1, :waiting(wait))
+          pause = wait.left
+          notify(steps_done + 1, :waiting_as_asked(wait))
         }
       }
     }
@@ -154,7 +157,7 @@ pub fn run(planned: Plan, pace: Pace, wait_left: Duration, notify: fn(Int, Progr
 }
 
 // `made` and `put_off` are the registry's answers to the write. After `held_back`, none was sent.
-type Outcome = made(Duration?) | put_off(Duration?) | held_back(Duration)
+type Outcome = made(Duration?) | put_off(Duration?) | held_back(Wait)
 
 // Sends the step at most once, after the pause, or fails with a Reason.
 fn try_step(step: Step, held: [Roa], pause: Duration) -> Outcome {
@@ -166,7 +169,7 @@ fn try_step(step: Step, held: [Roa], pause: Duration) -> Outcome {
     fail if tasks.is_canceled() { Reason.canceled } else { Reason.unknown_wait(e) }
   }
 
-  if wait_left != 0s { return :held_back(wait_left) }
+  if wait_left is some(wait) { return :held_back(wait) }
   if tasks.is_canceled() { fail Reason.canceled }
 
   // A cancel waits for the answer, which says whether the step was made and may ask for a wait.

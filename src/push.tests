@@ -34,7 +34,7 @@ const pace = Pace { writes: 2, window: 1m, timeout: 30s }
 with Registry = FakeRegistry { held: current() }, Waits = samples.NoWaitFile {}
 
 fn push_from(held: [Roa]) {
-  run(plan.make(held, target(), routes()), pace, 0s, (_, _) => {})
+  run(plan.make(held, target(), routes()), pace, none, (_, _) => {})
 }
 
 fn keeps_limit(arrivals: [MonotonicTime]) -> Bool {
@@ -82,7 +82,7 @@ test "a busy registry gets the same write again, after its wait" {
   (times, calls) = (Registry.arrivals, Registry.write.calls)
   expect times[2] - times[1] >= 48h and times[3] - times[2] >= 1m and keeps_limit(times)
   expect calls.size == 7 and calls[1..5].all(call => call.args.step == calls[1].args.step)
-  expect Waits.save.calls.map(call => call.args.wait) == [48h, 1m, 0s]
+  expect Waits.save.calls.map(call => call.args.wait.left) == [48h, 1m, 0s]
 }
 
 type DelayMs = Int where 0 <= it <= 30_000
@@ -118,7 +118,7 @@ test "a write that was acknowledged but not made stops the push" {
 
 test "someone else's change stops the push, and is noticed after the last step too" {
   changed_after = each(1..=4)
-  expect run(plan.make(current(), target(), routes()), pace, 0s, (number, progress) => {
+  expect run(plan.make(current(), target(), routes()), pace, none, (number, progress) => {
     if number == changed_after and progress is :done(_) {
       Registry.held.push(Roa.parse("11.0.0.0/8 AS2"))
     }

@@ -1,4 +1,5 @@
 // The registry's HTTP API, which README.md describes.
+import io
 import json { Json }
 import system
 import tasks
@@ -6,6 +7,7 @@ import time
 import web
 import ./plan { Step }
 import ./prefix
+import ./report
 import ./roa { Roa }
 import ./state
 
@@ -61,7 +63,11 @@ pub Api is Registry {
       // with_retries reads a date by our clock alone, so its own wait may have been too short.
       _ = tasks.sleep(max(not_before - Clock.monotonic(), 0s))
       attempt = @client.send("/roas", call)
-      if save_any_wait(attempt) is some(wait) { not_before = Clock.monotonic() + wait }
+      if save_any_wait(attempt) is some(wait) {
+        not_before = Clock.monotonic() + wait.left
+        io.print_error(report.describe_read_wait(wait))
+      }
+
       attempt
     })
 
@@ -121,7 +127,7 @@ pub Api is Registry {
       if asks_for_wait and response.shows_not_done() { return :busy(wait) }
 
       // This error ends the run, so the next one has to keep its wait.
-      if wait is some(asked) { state.save_wait(asked) }
+      if wait is some(asked) { _ = state.save_wait(asked) }
     }
 
     if sent.shows_not_done() { :rejected(sent.describe()) } else { :in_doubt(sent.describe()) }
@@ -137,10 +143,8 @@ fn wait_asked_by(response: web.Response) -> Duration? {
 }
 
 // A read's error may ask for a wait, which every push has to keep too. Returns it.
-fn save_any_wait(sent: web.SendResult) -> Duration? {
+fn save_any_wait(sent: web.SendResult) -> state.Wait? {
   :response(response) = sent else return none
   if response.ok() { return none }
-  wait = try wait_asked_by(response)
-  state.save_wait(wait)
-  wait
+  state.save_wait(try wait_asked_by(response))
 }

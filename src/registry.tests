@@ -68,7 +68,7 @@ test "a listing is tried four times, and each wait that it's asked for is saved"
     retry_after(429, "9"),
   ]
   expect listing(replies) is :unavailable(_)
-  expect Waits.save.calls.map(call => call.args.wait) == [7s, 8s, 9s]
+  expect Waits.save.calls.map(call => call.args.wait.left) == [7s, 8s, 9s]
 }
 
 test "a successful read's Retry-After asks for no wait, and nor does a 429 without one" {
@@ -133,7 +133,7 @@ test "a read's wait is kept if the error's body is cut off" {
     test_peers.Step { action: :close },
   ]
   answer = listing([cut_off, response_steps(5, 200, `{"roas": []}`)])
-  expect Waits.save.calls.map(call => call.args.wait) == [10m] and answer == :listed([])
+  expect Waits.save.calls.map(call => call.args.wait.left) == [10m] and answer == :listed([])
 }
 
 table Status  | code: Int {
@@ -190,7 +190,7 @@ fn WaitRequest.is_met_by(self, wait: Duration) -> Bool {
 
 fn saved_wait() -> Duration {
   [call] = Waits.save.calls else panic("one wait should have been saved")
-  call.args.wait
+  call.args.wait.left
 }
 
 test "a write learns of all of a wait, however it's asked for" (asked: WaitRequest) {

@@ -1,7 +1,9 @@
 // What the operator is told about a plan, and about pushing it.
+import time
 import ./plan { Plan, Refusal }
 import ./push { Progress, Stop }
 import ./roa { Route, State }
+import ./state { Wait }
 
 pub fn describe_plan(planned: Plan, routes: [Route]) -> Text {
   var text = "Steps:\n  0: the current authorizations\n"
@@ -47,10 +49,29 @@ fn listed(heading: Str, routes: [Route]) -> Text {
 pub fn describe_progress(number: Int, total: Int, progress: Progress) -> Text {
   match progress {
     :done(step) => "Step {number} of {total} is done: {step}"
-    :waiting(wait) => "Step {number} of {total} waits {wait} for the registry's limit."
-    :waiting_to_check(wait) => "There are no steps. Waiting {wait}, in case a write is on its way."
+    :waiting(pause) => {
+      "Step {number} of {total} waits {whole_seconds(pause)} for the registry's limit."
+    }
+    :waiting_as_asked(wait) => {
+      source = if wait.found_in is some(file) { " That wait is saved in {file}" } else { "" }
+      "Step {number} of {total} waits {length_and_end(wait)}, as the registry asked.{source}"
+    }
+    :waiting_to_check(pause) => {
+      "There are no steps. Waiting {whole_seconds(pause)}, in case a write is on its way."
+    }
   }
 }
+
+// This has to be true too of a read that gives up, and leaves the wait to the next push.
+pub fn describe_read_wait(wait: Wait) -> Text {
+  "The registry asked for a wait of {length_and_end(wait)}."
+}
+
+fn length_and_end(wait: Wait) -> Text {
+  "{whole_seconds(wait.left)}, until {time.Timestamp.of(wait.end.round_up(1s)).format_fixed(0)}"
+}
+
+fn whole_seconds(length: Duration) -> Text { "{length.round_up(1s).seconds()}s" }
 
 pub fn describe_stop(stop: Stop, total: Int) -> Text {
   next = stop.steps_done + 1

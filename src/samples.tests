@@ -1,6 +1,6 @@
 // Short ways for tests to write authorizations and routes, and a fake that they share.
 import ./roa { Roa, Route }
-import ./state { Waits }
+import ./state { Wait, Waits }
 
 pub fn roas(texts: [Str]) -> List<Roa> {
   texts.map(text => Roa.parse(text) catch _ { panic("bad sample: {text}") })
@@ -13,6 +13,6 @@ pub fn routes(texts: [Str]) -> List<Route> {
 pub data NoWaitFile {}
 
 pub NoWaitFile is Waits {
-  fn save(self, _wait: Duration) -> Waits.save { :over }
-  fn left(self) -> Waits.left { :known(0s) }
+  fn save(self, _wait: Wait) -> Waits.save { :over }
+  fn left(self) -> Waits.left { :known(none) }
 }

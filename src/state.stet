@@ -14,10 +14,17 @@ pub fn folder() -> Path {
 
 fn wait_file() -> Path { "{folder()}/wait-until" }
 
-// Tells every run not to write until `wait` has passed.
-pub fn save_wait(wait: Duration) {
+// A wait that the registry asked for, and how much was `left` when this run learned of it. If it
+// learned that from a file, and not from the registry, `found_in` names the file.
+pub data Wait { left: Duration, end: Moment, found_in: Text? = none }
+
+// Tells every run not to write until `length` has passed.
+pub fn save_wait(length: Duration) -> Wait {
+  wait = Wait { left: length, end: Clock.now() + length }
+
   // A cancel mustn't stop this, since that's just when another run will need it.
   _ = tasks.uncanceled(forever, () => Waits.save(wait))
+  wait
 }
 
 pub data UnknownWait { why: Text }
@@ -26,8 +33,8 @@ pub UnknownWait is Shown {
   fn text(self) -> Text { "can't tell whether a wait is owed: {@why}" }
 }
 
-// Returns what's left of the waits that were saved, or fails with UnknownWait.
-pub fn wait_left() -> Duration {
+// Returns the saved wait unless it's over, or fails with UnknownWait.
+pub fn wait_left() -> Wait? {
   match Waits.left() {
     :known(left) => left
     :unknown(why) => fail UnknownWait { why }
@@ -36,8 +43,8 @@ pub fn wait_left() -> Duration {
 }
 
 pub port Waits {
-  save(wait: Duration) within forever -> over
-  left() within forever -> known(Duration) | unknown(Text)
+  save(wait: Wait) within forever -> over
+  left() within forever -> known(Wait?) | unknown(Text)
 }
 
 default Waits = WaitFile {}
@@ -46,10 +53,9 @@ type WaitFile {}
 
 WaitFile is Waits {
   // If the file can't be saved, the run goes on. It still keeps the wait, which a rerun wouldn't.
-  fn save(self, wait: Duration) -> Waits.save {
-    end = Clock.now() + wait
+  fn save(self, wait: Wait) -> Waits.save {
     io.update(wait_file(), saved => {
-      latest = max(end, parse_end(saved else "") else end)
+      latest = max(wait.end, parse_end(saved else "") else wait.end)
       "{time.format(latest)}\n".into_bytes()
     }) catch e {
       io.print_error("roa-publisher: a later push won't know of this wait: {e}")
@@ -59,8 +65,8 @@ WaitFile is Waits {
   }
 
   fn left(self) -> Waits.left {
-    end = read_end() catch e { return :unknown("{e}") }
-    :known(if end is some(at) { max(at - Clock.now(), 0s) } else { 0s })
+    wait = read_wait() catch e { return :unknown("{e}") }
+    :known(wait)
   }
 }
 
@@ -72,10 +78,12 @@ Damaged is Shown {
   }
 }
 
-fn read_end() -> Moment? {
+fn read_wait() -> Wait? {
   file = wait_file()
   saved = io.read(file) catch io.Error { reason: :missing, .. } { return none }
-  parse_end(saved) else fail Damaged { file: file.display() }
+  end = parse_end(saved) else fail Damaged { file: file.display() }
+  left = end - Clock.now()
+  if left > 0s { Wait { left, end, found_in: file.display() } } else { none }
 }
 
 fn parse_end(saved: [u8]) -> Moment? { time.parse(saved.trim()) }
