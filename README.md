@@ -91,7 +91,9 @@ Of a plan:
 - A plan adds what only the target has and removes what only the current set has, once each, and has
   no other step. The states worked out for each step are the true ones.
 - When a plan is refused, every order of the changes would drop one of the routes that it names.
-  It may name more routes than have to be dropped.
+- A route is listed under "Every order" only if it's protected, it's unknown at one end, and some
+  authorization that's added or removed covers it without matching it. That may still be more routes
+  than have to be dropped.
 
 Of a push:
 

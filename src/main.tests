@@ -110,6 +110,13 @@ fn with_tool(scene: fn()) {
 
 // ## Planning
 
+fn plan_for(current: Str, target: Str, routes: Str, flags: Str = "") -> CommandResult {
+  write_file("current", current)
+  write_file("target", target)
+  write_file("routes", routes)
+  run_command("{plan_command} {flags}")
+}
+
 test "plan shows each route's state at every step" {
   with_tool(() => {
     expect run_command(plan_command) == CommandResult { stdout: shown_plan }
@@ -142,6 +149,24 @@ test "a refusal names the routes, once each" {
 
       """
     expect run_command(plan_command) == CommandResult { exit_code: 1, stderr }
+  })
+}
+
+test "a refusal names no bystander" {
+  with_tool(() => {
+    (kept, shared) =
+      ("192.0.2.0/24 AS64500\n", "198.51.100.0/24 AS64500\n198.51.100.0/24 AS64501\n")
+    (untouched, invalid_already) = ("203.0.113.0/24 AS64502\n", "192.0.2.0/24 AS64503\n")
+    stderr = """
+      roa-publisher: the plan is refused
+      Every order of the changes would drop one or more of these routes:
+        198.51.100.0/24 AS64500
+        198.51.100.0/24 AS64501
+      If a route may be dropped, name it with --allow-drop.
+
+      """
+    expect plan_for(kept, kept + shared, shared + untouched + invalid_already)
+      == CommandResult { exit_code: 1, stderr }
   })
 }
 
@@ -302,13 +327,6 @@ test "a flag for an empty file takes no value, and may be repeated" {
     expect run.exit_code == 2 and run.stdout == ""
     expect run_command("{plan_command} {flag} {flag}") == CommandResult { stdout: shown_plan }
   })
-}
-
-fn plan_for(current: Str, target: Str, routes: Str, flags: Str = "") -> CommandResult {
-  write_file("current", current)
-  write_file("target", target)
-  write_file("routes", routes)
-  run_command("{plan_command} {flags}")
 }
 
 test "an empty target that's allowed removes everything, if that drops no route" {

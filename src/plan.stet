@@ -45,6 +45,11 @@ pub fn make(current: [Roa], target: [Roa], routes: [Route]) -> Plan {
     named.all(route => routes.has(route)) and has_no_safe_order(current, target, named)
   }
 
+  // The operator may give up any route that's named, so it has to be one that the change endangers.
+  claim if fails Refusal(refusal) {
+    every route in refusal.dropped_on_the_way { is_at_risk_on_the_way(current, target, route) }
+  }
+
   accepted = routes.filter(route => roa.validate(current, route) != :invalid)
   dropped_by_target = accepted.filter(route => roa.validate(target, route) == :invalid)
   staying = accepted.filter(route => roa.validate(target, route) != :invalid)
@@ -89,6 +94,10 @@ data Ordering { order: List<Roa>, stuck: List<Roa>, blocking: List<Route> }
 fn order_additions(base: [Roa], additions: [Roa], routes: [Route]) -> Ordering {
   claim is_permutation(result.order + result.stuck, additions)
   claim result.is_blocked_by(base, routes)
+  claim every route in result.blocking {
+    any addition in additions { would_drop(addition, route) }
+  }
+
   claim every route in routes {
     if state_under(base, route) == :unknown { is_matched_first(result.order, route) }
   }

@@ -59,6 +59,14 @@ spec fn adds_only(steps: [Step], target: [Roa]) -> Bool {
   }
 }
 
+// It's unknown at one end, and something that's added or removed covers it without matching it.
+spec fn is_at_risk_on_the_way(current: [Roa], target: [Roa], route: Route) -> Bool {
+  (state_under(current, route) == :unknown or state_under(target, route) == :unknown)
+    and any x: Roa {
+      current.has(x) != target.has(x) and x.covers(route) and not x.matches(route)
+    }
+}
+
 // ## Why it's safe
 
 // `items` has each of `wanted` that isn't in `held`, once.
