@@ -31,6 +31,7 @@
 8. A target or routes file with no entry leads to no plan and no write, unless I allowed that file to
    be empty.
 9. No write comes during a wait that any write's answer asked for, in this run or a later one.
+10. A refusal never names a route that's invalid already, or that no change touches.
 
 ## Other rules
 

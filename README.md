@@ -94,6 +94,10 @@ Of a plan:
 - A route is listed under "Every order" only if it's protected, it's unknown at one end, and some
   authorization that's added or removed covers it without matching it. That may still be more routes
   than have to be dropped.
+- The routes under "The target set would drop" are exactly the protected ones that are accepted now
+  and invalid under the target.
+- A refusal never names a route that's invalid already, or that no change touches. Printing each
+  list under its heading is only tested.
 
 Of a push:
 

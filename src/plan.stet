@@ -50,6 +50,22 @@ pub fn make(current: [Roa], target: [Roa], routes: [Route]) -> Plan {
     every route in refusal.dropped_on_the_way { is_at_risk_on_the_way(current, target, route) }
   }
 
+  claim if fails Refusal(refusal) {
+    every route: Route {
+      refusal.dropped_by_target.has(route)
+        == (routes.has(route)
+          and state_under(current, route) != :invalid
+          and state_under(target, route) == :invalid)
+    }
+  }
+
+  // Under either heading, no route is invalid already, and none is out of the changes' reach.
+  claim if fails Refusal(refusal) {
+    every route in refusal.dropped_by_target + refusal.dropped_on_the_way {
+      state_under(current, route) != :invalid and is_touched(current, target, route)
+    }
+  }
+
   accepted = routes.filter(route => roa.validate(current, route) != :invalid)
   dropped_by_target = accepted.filter(route => roa.validate(target, route) == :invalid)
   staying = accepted.filter(route => roa.validate(target, route) != :invalid)
@@ -61,6 +77,7 @@ pub fn make(current: [Roa], target: [Roa], routes: [Route]) -> Plan {
     proof bad_target_has_no_order(current, target, named)
     proof stuck_has_no_order(current, target, true, forward, staying, named)
     proof stuck_has_no_order(current, target, false, backward, staying, named)
+    proof untouched_routes_stay(current, target)
     fail Refusal { dropped_by_target, dropped_on_the_way: forward.blocking + backward.blocking }
   }
 

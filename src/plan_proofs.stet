@@ -67,6 +67,12 @@ spec fn is_at_risk_on_the_way(current: [Roa], target: [Roa], route: Route) -> Bo
     }
 }
 
+spec fn is_touched(current: [Roa], target: [Roa], route: Route) -> Bool {
+  any x: Roa {
+    current.has(x) != target.has(x) and x.prefix.contains(route.prefix)
+  }
+}
+
 // ## Why it's safe
 
 // `items` has each of `wanted` that isn't in `held`, once.
@@ -254,6 +260,12 @@ proof fn bad_target_has_no_order(current: [Roa], target: [Roa], routes: [Route])
     state_under(current, route) != :invalid and state_under(target, route) == :invalid
   } {
     has_no_safe_order(current, target, routes)
+  }
+}
+
+proof fn untouched_routes_stay(current: [Roa], target: [Roa]) {
+  claim every route: Route {
+    is_touched(current, target, route) or state_under(current, route) == state_under(target, route)
   }
 }
 
