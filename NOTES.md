@@ -2,22 +2,7 @@
 
 ## Open questions about the spec
 
-1. **Which routes are protected?** The spec's exact rule covers routes that are valid before and
-   after. Adding everything before removing anything always meets that, so nothing would ever be
-   refused. Its first sentence asks for more: no announced route becomes invalid. The tool keeps
-   both, so it also protects a route that is unknown before or after. It refuses a plan if every
-   order drops such a route, or if the target set itself makes an accepted route invalid.
-2. **Does a /24 contain the /16 around it?** Their leading bits "agree up to the shorter length",
-   but a /24's authorization would then validate the /16. So the containing prefix has to be the
-   shorter one, or as long, as in RFC 6811. IPv4 and IPv6 prefixes never contain each other.
-3. **What is the registry's API?** The spec gives none, so README.md defines a small one. It
-   supposes one change for each write, no quota on authorizations, and that two which differ only
-   in maximum length can be held at once.
-5. **Should a long push read the routes again?** It reads them once, so a route that's first
-   announced during the push is protected only by rule 1.
-7. **Can several people or machines push?** The lock and the saved wait belong to one user on one
-   machine, for all registries. Pushes from two places can break the limit, and one's write can
-   fall between the other's reading and its write. Only the registry could prevent that.
+None.
 
 ## Rules that must always hold
 
@@ -35,6 +20,14 @@
 
 ## Other rules
 
+- A listed route is protected even if it's unknown before or after the change. A plan is refused if
+  every order drops a protected route, or if the target set itself makes one invalid.
+- The containing prefix has to be the shorter one, or as long, as in RFC 6811, so a /24 doesn't
+  contain the /16 around it. IPv4 and IPv6 prefixes never contain each other.
+- The registry's API is the one in README.md. It takes one change for each write, has no quota on
+  authorizations, and can hold two at once that differ only in maximum length.
+- The routes are read once, so one that's first announced during a push is protected only by rule 1.
+- The lock and the saved wait are one for each user and machine, and cover all registries.
 - A route that's invalid under the current set is shown, but isn't protected.
 - A route may go from valid to unknown, since routers still accept it.
 - A route's origin can't be AS0. An authorization's can, and then it matches no route.

@@ -50,13 +50,23 @@ stops at the first write that fails. Every step is a safe place to stop, so to g
 without `--current`.
 
 Ctrl-C, SIGTERM or SIGHUP stops a push with 3, once any write that's under way has its answer or has
-timed out. If the registry asks any run for a wait, even a `plan`, no push writes until it's over.
-Its end is saved in `wait-until`, in `$XDG_STATE_HOME/roa-publisher` or else
-`~/.local/state/roa-publisher`. If the registry asked for too long by mistake, stop the push, remove
-that file and push again.
+timed out.
+
+If the registry asks any run for a wait, in its answer to a write or with a read's error, no push
+writes until it's over. A wait that comes with the last step is left to the next push. Its end is
+saved in `wait-until`, in `$XDG_STATE_HOME/roa-publisher` or else `~/.local/state/roa-publisher`.
+If the registry asked for too long by mistake, stop the push, remove that file and push again.
 
 Before it takes a wait that the registry asked for, the tool gives its length and its end in UTC on
 standard error, both rounded up to the second. If another run saved the wait, it names the file too.
+
+There are two limits to keep in mind:
+
+- The routes file is read once, however long the push takes. A route that's first announced during
+  the push is only kept safe if it's valid both before and after the change.
+- The lock that keeps a second push out, and the saved wait, are one for each user and machine, for
+  all registries. Pushes by another user or from another machine can break the limit or a wait, and
+  one's write can fall between the other's reading and its write.
 
 | Exit code | Meaning |
 |-|-|
@@ -125,7 +135,7 @@ Of a push:
 - That the limit and the registry's waits hold from one run to the next, with late writes, failures,
   kills, a power cut and runs that overlap. NOTES.md has what that assumes.
 - That a read waits when it's asked to, and that a push ends, and is no slower than its limit.
-- Stopping at a signal, the lock, the messages and the exit codes.
+- Stopping at a signal, the lock, the exit codes and the messages, such as those that explain waits.
 - The requests' paths, reading the registry's list and Retry-After, and which errors mean a wait.
 
 Planning takes time in proportion to routes times authorizations: 4 to 10 seconds for 20,000 of each.
