@@ -17,6 +17,10 @@ claim never uses Registry.write except [push.run]
 claim never uses push.run except [push_plan]
 claim never uses network except [registry.Api.list, registry.Api.write]
 
+// Before a push begins, only show_plan reads the registry, and it checks the files first.
+claim never uses Registry.list except [read_current, push.run]
+claim never uses read_current except [show_plan]
+
 // Changes route origin authorizations in an order that drops no announced route.
 data Options { command: Command }
 
