@@ -53,8 +53,9 @@ None.
 - Every wait's length is shown in whole seconds, rounded up.
 - The limit is kept on the assumption that a write reaches the registry within `--timeout` or never,
   and that nobody else uses the same allowance.
-- A later push can't keep a wait whose answer was lost, or that came just as the tool was killed.
-  Setting the clock forward shortens a wait that another run saved.
+- No run can keep a wait whose answer was lost or broke off within its headers, and a later push
+  can't keep one that came just as the tool was killed. Setting the clock forward shortens a wait
+  that another run saved.
 - A write that an earlier run left in doubt may land after the next push has shown its plan. That
   counts as someone else's change, so the push stops with 3 before it writes, and has to be run again.
 - A user can run one push at a time, and a second exits with 3 before it reads its files. The lock

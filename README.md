@@ -53,9 +53,9 @@ Ctrl-C, SIGTERM or SIGHUP stops a push with 3, once any write that's under way h
 timed out.
 
 If the registry asks any run for a wait, in its answer to a write or with a read's error, no push
-writes until it's over. A wait that comes with the last step is left to the next push. Its end is
-saved in `wait-until`, in `$XDG_STATE_HOME/roa-publisher` or else `~/.local/state/roa-publisher`.
-If the registry asked for too long by mistake, stop the push, remove that file and push again.
+writes until it's over. Its end is saved in `wait-until`, in `$XDG_STATE_HOME/roa-publisher` or else
+`~/.local/state/roa-publisher`, so a wait that comes with the last step is left to the next push. If
+the registry asked for too long by mistake, stop the push, remove that file and push again.
 
 Before it takes a wait that the registry asked for, the tool gives its length and its end in UTC on
 standard error, both rounded up to the second. If another run saved the wait, it names the file too.

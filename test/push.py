@@ -1,6 +1,6 @@
 #!/usr/bin/env python3
-# Pushes to a registry on a real socket and a real clock. It asks for two waits and rejects one
-# write, and the push is stopped by Ctrl-C during the second wait.
+# Pushes to a registry on a real socket and a real clock. It asks for three waits, the first with a
+# success, and rejects one write. The push is stopped by Ctrl-C during the last wait.
 import http.server
 import json
 import os
@@ -13,7 +13,7 @@ import urllib.parse
 
 held = {("198.51.100.0/24", 28, 64500)}
 statuses = [200, 429, 200, 403, 429, 200, 200]
-waits = [1, 8]  # The second is longer than a new push would wait anyway.
+waits = {0: 2, 1: 1, 4: 8}  # By write. The last is longer than a new push would wait anyway.
 arrivals = []
 
 
@@ -32,16 +32,16 @@ class Registry(http.server.BaseHTTPRequestHandler):
 
     def write(self, change):
         arrivals.append(time.monotonic())
-        status = statuses.pop(0)
+        status, wait = statuses.pop(0), waits.get(len(arrivals) - 1)
         if status == 200:
             asn, address, length, max_length = urllib.parse.unquote(self.path).split("/")[2:]
             change((f"{address}/{length}", int(max_length), int(asn)))
-        self.reply(status, b"")
+        self.reply(status, b"", wait)
 
-    def reply(self, status, body):
+    def reply(self, status, body, wait=None):
         self.send_response(status)
-        if status == 429:
-            self.send_header("Retry-After", str(waits.pop(0)))
+        if wait:
+            self.send_header("Retry-After", str(wait))
         self.send_header("Content-Length", str(len(body)))
         self.end_headers()
         self.wfile.write(body)
@@ -74,7 +74,7 @@ def push():
         process.kill()
 
 
-def push_until_second_wait():
+def push_until_last_wait():
     # A script that's run in the background ignores Ctrl-C, and so would its children.
     signal.signal(signal.SIGINT, signal.default_int_handler)
     process = start_push(stderr=subprocess.PIPE, text=True)
@@ -87,7 +87,8 @@ def push_until_second_wait():
 
 assert push() == 3
 assert len(arrivals) == 4 and arrivals[2] - arrivals[1] >= 1, arrivals
-message, exit_code = push_until_second_wait()
+assert arrivals[1] - arrivals[0] >= 2, arrivals
+message, exit_code = push_until_last_wait()
 assert exit_code == 3 and "after 0 of 2 steps: the push was interrupted" in message, message
 assert push() == 0
 assert len(arrivals) == 7 and arrivals[5] - arrivals[4] >= 8, arrivals
