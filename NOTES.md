@@ -17,6 +17,10 @@ None.
    be empty.
 9. No write comes during a wait that any write's answer asked for, in this run or a later one.
 10. A refusal never names a route that's invalid already, or that no change touches.
+11. With `--retire`, no write drops a route that the latest reading of the routes file lists, unless
+    `--allow-drop` names it.
+12. No write drops a retiring route until it has been missing from every reading for `--settle`.
+13. Without `--retire`, the routes are read once, and nothing waits for a route.
 
 ## Other rules
 
@@ -26,15 +30,15 @@ None.
   contain the /16 around it. IPv4 and IPv6 prefixes never contain each other.
 - The registry's API is the one in README.md. It takes one change for each write, has no quota on
   authorizations, and can hold two at once that differ only in maximum length.
-- The routes are read once, so one that's first announced during a push is protected only by rule 1.
+- Without `--retire`, a route that's first announced during a push is protected only by rule 1.
 - The lock and the saved wait are one for each user and machine, and cover all registries.
 - A route that's invalid under the current set is shown, but isn't protected.
 - A route may go from valid to unknown, since routers still accept it.
 - A route's origin can't be AS0. An authorization's can, and then it matches no route.
 - A prefix with bits set after its length is an error, and repeated lines count once.
 - If both the target and the routes file are empty and neither may be, the message names the target.
-- Of the options that take a value, only `--allow-drop` may be given more than once, and repeating
-  another is an error. Repeating a flag changes nothing.
+- Of the options that take a value, only `--allow-drop` and `--retire` may be given more than once,
+  and repeating another is an error. Repeating a flag, or a route, changes nothing.
 - The steps don't depend on the order of the input's lines.
 - After a 429, or a 503 with Retry-After, the same write is sent again, however often that happens.
   It waits for Retry-After, or for one window if there's none.
@@ -64,3 +68,17 @@ None.
   nothing is written.
 - Routers fetch authorizations some time after they're published. The tool orders the writes, and
   doesn't wait for that.
+- If no plan protects the retiring routes, the plan is that of `--allow-drop`, with the additions
+  that are safe for them moved to the front. One of those that has to follow another is put off
+  until the others have been tried. The remaining steps keep their order.
+- A retiring route isn't an entry of the routes file, so an empty file still needs its flag.
+- The reading that the plan was made from counts toward settling. The file isn't read during a pause
+  for the limit or for the registry, or after the last write.
+- Before a write, a push pauses, checks the registry, reads the routes file and looks for a saved
+  wait, in that order. After a wait on the file, it begins again with the registry.
+- A new route that the next write would drop stops the push at the first reading that lists it, even
+  during a wait. One that only a later write would drop doesn't stop it yet.
+- `--give-up` counts all of one step's waits on the file together, and none of its other pauses. The
+  file is read once more when that time is up. A reading that hangs for that long has failed.
+- `--poll`, `--settle` and `--give-up` are options of `push` alone, as `--window` is. A malformed
+  length is an error even without `--retire`.
