@@ -16,9 +16,18 @@ pub type Plan { pub readonly current: List<Roa>, pub readonly steps: List<Step> 
 // every order makes at least one of `dropped_on_the_way` invalid for a time.
 pub data Refusal { dropped_by_target: List<Route>, dropped_on_the_way: List<Route> }
 
+// Returns a plan that protects the `retiring` routes along with `routes`, or if there's none, one
+// that may drop them. Fails with a Refusal if it can't protect `routes` alone.
+pub fn choose(current: [Roa], target: [Roa], routes: [Route], retiring: [Route]) -> Plan {
+  if retiring.is_empty() { return make(current, target, routes) }
+
+  make(current, target, routes + retiring) catch _ { make(current, target, routes, retiring) }
+}
+
 // Returns a plan that drops none of `routes`, or fails with a Refusal. A route that's invalid
-// under `current` has been dropped already, so it doesn't count.
-pub fn make(current: [Roa], target: [Roa], routes: [Route]) -> Plan {
+// under `current` has been dropped already, so it doesn't count. The plan may drop the `retiring`
+// routes, but first makes every addition that it can without that.
+pub fn make(current: [Roa], target: [Roa], routes: [Route], retiring: [Route] = []) -> Plan {
   claim if succeeds {
     result.current == current and leads_to(current, result.steps, target)
   }
@@ -81,11 +90,12 @@ pub fn make(current: [Roa], target: [Roa], routes: [Route]) -> Plan {
     fail Refusal { dropped_by_target, dropped_on_the_way: forward.blocking + backward.blocking }
   }
 
-  additions = forward.order.map(added => Step.add(added))
+  added_order = safe_ones_first(current, forward.order, staying, retiring)
+  additions = added_order.map(added => Step.add(added))
   removals = backward.order.reversed().map(removed => Step.remove(removed))
   steps = additions + removals
-  proof halves_are_safe(current, target, forward.order, backward.order, steps)
-  proof halves_are_exact(current, target, forward.order, backward.order, steps)
+  proof halves_are_safe(current, target, added_order, backward.order, steps)
+  proof halves_are_exact(current, target, added_order, backward.order, steps)
   Plan { current: copy current, steps }
 }
 
@@ -160,6 +170,16 @@ fn order_additions(base: [Roa], additions: [Roa], routes: [Route]) -> Ordering {
   Ordering { order, stuck: waiting, blocking }
 }
 
+// Moves the additions that can be made while the `retiring` routes are announced to the front of an
+// order that's safe for `routes`. Making them sooner can't make the others unsafe.
+fn safe_ones_first(base: [Roa], order: [Roa], routes: [Route], retiring: [Route]) -> List<Roa> {
+  if retiring.is_empty() { return copy order }
+
+  early = order_additions(base, order, routes + retiring).order
+  moved = Set.of(early)
+  early + order.filter(addition => not moved.has(addition))
+}
+
 // Whether the route would be invalid if this were the only authorization that covered it.
 fn would_drop(addition: Roa, route: Route) -> Bool {
   addition.covers(route) and not addition.matches(route)
@@ -207,6 +227,19 @@ pub fn Plan.states_of(self, route: Route) -> List<State> {
   }
 
   states
+}
+
+// Returns, for each step, the retiring routes that it turns from accepted to invalid.
+pub fn Plan.waits_for(self, retiring: [Route]) -> List<List<Route>> {
+  var waits = List.filled(@steps.size, List<Route>())
+  for route in retiring {
+    states = @states_of(route)
+    for at in 0..@steps.size {
+      if states[at] != :invalid and states[at + 1] == :invalid { waits[at].push(route) }
+    }
+  }
+
+  waits
 }
 
 pub Step is Shown {

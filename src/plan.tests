@@ -53,6 +53,37 @@ test "repeats and unchanged authorizations make no steps" {
   expect steps_for([], [], []).is_empty()
 }
 
+// ## Retiring routes
+
+fn steps_with_waits(current: [Str], target: [Str], routes: [Str], retiring: [Str]) -> List<Text> {
+  leaving = samples.routes(retiring)
+  plan = choose(samples.roas(current), samples.roas(target), samples.routes(routes), leaving)
+  waits = plan.waits_for(leaving)
+  var lines = List<Text>()
+  for at, step in plan.steps {
+    lines.append(waits[at].map(route => "wait for {route}"))
+    lines.push("{step}")
+  }
+
+  lines
+}
+
+test "an addition that's safe comes before the first wait, even if it needs another first" {
+  target: [Str] = ["11.0.0.0/24 AS2", "10.1.0.0/16 AS2", "10.0.0.0/8-16 AS1"]
+  expect steps_with_waits([], target, [], ["10.1.0.0/16 AS1", "11.0.0.0/24 AS1"]) == [
+    "add 10.0.0.0/8-16 AS1",
+    "add 10.1.0.0/16-16 AS2",
+    "wait for 11.0.0.0/24 AS1",
+    "add 11.0.0.0/24-24 AS2",
+  ]
+}
+
+test "an addition that only a later one makes safe stays behind the wait" {
+  target: [Str] = ["10.1.0.0/16 AS2", "10.0.0.0/8-16 AS1"]
+  expect steps_with_waits([], target, ["10.1.0.0/16 AS1"], ["10.2.0.0/16 AS3"])
+    == ["wait for 10.2.0.0/16 AS3", "add 10.0.0.0/8-16 AS1", "add 10.1.0.0/16-16 AS2"]
+}
+
 // ## Against a search of every order
 
 data Change { current: List<Roa>, target: List<Roa>, routes: List<Route> }
@@ -128,4 +159,65 @@ test "a plan is safe and exact, and is refused only if no order is safe" (seed: 
   expect held == Set.of(change.target)
   expect make(change.current.reversed(), change.target.reversed(), change.routes.reversed()).steps
     == plan.steps
+}
+
+// Makes additions that drop none of the routes, for as long as there are any.
+fn Change.with_safe_additions(self) -> Set<Roa> {
+  var held = copy @current
+  loop {
+    next = @target.first_where(new => {
+      with_new = held + [new]
+      not held.has(new) and not @routes.any(route => @is_harmed_by(with_new, route))
+    }) else return Set.of(held)
+
+    held.push(next)
+  }
+}
+
+fn check_retiring(change: Change, retiring: [Route]) {
+  Change { current, target, routes } = change
+  with_all = Change { ..change, routes: routes + retiring }
+  plan = choose(current, target, routes, retiring) catch refusal {
+    expect make(current, target, routes) fails Refusal(same) and same == refusal
+    return
+  }
+
+  waits = plan.waits_for(retiring)
+  if with_all.can_finish_from(current) {
+    expect plan.steps == make(current, target, with_all.routes).steps
+    expect waits.all(routes_due => routes_due.is_empty())
+    return
+  }
+
+  first_wait = waits.find_where(routes_due => routes_due.size > 0) else panic("there's no wait")
+  var held = copy current
+  for done, step in plan.steps {
+    before = copy held
+    step.apply(edit held)
+    expect not routes.any(route => change.is_harmed_by(held, route))
+    expect waits[done] == retiring.filter(route => {
+      roa.validate(before, route) != :invalid and roa.validate(held, route) == :invalid
+    })
+  }
+
+  expect Set.of(held) == Set.of(target)
+
+  // The safe additions come first, and the rest is as if the routes could just be dropped.
+  safe = with_all.with_safe_additions().difference(Set.of(current))
+  expect safe.size <= first_wait
+  expect Set.of(plan.steps[..safe.size]) == Set.of(safe.map(added => Step.add(added)))
+  expect plan.steps[safe.size..]
+    == make(current, target, routes).steps.filter(step => not safe.has(step.subject()))
+}
+
+test "retiring routes are protected if they can be, and else wait for the safe additions" (
+  seed: u32,
+) {
+  for offset in 0..20 {
+    change = random_change(u64(seed) * 20 + u64(offset))
+    routes = Set.of(change.routes).keys()
+    for count in 0..=routes.size {
+      check_retiring(Change { ..change, routes: copy routes[count..] }, routes[..count])
+    }
+  }
 }
