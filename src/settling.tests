@@ -1,0 +1,45 @@
+import ./samples
+
+fn both() -> List<Route> { samples.routes(["10.0.0.0/8 AS1", "11.0.0.0/8 AS1"]) }
+
+test "a route is withdrawn once it has been missing for exactly the settling time" {
+  (start, gone) = (Clock.monotonic(), both()[0])
+  var settling = Settling(both(), 5m, Reading { contents: :listed([]), at: start })
+  settling.record(Reading { contents: :listed([]), at: start + 5m - 1us })
+  expect not settling.is_withdrawn(gone)
+
+  settling.record(Reading { contents: :listed([both()[1]]), at: start + 5m })
+  expect settling.is_withdrawn(gone) and not settling.is_withdrawn(both()[1])
+}
+
+type Drawn = first | second | neither | faulty
+type Minutes = Int where 0 <= it <= 6
+
+test "a route is withdrawn just when an old enough reading and all since lacked it" (
+  drawn: List<(Drawn, Minutes)>,
+) {
+  var readings: List<Reading> = [Reading { contents: :listed([both()[0]]), at: Clock.monotonic() }]
+  var settling = Settling(both(), 5m, readings[0])
+  for (kind, minutes) in drawn {
+    contents: Contents = match kind {
+      :first => :listed([both()[0]])
+      :second => :listed([both()[1]])
+      :neither => :listed([])
+      :faulty => :faulty("it's empty")
+    }
+
+    now = readings[readings.size - 1].at + 1m * minutes
+    readings.push(Reading { contents, at: now })
+    settling.record(Reading { contents, at: now })
+
+    for route in both() {
+      last_doubt = readings.find_last_where(reading => match reading.contents {
+        :listed(routes) => routes.has(route)
+        :faulty(_) => true
+      })
+
+      lacking = readings[(last_doubt else -1) + 1..]
+      expect settling.is_withdrawn(route) == lacking.any(reading => now - reading.at >= 5m)
+    }
+  }
+}
