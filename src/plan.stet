@@ -200,6 +200,17 @@ pub fn Step.apply(self, edit held: List<Roa>) {
   }
 }
 
+// Returns those of `routes` that go from accepted to invalid if the step is made to `held`.
+pub fn Step.dropped_routes(self, held: [Roa], routes: [Route]) -> List<Route> {
+  var later = copy held
+  @apply(edit later)
+  routes.filter(route => {
+    @subject().covers(route)
+      and roa.validate(later, route) == :invalid
+      and roa.validate(held, route) != :invalid
+  })
+}
+
 // Returns the route's state before the first step, and after each one.
 pub fn Plan.states_of(self, route: Route) -> List<State> {
   claim result.size == @steps.size + 1

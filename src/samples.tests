@@ -1,6 +1,8 @@
-// Short ways for tests to write authorizations and routes, and a fake that they share.
+// Short ways for tests to write authorizations and routes, and the fakes that they share.
 import ./roa { Roa, Route }
+import ./settling { Contents, Reading, Settling }
 import ./state { Wait, Waits }
+import ./watch { RoutesFile, Watch }
 
 pub fn roas(texts: [Str]) -> List<Roa> {
   texts.map(text => Roa.parse(text) catch _ { panic("bad sample: {text}") })
@@ -15,4 +17,20 @@ pub data NoWaitFile {}
 pub NoWaitFile is Waits {
   fn save(self, _wait: Wait) -> Waits.save { :over }
   fn left(self) -> Waits.left { :known(none) }
+}
+
+// Gives each of `script` in turn, and then the last again. `times` has when it was read.
+pub shared data ScriptedRoutes { script: List<Contents>, times: List<MonotonicTime> = [] }
+
+pub ScriptedRoutes is RoutesFile {
+  fn read(edit self) -> RoutesFile.read {
+    @times.push(Clock.monotonic())
+    :found(@script[min(@times.size, @script.size) - 1])
+  }
+}
+
+// Polls every 10s, and gives up after 5m. The first reading listed every retiring route.
+pub fn watch_for(retiring: [Route], settle: Duration, allowed: [Route] = []) -> Watch {
+  first = Reading { contents: :listed(copy retiring), at: Clock.monotonic() }
+  Watch { settling: Settling(retiring, settle, first), allowed, poll: 10s, give_up: 5m }
 }

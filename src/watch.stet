@@ -1,0 +1,90 @@
+// Reads the routes file during a push, and holds a step back while it would drop a route.
+import tasks
+import ./plan { Step }
+import ./roa { Roa, Route }
+import ./settling { Contents, Reading, Settling }
+
+pub port RoutesFile {
+  read() within forever -> found(Contents)
+}
+
+// `allowed` has the routes that may be dropped even while they're announced. `waited` has how long
+// each step has waited on the file, in all.
+pub data Watch {
+  settling: Settling,
+  allowed: List<Route>,
+  poll: Duration,
+  give_up: Duration,
+  waited: Map<Step, Duration> = Map(),
+}
+
+// What a step is waiting on.
+pub type Obstacle = not_withdrawn(List<Route>) | faulty(Text)
+
+pub type Event =
+  | began(List<Route>)  // These are the step's retiring routes. With none, the file is at fault.
+  | failed_reading(Text)
+  | ended
+
+// Why a step can't be made.
+pub type Halt = would_drop(List<Route>) | gave_up(Duration, Obstacle) | canceled
+
+// Reads the file, and returns false if the step can be made to `held` right away. Otherwise it
+// waits until the step could be, and returns true. Fails with a Halt.
+pub fn Watch.holds_back(edit self, step: Step, held: [Roa], notify: fn(Event)) -> Bool {
+  due = step.dropped_routes(held, @settling.retiring)
+  start = Clock.monotonic() - (@waited.get(step) else 0s)
+  var obstacle = @find_obstacle(step, held, due, notify) else return false
+
+  notify(:began(due))
+  loop {
+    left = @give_up - (Clock.monotonic() - start)
+    if left <= 0s { fail Halt.gave_up(@give_up, obstacle) }
+    if tasks.sleep(min(@poll, left)) is not :woke { fail Halt.canceled }
+    obstacle = @find_obstacle(step, held, due, notify) else break
+  }
+
+  @waited[step] = Clock.monotonic() - start
+  notify(:ended)
+  true
+}
+
+// Takes a reading. `due` has the retiring routes that the step drops.
+fn Watch.find_obstacle(
+  edit self,
+  step: Step,
+  held: [Roa],
+  due: [Route],
+  notify: fn(Event),
+) -> Obstacle? {
+  reading = take_reading(@give_up)
+  @settling.record(reading)
+  match reading.contents {
+    :faulty(why) => {
+      notify(:failed_reading(why))
+      :faulty(why)
+    }
+    :listed(routes) => {
+      unnamed = step.dropped_routes(held, routes)
+        .filter(route => not due.has(route) and not @allowed.has(route))
+      if unnamed.size > 0 { fail Halt.would_drop(unnamed) }
+
+      // A route that's listed is never withdrawn, so this covers those too.
+      lingering = due.filter(route => not @settling.is_withdrawn(route))
+      if lingering.is_empty() { none } else { :not_withdrawn(lingering) }
+    }
+  }
+}
+
+// The limit is for a file that never ends, such as a pipe that nobody writes to.
+fn take_reading(limit: Duration) -> Reading {
+  answer = tasks.limit_waits(limit, () => RoutesFile.read())
+  if tasks.is_canceled() { fail Halt.canceled }
+
+  contents: Contents = match take answer {
+    :found(found) => found
+    :timed_out | :canceled | :malformed => :faulty("reading the routes file didn't finish")
+  }
+
+  Reading { contents, at: Clock.monotonic() }
+}

@@ -1,0 +1,78 @@
+import ./samples
+
+// Removing the loose authorization drops every /24 in the block.
+fn held() -> List<Roa> { samples.roas(["10.0.0.0/16-24 AS1", "10.0.0.0/16 AS1"]) }
+fn removal() -> Step { :remove(held()[0]) }
+fn part(number: Int) -> Route { samples.routes(["10.0.{number}.0/24 AS1"])[0] }
+fn listing(numbers: [Int]) -> Contents { :listed(numbers.map(number => part(number))) }
+
+with RoutesFile = samples.ScriptedRoutes { script: [] }
+
+// Parts 1 and 2 are retiring, and part 3 may be dropped.
+fn new_watch() -> Watch { samples.watch_for([part(1), part(2)], 25s, [part(3)]) }
+
+fn events_of(edit watch: Watch, step: Step) -> List<Event> {
+  var events = List<Event>()
+  has_waited = watch.holds_back(step, held(), event => events.push(event))
+  expect has_waited == events.has(:ended)
+  events
+}
+
+test "a step waits until each of its routes has settled, and a flap or a fault begins that again" {
+  setback = each(listing([1]), listing([2]), Contents.faulty("it's empty"))
+  RoutesFile.script = [listing([1, 2]), listing([2]), listing([]), setback, listing([3])]
+  var watch = new_watch()
+
+  warnings: List<Event> = if setback is :faulty(why) { [:failed_reading(why)] } else { [] }
+  expect events_of(edit watch, removal())
+    == [Event.began([part(1), part(2)])] + warnings + [Event.ended]
+  times = RoutesFile.times
+  expect times.size == 8 and 70s <= times[7] - times[0] < 71s
+  expect events_of(edit watch, removal()).is_empty() and RoutesFile.times.size == 9
+}
+
+test "a step that drops nothing waits for a good reading, and no longer" {
+  RoutesFile.script = [:faulty("a"), :faulty("b"), listing([1, 2, 4])]
+  var watch = new_watch()
+
+  expect events_of(edit watch, :remove(held()[1]))
+    == [:failed_reading("a"), :began([]), :failed_reading("b"), :ended]
+}
+
+test "a route that no option names halts the step, even during its wait" {
+  polls = each(0, 2)
+  RoutesFile.script = List.filled(polls, listing([1])) + [listing([1, 3, 4])]
+  var watch = new_watch()
+
+  expect events_of(edit watch, removal()) fails Halt(halt) and halt == :would_drop([part(4)])
+  expect RoutesFile.times.size == polls + 1
+}
+
+test "a step gives up on time however seldom it polls, and says what it was waiting on" {
+  (contents, obstacle) = each(
+    (listing([2]), Obstacle.not_withdrawn([part(2)])),
+    (Contents.faulty("it's empty"), Obstacle.faulty("it's empty")),
+  )
+  RoutesFile.script = [contents]
+  var watch = Watch { ..new_watch(), poll: each(7s, 1h) }
+  start = Clock.monotonic()
+
+  expect events_of(edit watch, removal()) fails Halt(halt) and halt == :gave_up(5m, obstacle)
+  expect 5m <= Clock.monotonic() - start < 5m + 1s
+}
+
+test "one step's waits add up, without the time between them or another step's" {
+  RoutesFile.script = List.filled(20, Contents.faulty("a"))
+    + [listing([])]
+    + List.filled(17, listing([1]))
+    + List.filled(4, listing([]))
+    + [listing([1])]
+  var watch = new_watch()
+  expect events_of(edit watch, :remove(held()[1])).has(:ended)
+  expect events_of(edit watch, removal()).has(:ended)  // That took 200s.
+  _ = tasks.sleep(1h)
+
+  start = Clock.monotonic()
+  expect events_of(edit watch, removal()) fails :gave_up(_, _)
+  expect 99s < Clock.monotonic() - start < 101s
+}
