@@ -11,6 +11,7 @@ import ./registry { Registry }
 import ./report
 import ./roa { Roa, Route }
 import ./state
+import ./watch { RoutesFile }
 
 // Every write is made by push.run, for push_plan, so their claims cover them all.
 claim never uses Registry.write except [push.run]
@@ -102,6 +103,22 @@ fn no_entries_in(file: cli.File, flag: Str) -> Failure {
   Failure { problem: :bad_input, message }
 }
 
+fn read_routes(inputs: Inputs) -> List<Route> {
+  routes = Set.of(read_list(inputs.routes, line => Route.parse(line))).keys()
+  if routes.is_empty() and not inputs.allow_empty_routes {
+    fail no_entries_in(inputs.routes, "--allow-empty-routes")
+  }
+
+  routes
+}
+
+Inputs is RoutesFile {
+  fn read(self) -> RoutesFile.read {
+    routes = read_routes(self) catch failure { return :found(:faulty(failure.message)) }
+    :found(:listed(routes))
+  }
+}
+
 fn routes_to_protect(announced: [Route], allow_drop: [Text]) -> List<Route> {
   claim if succeeds { is_all_but_allowed(result, announced, allow_drop) }
 
@@ -171,11 +188,7 @@ fn show_plan(inputs: Inputs) -> Plan {
     fail no_entries_in(inputs.target, "--allow-empty-target")
   }
 
-  routes = Set.of(read_list(inputs.routes, line => Route.parse(line))).keys()
-  if routes.is_empty() and not inputs.allow_empty_routes {
-    fail no_entries_in(inputs.routes, "--allow-empty-routes")
-  }
-
+  routes = read_routes(inputs)
   protected = routes_to_protect(routes, inputs.allow_drop)
   current = read_current(inputs)
 
@@ -209,7 +222,7 @@ fn read_wait_left() -> state.Wait? {
 
 fn push_plan(inputs: Inputs, limit: Limit) {
   // It pushes the plan that was shown, at the operator's pace and after any saved wait.
-  claim before push.run(planned, pace, wait_left, _) {
+  claim before push.run(planned, pace, wait_left, _, _) {
     last show_plan(inputs) returned planned
       and pace == push.Pace { writes: limit.limit, window: limit.window, timeout: inputs.timeout }
       and last state.wait_left returned wait_left
@@ -239,8 +252,8 @@ fn push_plan(inputs: Inputs, limit: Limit) {
 
   total = planned.steps.size
   pace = push.Pace { writes: limit.limit, window: limit.window, timeout: inputs.timeout }
-  with Registry = api {
-    push.run(planned, pace, wait_left, (number, progress) => {
+  with Registry = api, RoutesFile = inputs {
+    push.run(planned, pace, wait_left, none, (number, progress) => {
       io.print_error(report.describe_progress(number, total, progress))
     }) catch stop {
       problem: Problem = if stop.reason is :in_doubt(_) { :in_doubt } else { :stopped }

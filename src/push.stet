@@ -7,6 +7,7 @@ import ./plan { Plan, Step }
 import ./registry { Registry }
 import ./roa { Roa, Route }
 import ./state { Wait }
+import ./watch { Watch }
 
 pub type WriteCount = Int where 1 <= it <= 1_000_000_000
 pub type Period = Duration where 1ms <= it <= 8760h, "must be from 1ms to a year"
@@ -34,6 +35,8 @@ pub type Reason =
   | unknown_wait(state.UnknownWait)
   | unexpected(Roa)  // The registry has this, and the plan supposes that it doesn't.
   | missing(Roa)
+  | would_drop(List<Route>)  // These have appeared in the routes file, and no option names them.
+  | gave_up(Duration, watch.Obstacle)
   | canceled
 
 pub type Progress =
@@ -41,12 +44,20 @@ pub type Progress =
   | waiting(Duration)  // The first step waits, in case an earlier run has just written.
   | waiting_as_asked(Wait)
   | waiting_to_check(Duration)  // There's no step, and only the last reading is left.
+  | watching(watch.Event)
 
 port WriteLimit = rate_limit.Limiter
 
 // Makes the plan's steps, or fails with a Stop. `wait_left` is the rest of a wait that an earlier
-// run was asked for. `notify` gets the number of the step concerned.
-pub fn run(planned: Plan, pace: Pace, wait_left: Wait?, notify: fn(Int, Progress)) {
+// run was asked for. With a `route_watch`, each write follows a reading of the routes file.
+// `notify` gets the number of the step concerned.
+pub fn run(
+  planned: Plan,
+  pace: Pace,
+  wait_left: Wait?,
+  take route_watch: Watch?,
+  notify: fn(Int, Progress),
+) {
   // Each write is the plan's first step that isn't done, and none follows a write that failed.
   claim before Registry.write(step) {
     planned.steps.get(writes_done()) == step and not has_failed_write()
@@ -128,7 +139,12 @@ pub fn run(planned: Plan, pace: Pace, wait_left: Wait?, notify: fn(Int, Progress
       }
 
       proof next_step_is_harmless(planned, steps_done)
-      outcome = try_step(step, held, pause) catch reason { fail Stop { steps_done, reason } }
+      outcome = try_step(step, held, pause, edit route_watch, event => {
+        notify(steps_done + 1, :watching(event))
+      }) catch reason {
+        fail Stop { steps_done, reason }
+      }
+
       match outcome {
         :made(asked) => {
           saved = asked.map(length => state.save_wait(length))
@@ -149,6 +165,7 @@ pub fn run(planned: Plan, pace: Pace, wait_left: Wait?, notify: fn(Int, Progress
           pause = wait.left
           notify(steps_done + 1, :waiting_as_asked(wait))
         }
+        :waited_on_routes => pause = 0s
       }
     }
   }
@@ -156,13 +173,33 @@ pub fn run(planned: Plan, pace: Pace, wait_left: Wait?, notify: fn(Int, Progress
   confirm_holds(held) catch reason { fail Stop { steps_done, reason } }
 }
 
-// `made` and `put_off` are the registry's answers to the write. After `held_back`, none was sent.
-type Outcome = made(Duration?) | put_off(Duration?) | held_back(Wait)
+// `made` and `put_off` are the registry's answers to the write. After the others, none was sent.
+type Outcome = made(Duration?) | put_off(Duration?) | held_back(Wait) | waited_on_routes
 
 // Sends the step at most once, after the pause, or fails with a Reason.
-fn try_step(step: Step, held: [Roa], pause: Duration) -> Outcome {
+fn try_step(
+  step: Step,
+  held: [Roa],
+  pause: Duration,
+  edit route_watch: Watch?,
+  notify: fn(watch.Event),
+) -> Outcome {
   take_turn_after(pause)
   confirm_holds(held)
+
+  // Reading the registry can take a wait of its own, so the routes are read after it. And after a
+  // wait on the routes, that reading of the registry is too old.
+  if edit route_watch is some(watching) {
+    has_waited_on_routes = watching.holds_back(step, held, notify) catch halt {
+      fail match take halt {
+        :would_drop(routes) => Reason.would_drop(routes)
+        :gave_up(limit, obstacle) => Reason.gave_up(limit, obstacle)
+        :canceled => Reason.canceled
+      }
+    }
+
+    if has_waited_on_routes { return :waited_on_routes }
+  }
 
   // Another run, such as a plan, may have been asked for a wait in the meantime.
   wait_left = state.wait_left() catch e {

@@ -1,6 +1,8 @@
 import sim
 import ./samples
+import ./settling { Contents }
 import ./state { Waits }
+import ./watch { RoutesFile }
 
 // `delays` says how long each write takes to arrive, and `answers` what the first writes get.
 shared type FakeRegistry {
@@ -32,9 +34,10 @@ fn routes() -> List<roa.Route> { samples.routes(["10.0.0.0/16 AS1", "2001:db8::/
 const pace = Pace { writes: 2, window: 1m, timeout: 30s }
 
 with Registry = FakeRegistry { held: current() }, Waits = samples.NoWaitFile {}
+with RoutesFile = samples.ScriptedRoutes { script: [] }
 
 fn push_from(held: [Roa]) {
-  run(plan.make(held, target(), routes()), pace, none, (_, _) => {})
+  run(plan.make(held, target(), routes()), pace, none, none, (_, _) => {})
 }
 
 fn keeps_limit(arrivals: [MonotonicTime]) -> Bool {
@@ -45,6 +48,7 @@ test "each covering addition is written before the removal that it protects" {
   push_from(current())
 
   expect Set.of(Registry.held) == Set.of(target()) and Registry.write.calls.size == 4
+  expect RoutesFile.read never called
   expect before Registry.write(step) {
     if step is :remove(loose) {
       any Registry.write(earlier) returned answer {
@@ -118,7 +122,7 @@ test "a write that was acknowledged but not made stops the push" {
 
 test "someone else's change stops the push, and is noticed after the last step too" {
   changed_after = each(1..=4)
-  expect run(plan.make(current(), target(), routes()), pace, none, (number, progress) => {
+  expect run(plan.make(current(), target(), routes()), pace, none, none, (number, progress) => {
     if number == changed_after and progress is :done(_) {
       Registry.held.push(Roa.parse("11.0.0.0/8 AS2"))
     }
@@ -131,5 +135,49 @@ test "nothing is written to a registry that can't be read" {
   Registry.list.answer_next(each(:unavailable("down"), :malformed))
 
   expect push_from(current()) fails Stop { steps_done: 0, reason: :unreadable(_) }
+  expect Registry.write never called
+}
+
+// ## Retiring routes
+
+// Each of the two removals drops one of these.
+fn retiring() -> List<Route> { samples.routes(["10.0.1.0/24 AS1", "2001:db8:1::/48 AS1"]) }
+
+fn push_retiring() {
+  planned = plan.choose(current(), target(), routes(), retiring())
+  run(planned, pace, none, samples.watch_for(retiring(), 2m), (_, _) => {})
+}
+
+test "routes that go together settle together, and only after the additions" {
+  RoutesFile.script = List.filled(3, Contents.listed(retiring())) + [Contents.listed(routes())]
+  push_retiring()
+
+  (writes, gone_at) = (Registry.arrivals, RoutesFile.times[3])
+  expect writes[1] < gone_at and 2m <= writes[2] - gone_at < 2m + 1s
+  expect writes[3] - writes[2] < 31s and keeps_limit(writes)
+  expect Set.of(Registry.held) == Set.of(target())
+
+  // The registry is checked once for each write, once after the wait and once at the end.
+  expect Registry.list.calls.size == 6
+  expect before Registry.write(_) {
+    after Registry.list() returned _ { RoutesFile.read called }
+  }
+}
+
+test "a route that's back when a write is sent again has to settle again" {
+  RoutesFile.script =
+    List.filled(10, Contents.listed([])) + [Contents.listed(retiring()), Contents.listed([])]
+  Registry.answers = [:done(none), :done(none), :busy(1h)]
+  push_retiring()
+
+  (writes, back_at) = (Registry.arrivals, RoutesFile.times[10])
+  expect back_at - writes[2] >= 1h and writes[3] - back_at >= 2m + 10s
+}
+
+test "a reading whose call breaks isn't taken for an empty one" {
+  RoutesFile.script = [:listed([])]
+  for _ in 0..31 { RoutesFile.read.answer_next(:malformed) }
+
+  expect push_retiring() fails Stop { steps_done: 0, reason: :gave_up(_, :faulty(_)) }
   expect Registry.write never called
 }

@@ -46,6 +46,8 @@ fn listed(heading: Str, routes: [Route]) -> Text {
   "{heading}\n{routes.map(route => "  {route}\n").join("")}"
 }
 
+fn with_commas(routes: [Route]) -> Text { routes.map(route => "{route}").join(", ") }
+
 pub fn describe_progress(number: Int, total: Int, progress: Progress) -> Text {
   match progress {
     :done(step) => "Step {number} of {total} is done: {step}"
@@ -59,6 +61,14 @@ pub fn describe_progress(number: Int, total: Int, progress: Progress) -> Text {
     :waiting_to_check(pause) => {
       "There are no steps. Waiting {whole_seconds(pause)}, in case a write is on its way."
     }
+    :watching(:began([])) => "Step {number} of {total} waits for a good reading of the routes file."
+    :watching(:began(routes)) => {
+      "Step {number} of {total} waits for the withdrawal of {with_commas(routes)}."
+    }
+    :watching(:failed_reading(why)) => {
+      "roa-publisher: warning: can't use the routes file, so settling begins again: {why}"
+    }
+    :watching(:ended) => "Step {number} of {total} has finished waiting on the routes file."
   }
 }
 
@@ -82,6 +92,15 @@ pub fn describe_stop(stop: Stop, total: Int) -> Text {
     :unknown_wait(e) => "{e}"
     :unexpected(extra) => "the registry holds {extra}, which the plan didn't expect"
     :missing(gone) => "the registry lacks {gone}, which the plan expected"
+    :would_drop(routes) => {
+      "step {next} would drop {with_commas(routes)}, which the routes file now lists"
+    }
+    :gave_up(limit, :not_withdrawn(routes)) => {
+      "step {next} waited {whole_seconds(limit)} for the withdrawal of {with_commas(routes)}"
+    }
+    :gave_up(limit, :faulty(why)) => {
+      "step {next} waited {whole_seconds(limit)}, and the routes file can't be used: {why}"
+    }
     :canceled => "the push was interrupted"
   }
 
