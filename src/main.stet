@@ -10,8 +10,9 @@ import ./push
 import ./registry { Registry }
 import ./report
 import ./roa { Roa, Route }
+import ./settling { Reading, Settling }
 import ./state
-import ./watch { RoutesFile }
+import ./watch { RoutesFile, Watch }
 
 // Every write is made by push.run, for push_plan, so their claims cover them all.
 claim never uses Registry.write except [push.run]
@@ -26,14 +27,16 @@ claim never uses read_current except [show_plan]
 data Options { command: Command }
 
 type Command =
-  | plan(Inputs)         // show the steps, and each route's state at every step
-  | push(Inputs, Limit)  // show the plan, and then write it to the registry at REGISTRY_URL
+  | plan(Inputs)  // show the steps, and each route's state at every step
+  // show the plan, and then write it to the registry at REGISTRY_URL
+  | push(Inputs, Limit, Patience)
 
 data Inputs {
   current: cli.File?,  // the authorizations that are published now, or else the registry is asked
   target: cli.File,  // the authorizations to end up with
   routes: cli.File,  // the routes that are announced
   allow_drop: List<Text>,  // a route that may become invalid, as in "192.0.2.0/24 AS64500"
+  retire: List<Text>,  // a route that will be withdrawn during the change, and is waited for
   allow_empty_target: Bool,  // accept a target file with no entries, which removes everything
   allow_empty_routes: Bool,  // accept a routes file with no entries
   timeout: push.Period = 30s,  // how long to wait for each of the registry's answers
@@ -44,9 +47,20 @@ data Limit {
   window: push.Period = 1m,  // the length of that window
 }
 
+data Patience {
+  poll: push.Period = 10s,    // with --retire, how often to read the routes while waiting
+  settle: push.Period = 5m,   // how long a retiring route has to be missing from them
+  give_up: push.Period = 2h,  // how long one step may wait on them
+}
+
 Options is cli.Cli { command as "COMMAND" }
-Inputs is cli.Cli { allow_drop as "--allow-drop ROUTE" }
+
+Inputs is cli.Cli {
+  allow_drop as "--allow-drop ROUTE", retire as "--retire ROUTE"
+}
+
 Limit is cli.Cli
+Patience is cli.Cli
 
 table Problem | exit_code: u8 {
   refused     | 1
@@ -119,19 +133,20 @@ Inputs is RoutesFile {
   }
 }
 
-fn routes_to_protect(announced: [Route], allow_drop: [Text]) -> List<Route> {
-  claim if succeeds { is_all_but_allowed(result, announced, allow_drop) }
+// Returns the routes that an option names, once each and in its order.
+fn routes_named(option: Str, texts: [Text]) -> List<Route> {
+  claim if succeeds { is_just_the_named(result, texts) }
 
-  var protected = copy announced
-  for text in allow_drop {
-    allowed = Route.parse(text) catch mistake {
-      fail Failure { problem: :bad_input, message: "--allow-drop {text}: {mistake.message}" }
+  var routes = List<Route>()
+  for text in texts {
+    route = Route.parse(text) catch mistake {
+      fail Failure { problem: :bad_input, message: "{option} {text}: {mistake.message}" }
     }
 
-    protected.retain(route => route != allowed)
+    routes.push_unique(route)
   }
 
-  protected
+  routes
 }
 
 fn connect(timeout: Duration) -> registry.Api {
@@ -155,31 +170,40 @@ fn read_current(inputs: Inputs) -> List<Roa> {
   }
 }
 
-fn show_plan(inputs: Inputs) -> Plan {
-  // The planner gets the operator's own sets, and every announced route that may not be dropped.
-  claim before plan.make(current, target, routes) {
+// A plan that has been shown, and what it was made from.
+data ShownPlan { planned: Plan, retiring: List<Route>, allowed: List<Route>, reading: Reading }
+
+fn show_plan(inputs: Inputs) -> ShownPlan {
+  // The planner gets the operator's own sets, every announced route that may not be dropped, and
+  // the retiring routes whether or not they're announced.
+  claim before plan.choose(current, target, routes, retiring) {
     read_current(inputs) returned current
       and read_list<Roa>(inputs.target, _) returned target
+      and is_just_the_named(retiring, inputs.retire)
       and any read_list<Route>(file, _) returned announced {
-        file == inputs.routes and is_all_but_allowed(routes, announced, inputs.allow_drop)
+        file == inputs.routes and is_all_but_named(routes, announced, inputs)
       }
   }
 
   // A file with no entries may be a failed export. Unless the operator allowed that very file to be
   // empty, the registry isn't asked and nothing is planned.
   claim before read_current(_) { has_usable_files(inputs) }
-  claim before plan.make(_, target, _) {
+  claim before plan.make(_, target, _, _) {
     has_usable_files(inputs) and (target.size > 0 or inputs.allow_empty_target)
   }
 
   claim never fails Failure { problem: :in_doubt, .. }
 
   // The result is the planner's, and it's printed with the states of all the announced routes.
-  claim if succeeds { last plan.make returned planned and planned == result }
+  claim if succeeds {
+    last plan.choose returned planned and planned == result.planned
+  }
+
   claim if succeeds {
     any read_list<Route>(file, _) returned announced {
       file == inputs.routes
-        and io.printed() == report.describe_plan(result, Set.of(announced).keys())
+        and io.printed()
+          == report.describe_plan(result.planned, Set.of(announced).keys(), result.retiring)
     }
   }
 
@@ -189,18 +213,37 @@ fn show_plan(inputs: Inputs) -> Plan {
   }
 
   routes = read_routes(inputs)
-  protected = routes_to_protect(routes, inputs.allow_drop)
+  reading = Reading { contents: :listed(routes), at: Clock.monotonic() }
+
+  allowed = routes_named("--allow-drop", inputs.allow_drop)
+  retiring = routes_named("--retire", inputs.retire)
+  if retiring.first_where(route => allowed.has(route)) is some(route) {
+    fail Failure { problem: :bad_input, message: "--retire and --allow-drop both name {route}" }
+  }
+
+  protected = routes.filter(route => not allowed.has(route) and not retiring.has(route))
   current = read_current(inputs)
 
-  planned = plan.make(current, target, protected) catch refusal {
+  planned = plan.choose(current, target, protected, retiring) catch refusal {
     fail Failure { problem: :refused, message: report.describe_refusal(refusal) }
   }
 
-  io.write_stdout(report.describe_plan(planned, routes)) catch e {
+  io.write_stdout(report.describe_plan(planned, routes, retiring)) catch e {
     fail Failure { problem: :stopped, message: "can't show the plan: {e.text()}" }
   }
 
-  planned
+  ShownPlan { planned, retiring, allowed, reading }
+}
+
+fn ShownPlan.route_watch(self, patience: Patience) -> Watch? {
+  if @retiring.is_empty() { return none }
+
+  Watch {
+    settling: Settling(@retiring, patience.settle, @reading),
+    allowed: @allowed,
+    poll: patience.poll,
+    give_up: patience.give_up,
+  }
 }
 
 // Two pushes at once would each keep the limit, but break it together.
@@ -220,10 +263,11 @@ fn read_wait_left() -> state.Wait? {
   state.wait_left() catch e { fail Failure { problem: :bad_input, message: "{e}" } }
 }
 
-fn push_plan(inputs: Inputs, limit: Limit) {
+fn push_plan(inputs: Inputs, limit: Limit, patience: Patience) {
   // It pushes the plan that was shown, at the operator's pace and after any saved wait.
   claim before push.run(planned, pace, wait_left, _, _) {
-    last show_plan(inputs) returned planned
+    last show_plan(inputs) returned shown
+      and planned == shown.planned
       and pace == push.Pace { writes: limit.limit, window: limit.window, timeout: inputs.timeout }
       and last state.wait_left returned wait_left
   }
@@ -240,8 +284,12 @@ fn push_plan(inputs: Inputs, limit: Limit) {
   claim (fails Failure { problem: :in_doubt, .. })
     == push.run failed push.Stop { reason: :in_doubt(_), .. }
 
+  if inputs.retire.size > 0 and patience.give_up <= patience.settle {
+    fail Failure { problem: :bad_input, message: "--give-up has to be longer than --settle" }
+  }
+
   api = connect(inputs.timeout)
-  (_lock, planned, wait_left) = (
+  (_lock, shown, wait_left) = (
     lock_out_other_pushes(),
     show_plan(inputs),
     read_wait_left(),
@@ -250,10 +298,10 @@ fn push_plan(inputs: Inputs, limit: Limit) {
     fail Failure { problem: :stopped, message: "the push was interrupted before its first step" }
   }
 
-  total = planned.steps.size
+  total = shown.planned.steps.size
   pace = push.Pace { writes: limit.limit, window: limit.window, timeout: inputs.timeout }
   with Registry = api, RoutesFile = inputs {
-    push.run(planned, pace, wait_left, none, (number, progress) => {
+    push.run(shown.planned, pace, wait_left, shown.route_watch(patience), (number, progress) => {
       io.print_error(report.describe_progress(number, total, progress))
     }) catch stop {
       problem: Problem = if stop.reason is :in_doubt(_) { :in_doubt } else { :stopped }
@@ -279,11 +327,11 @@ fn run(command: Command) -> u8 {
 
   match command {
     :plan(inputs) => exit_code_of(() => { _ = show_plan(inputs) })
-    :push(inputs, limit) => {
+    :push(inputs, limit, patience) => {
       // A write that's under way gets its answer, and then there's time to save a wait and report.
       grace = inputs.timeout + 5s
       (exit_code, _) = sockets.until_signal([:int, :term, :hup], grace, () => {
-        exit_code_of(() => push_plan(inputs, limit))
+        exit_code_of(() => push_plan(inputs, limit, patience))
       })
 
       exit_code

@@ -22,11 +22,18 @@ spec fn has_usable_files(inputs: Inputs) -> Bool {
     }
 }
 
-// `protected` has just the announced routes that --allow-drop doesn't name.
-spec fn is_all_but_allowed(protected: [Route], announced: [Route], allow_drop: [Text]) -> Bool {
+// `protected` has just the announced routes that neither --allow-drop nor --retire names.
+spec fn is_all_but_named(protected: [Route], announced: [Route], inputs: Inputs) -> Bool {
   every route: Route {
-    protected.has(route) == (announced.has(route) and not is_named(route, allow_drop))
+    protected.has(route)
+      == (announced.has(route)
+        and not is_named(route, inputs.allow_drop)
+        and not is_named(route, inputs.retire))
   }
+}
+
+spec fn is_just_the_named(routes: [Route], texts: [Text]) -> Bool {
+  every route: Route { routes.has(route) == is_named(route, texts) }
 }
 
 spec fn is_named(route: Route, texts: [Text]) -> Bool {

@@ -5,9 +5,13 @@ import ./push { Progress, Stop }
 import ./roa { Route, State }
 import ./state { Wait }
 
-pub fn describe_plan(planned: Plan, routes: [Route]) -> Text {
+pub fn describe_plan(planned: Plan, routes: [Route], retiring: [Route]) -> Text {
   var text = "Steps:\n  0: the current authorizations\n"
-  for index, step in planned.steps { text.add("  {index + 1}: {step}\n") }
+  waits = planned.waits_for(retiring)
+  for index, step in planned.steps {
+    for route in waits[index] { text.add("  wait until {route} is withdrawn\n") }
+    text.add("  {index + 1}: {step}\n")
+  }
 
   text.add(if routes.is_empty() { "Routes: none\n" } else { "Routes, at each step:\n" })
   for route in routes {
@@ -38,7 +42,8 @@ pub fn describe_refusal(refusal: Refusal) -> Text {
       "Every order of the changes would drop one or more of these routes:",
       refusal.dropped_on_the_way,
     )
-    + "If a route may be dropped, name it with --allow-drop."
+    + "If a route may be dropped, name it with --allow-drop.\n"
+    + "If you'll withdraw it during the change, name it with --retire."
 }
 
 fn listed(heading: Str, routes: [Route]) -> Text {
