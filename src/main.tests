@@ -1105,3 +1105,203 @@ test "--give-up has to be longer than --settle, but only with --retire" {
     expect run_command("{push_command} {lengths}").exit_code == 0 and holds_target()
   })
 }
+
+// ## Pushing with --retire
+
+// The last step drops each of these. The steps are 30s apart, and the last is due after 150s.
+const old_route = "198.51.100.0/25 AS64500"
+const new_route = "198.51.100.128/25 AS64500"
+const retire_command = "{push_command} --retire '{old_route}'"
+const wait_began = "Step 4 of 4 waits for the withdrawal of {old_route}.\n"
+
+fn announce(extra: [Str]) { write_file("routes", "{routes_file}\n{extra.join("\n")}") }
+
+// Returns when the push has begun to wait for the old route.
+fn start_move(flags: Str = "") -> HostProcess {
+  announce([old_route])
+  process = start_command("{retire_command} {flags}")
+  wait(151s)
+  expect process.stderr().ends_with(wait_began) and Peers.writes.size == 3
+  process
+}
+
+// Withdraws the old route, and expects the last write when that has settled.
+fn finish_move(process: HostProcess) {
+  expect Peers.writes.size == 3
+  announce([])
+  gone_at = Clock.monotonic()
+  expect process.wait_for_exit(1h) == 0 and holds_target()
+  expect 5m <= Peers.writes[3] - gone_at < 5m + 11s
+}
+
+test "a move publishes, waits for the switch without asking the registry, and then removes" {
+  with_tool(() => {
+    process = start_move()
+    requests = Peers.respond.calls.size
+    wait(1h)
+    expect Peers.respond.calls.size == requests
+    expect run_command(push_command).stderr == "roa-publisher: another push is running\n"
+
+    finish_move(process)
+    expect process.stderr().ends_with(
+      "Step 3 of 4 is done: add 198.51.100.0/24-24 AS64500\n{wait_began}"
+        + "Step 4 of 4 has finished waiting on the routes file.\n"
+        + "Step 4 of 4 is done: remove 198.51.100.0/24-28 AS64500\n"
+        + "The registry holds the target set.\n"
+    )
+  })
+}
+
+test "a route that flaps, or a reading that fails, makes settling begin again" {
+  with_tool(() => {
+    process = start_move()
+    announce([])
+    wait(4m)
+    (contents, warning) = each<(Str?, Str?)>(
+      ("{routes_file}\n{old_route}", none),
+      ("# export failed\n", "routes has no entries"),
+      ("{routes_file}\n198.51.1", "routes:4: expected a prefix"),
+      (none, "routes: no such file"),
+    )
+    if contents is some(text) { write_file("routes", text) } else { remove_file("routes") }
+    wait(10s)
+
+    finish_move(process)
+    expect process.stderr().count("warning") == if warning is none { 0 } else { 1 }
+    if warning is some(text) { expect process.stderr().contains(text) }
+  })
+}
+
+test "an empty file that's allowed is a good reading" {
+  with_tool(() => {
+    process = start_move("--allow-empty-routes")
+    write_file("routes", "")
+    expect process.wait_for_exit(5m + 11s) == 0 and not process.stderr().contains("warning")
+  })
+}
+
+test "a write that drops nothing waits for a good reading too" {
+  with_tool(() => {
+    process = start_command("{push_command} --retire '203.0.113.0/24 AS1'")
+    wait(75s)
+    write_file("routes", "")
+    wait(1h)
+    expect Peers.writes.size == 1
+    expect process.stderr().contains("Step 2 of 4 waits for a good reading of the routes file.\n")
+
+    announce([])
+    expect process.wait_for_exit(75s) == 0 and holds_target()
+  })
+}
+
+test "a push gives up with 3, and names the route or the file's fault" {
+  with_tool(() => {
+    process = start_move()
+    is_faulty = each(false, true)
+    if is_faulty { remove_file("routes") }
+    wait(2h - 2s)
+    expect process.exit_code() is none
+
+    expect process.wait_for_exit(2s) == 3 and Peers.writes.size == 3
+    cause = if is_faulty {
+      ", and the routes file can't be used: routes: no such file or folder"
+    } else {
+      " for the withdrawal of {old_route}"
+    }
+
+    expect process.stderr().contains("stopped after 3 of 4 steps: step 4 waited 7200s{cause}\n")
+  })
+}
+
+test "a signal stops a waiting push, and a second push waits though the route is gone" {
+  with_tool(() => {
+    process = start_move("--poll 1h")
+    announce([])
+    process.signal(each(:int, :term, :hup))
+    expect process.wait_for_exit(1s) == 3
+    expect process.stderr().contains("after 3 of 4 steps: the push was interrupted\n")
+
+    // Its first reading counts, so its own first pause adds nothing.
+    finish_move(start_command(retire_command))
+  })
+}
+
+test "a route that appears stops the write that would drop it, unless it may be dropped" {
+  with_tool(() => {
+    is_allowed = each(false, true)
+    flags = if is_allowed { "--allow-drop '{new_route}'" } else { "" }
+    process = start_command("{retire_command} {flags}")
+    wait(each(1s, 140s, 200s))
+    announce([new_route, "198.51.100.0/24 AS9"])  // The second is invalid already.
+
+    if is_allowed {
+      expect process.wait_for_exit(1h) == 0 and holds_target()
+    } else {
+      expect process.wait_for_exit(150s) == 3 and Peers.writes.size == 3
+      expect process.stderr().contains("step 4 would drop {new_route}, which the routes file now")
+    }
+  })
+}
+
+test "a route that appears stops an addition that would drop it" {
+  with_tool(() => {
+    process = start_command(retire_command)
+    wait(1s)
+    announce(["2001:db8:2::/48 AS9"])
+    expect process.wait_for_exit(1h) == 3 and Peers.writes.size == 1
+    expect process.stderr().contains("step 2 would drop 2001:db8:2::/48 AS9")
+  })
+}
+
+test "without --retire, the routes aren't read again" {
+  with_tool(() => {
+    process = start_command("{push_command} --poll 1s --settle 1s")
+    wait(1s)
+    if each(true, false) { announce([new_route]) } else { remove_file("routes") }
+    expect process.wait_for_exit(150s) == 0 and not process.stderr().contains("routes")
+  })
+}
+
+test "a change to the registry during a wait stops the write" {
+  with_tool(() => {
+    process = start_move()
+    Peers.held.add(samples.roas(["192.0.2.0/24 AS1"])[0])
+    announce([])
+    expect process.wait_for_exit(1h) == 3 and Peers.writes.size == 3
+    expect process.stderr().contains("the registry holds 192.0.2.0/24-24 AS1")
+  })
+}
+
+test "a route that comes back during the registry's wait is seen, and that wait isn't the file's" {
+  with_tool(() => {
+    process = start_move("--give-up 20m")
+    announce([])
+    match each("read", "plan", "write") {
+      "read" => Peers.read_error = asks_for_wait("3600")
+      "plan" => write_file(wait_file, time.format(Clock.now() + 65m))
+      else => Peers.script = List.filled(3, FakeResponse {}) + [asks_for_wait("3600")]
+    }
+
+    wait(30m)
+    announce([old_route])
+    wait(40m)
+    expect not holds_target() and process.stderr().count(wait_began) == 2
+
+    announce([])
+    wait(5m)
+    expect not holds_target() and process.wait_for_exit(11s) == 0 and holds_target()
+  })
+}
+
+test "whatever fails, a route that's still announced isn't dropped, and the move can be finished" {
+  with_tool(() => {
+    announce([old_route])
+    command = "{retire_command} --settle 20s --give-up 40s"
+    expect simulate(() => run_command(command)).exit_code != 0
+    wait(30s)
+    expect roa.validate(Peers.held.keys(), samples.routes([old_route])[0]) == :valid
+
+    announce([])
+    expect run_command(command).exit_code == 0 and holds_target()
+  })
+}
