@@ -138,7 +138,9 @@ fn routes_named(option: Str, texts: [Text]) -> List<Route> {
   claim if succeeds { is_just_the_named(result, texts) }
 
   var routes = List<Route>()
-  for text in texts {
+  for at, text in texts {
+    invariant is_just_the_named(routes, texts[..at])
+
     route = Route.parse(text) catch mistake {
       fail Failure { problem: :bad_input, message: "{option} {text}: {mistake.message}" }
     }
@@ -222,6 +224,7 @@ fn show_plan(inputs: Inputs) -> ShownPlan {
   }
 
   protected = routes.filter(route => not allowed.has(route) and not retiring.has(route))
+  prove is_all_but_named(protected, routes, inputs)
   current = read_current(inputs)
 
   planned = plan.choose(current, target, protected, retiring) catch refusal {

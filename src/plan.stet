@@ -19,6 +19,28 @@ pub data Refusal { dropped_by_target: List<Route>, dropped_on_the_way: List<Rout
 // Returns a plan that protects the `retiring` routes along with `routes`, or if there's none, one
 // that may drop them. Fails with a Refusal if it can't protect `routes` alone.
 pub fn choose(current: [Roa], target: [Roa], routes: [Route], retiring: [Route]) -> Plan {
+  // The answer is one of make's, for these sets, so all that it claims holds here too.
+  claim if succeeds {
+    any make(from, to, protected, leaving) returned planned {
+      planned == result
+        and from == current
+        and to == target
+        and (protected == routes + retiring or (protected == routes and leaving == retiring))
+    }
+  }
+
+  claim if fails Refusal(refusal) {
+    any make(from, to, protected, _) failed Refusal(same) {
+      same == refusal and from == current and to == target and protected == routes
+    }
+  }
+
+  // A retiring route is only dropped if no order protects them all.
+  claim if succeeds
+      and any route in retiring { not is_never_dropped(current, result.steps, route) } {
+    has_no_safe_order(current, target, routes + retiring)
+  }
+
   if retiring.is_empty() { return make(current, target, routes) }
 
   make(current, target, routes + retiring) catch _ { make(current, target, routes, retiring) }
@@ -45,6 +67,13 @@ pub fn make(current: [Roa], target: [Roa], routes: [Route], retiring: [Route] = 
       if state_under(current, route) == :valid and state_under(target, route) == :valid {
         is_always_valid(current, result.steps, route)
       }
+    }
+  }
+
+  // No addition that could be made while the retiring routes are announced is left for later.
+  claim if succeeds and retiring.size > 0 {
+    any count in 0..=result.steps.size {
+      is_all_that_is_safe(current, result.steps, count, routes + retiring)
     }
   }
 
@@ -90,12 +119,13 @@ pub fn make(current: [Roa], target: [Roa], routes: [Route], retiring: [Route] = 
     fail Refusal { dropped_by_target, dropped_on_the_way: forward.blocking + backward.blocking }
   }
 
-  added_order = safe_ones_first(current, forward.order, staying, retiring)
+  added_order = safe_ones_first(current, forward.order, routes, retiring)
   additions = added_order.map(added => Step.add(added))
   removals = backward.order.reversed().map(removed => Step.remove(removed))
   steps = additions + removals
   proof halves_are_safe(current, target, added_order, backward.order, steps)
   proof halves_are_exact(current, target, added_order, backward.order, steps)
+  proof safe_start_is_whole(current, target, added_order, backward.order, steps, routes + retiring)
   Plan { current: copy current, steps }
 }
 
@@ -173,11 +203,42 @@ fn order_additions(base: [Roa], additions: [Roa], routes: [Route]) -> Ordering {
 // Moves the additions that can be made while the `retiring` routes are announced to the front of an
 // order that's safe for `routes`. Making them sooner can't make the others unsafe.
 fn safe_ones_first(base: [Roa], order: [Roa], routes: [Route], retiring: [Route]) -> List<Roa> {
+  claim if order.all_distinct(x => x) { result.all_distinct(x => x) }
+  claim every x: Roa { result.has(x) == order.has(x) }
+  claim every route in routes {
+    if state_under(base, route) == :unknown and is_matched_first(order, route) {
+      is_matched_first(result, route)
+    }
+  }
+
+  claim if retiring.size > 0 {
+    any count in 0..=result.size { is_safe_up_to(base, result, count, routes + retiring) }
+  }
+
   if retiring.is_empty() { return copy order }
 
-  early = order_additions(base, order, routes + retiring).order
-  moved = Set.of(early)
-  early + order.filter(addition => not moved.has(addition))
+  found = order_additions(base, order, routes + retiring)
+  moved = Set.of(found.order)
+  later = order.filter(addition => not moved.has(addition))
+  prove later == order.filter(addition => not found.order.has(addition))
+  prove every route in routes {
+    if is_matched_first(found.order, route) and is_matched_first(order, route) {
+      is_matched_first(found.order + later, route)
+    }
+  } by {
+    moving_up_is_safe(found.order, order, route)
+  }
+
+  prove every x: Roa { (found.order.has(x) or found.stuck.has(x)) == order.has(x) }
+  prove every x in later { found.stuck.has(x) }
+  proof early_ones_are_all(base, found, later, routes + retiring)
+  prove if order.all_distinct(x => x) { (found.order + later).all_distinct(x => x) } by {
+    prove (found.order + found.stuck).all_distinct(x => x)
+    prove found.order.all_distinct(x => x)
+    prove later.all_distinct(x => x)
+  }
+
+  found.order + later
 }
 
 // Whether the route would be invalid if this were the only authorization that covered it.
@@ -202,6 +263,10 @@ pub fn Step.apply(self, edit held: List<Roa>) {
 
 // Returns those of `routes` that go from accepted to invalid if the step is made to `held`.
 pub fn Step.dropped_routes(self, held: [Roa], routes: [Route]) -> List<Route> {
+  claim every route: Route {
+    result.has(route) == (routes.has(route) and drops(held, self, route))
+  }
+
   var later = copy held
   @apply(edit later)
   routes.filter(route => {
@@ -242,10 +307,33 @@ pub fn Plan.states_of(self, route: Route) -> List<State> {
 
 // Returns, for each step, the retiring routes that it turns from accepted to invalid.
 pub fn Plan.waits_for(self, retiring: [Route]) -> List<List<Route>> {
+  claim result.size == @steps.size
+  claim every at in 0..@steps.size {
+    every route: Route {
+      result[at].has(route) == (retiring.has(route) and @drops_at(at, route))
+    }
+  }
+
   var waits = List.filled(@steps.size, List<Route>())
-  for route in retiring {
+  for index, route in retiring {
+    invariant waits.size == @steps.size
+    invariant every at in 0..@steps.size {
+      every other: Route {
+        waits[at].has(other) == (retiring[..index].has(other) and @drops_at(at, other))
+      }
+    }
+
     states = @states_of(route)
     for at in 0..@steps.size {
+      invariant waits.size == @steps.size
+      invariant every i in 0..@steps.size {
+        every other: Route {
+          waits[i].has(other)
+            == ((retiring[..index].has(other) or (other == route and i < at))
+              and @drops_at(i, other))
+        }
+      }
+
       if states[at] != :invalid and states[at + 1] == :invalid { waits[at].push(route) }
     }
   }

@@ -38,6 +38,28 @@ pub spec fn is_never_dropped(current: [Roa], steps: [Step], route: Route) -> Boo
   }
 }
 
+// Making the step to `held` turns the route from accepted to invalid.
+pub spec fn drops(held: [Roa], step: Step, route: Route) -> Bool {
+  state_under(held, route) != :invalid and state_under(applied(held, step), route) == :invalid
+}
+
+spec fn Plan.drops_at(self, at: Int, route: Route) -> Bool {
+  0 <= at < @steps.size
+    and state_under(held_after(@current, @steps[..at]), route) != :invalid
+    and state_under(held_after(@current, @steps[..at + 1]), route) == :invalid
+}
+
+// The first `count` steps drop none of the routes, and any addition that's left would drop one.
+spec fn is_all_that_is_safe(current: [Roa], steps: [Step], count: Int, routes: [Route]) -> Bool {
+  0 <= count <= steps.size
+    and (every route in routes { is_never_dropped(current, steps[..count], route) })
+    and every i in count..steps.size {
+      if steps[i] is :add(_) {
+        any route in routes { drops(held_after(current, steps[..count]), steps[i], route) }
+      }
+    }
+}
+
 spec fn is_always_valid(current: [Roa], steps: [Step], route: Route) -> Bool {
   every done in 0..=steps.size {
     state_under(held_after(current, steps[..done]), route) == :valid
@@ -225,6 +247,108 @@ proof fn route_is_safe(
         steps.size - done,
         route,
       )
+    }
+  }
+}
+
+// ## Why the additions that are safe for retiring routes can go first
+
+proof fn moving_up_is_safe(early: [Roa], order: [Roa], route: Route) {
+  claim if is_matched_first(early, route) and is_matched_first(order, route) {
+    is_matched_first(early + order.filter(x => not early.has(x)), route)
+  }
+
+  if order.size > 0 { moving_up_is_safe(early, order[..order.size - 1], route) }
+}
+
+spec fn is_safe_up_to(base: [Roa], order: [Roa], count: Int, routes: [Route]) -> Bool {
+  0 <= count <= order.size
+    and (every route in routes {
+      if state_under(base, route) == :unknown { is_matched_first(order[..count], route) }
+    })
+    and every i in count..order.size {
+      any route in routes {
+        would_drop(order[i], route) and is_uncovered(base, order[..count], route)
+      }
+    }
+}
+
+proof fn early_ones_are_all(base: [Roa], found: Ordering, later: [Roa], routes: [Route]) {
+  require found.is_blocked_by(base, routes), every x in later { found.stuck.has(x) }
+  require every route in routes {
+    if state_under(base, route) == :unknown { is_matched_first(found.order, route) }
+  }
+
+  claim is_safe_up_to(base, found.order + later, found.order.size, routes)
+
+  spec order = found.order + later
+  prove order[..found.order.size] == found.order
+  prove every i in found.order.size..order.size {
+    any route in routes {
+      would_drop(order[i], route) and is_uncovered(base, found.order, route)
+    }
+  } by {
+    prove found.stuck.has(order[i])
+    if found.blocking.first_where(route => would_drop(order[i], route)) is some(route) {
+      prove routes.has(route) and is_uncovered(base, found.order, route)
+    }
+  }
+}
+
+proof fn safe_start_is_whole(
+  current: [Roa],
+  target: [Roa],
+  forward: [Roa],
+  backward: [Roa],
+  steps: [Step],
+  routes: [Route],
+) {
+  require is_difference(forward, target, current), is_difference(backward, current, target)
+  require is_made_of(steps, forward, backward)
+  claim every count in 0..=forward.size {
+    if is_safe_up_to(current, forward, count, routes) {
+      is_all_that_is_safe(current, steps, count, routes)
+    }
+  } by {
+    prove every route in routes { is_never_dropped(current, steps[..count], route) } by {
+      prove every done in 0..=count {
+        state_under(current, route) == :invalid
+          or state_under(held_after(current, steps[..count][..done]), route) != :invalid
+      } by {
+        state_at(current, target, forward, backward, steps, done)
+        prove steps[..count][..done] == steps[..done]
+        extension_is_safe(
+          held_after(current, steps[..done]),
+          current,
+          forward[..count],
+          done,
+          route,
+        )
+      }
+    }
+
+    state_at(current, target, forward, backward, steps, count)
+    held = held_after(current, steps[..count])
+    prove every i in count..forward.size {
+      any route in routes { drops(held, steps[i], route) }
+    } by {
+      first_cover_drops(held, current, forward, count, forward[i], routes)
+    }
+  }
+}
+
+proof fn first_cover_drops(
+  held: [Roa],
+  base: [Roa],
+  order: [Roa],
+  count: Int,
+  added: Roa,
+  routes: [Route],
+) {
+  require is_extension(held, base, order, count)
+  claim every route in routes {
+    if would_drop(added, route) and is_uncovered(base, order[..count], route) {
+      drops(held, :add(added), route)
     }
   }
 }

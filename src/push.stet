@@ -133,7 +133,7 @@ pub fn run(
     while planned.steps.get(steps_done) is some(step) {
       invariant writes_done() == steps_done <= planned.steps.size and not has_failed_write()
       invariant held == plan.held_after(planned.current, planned.steps[..steps_done])
-      invariant pause == first_pause or has_waited(first_pause)
+      invariant (pause == first_pause and steps_done == 0) or has_waited(first_pause)
       invariant after Registry.write(_) returned answer {
         pace.owed_after(answer) <= pause or has_waited(pace.owed_after(answer))
       }

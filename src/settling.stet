@@ -12,37 +12,74 @@ pub type Settling {
   pub readonly settle: Duration,
   missing_since: Map<Route, MonotonicTime>,
   latest_at: MonotonicTime,
+  pub readonly readings: ProofOnly<List<Reading>>,
 }
+  claim @readings.size > 0 and @readings[@readings.size - 1].at == @latest_at
+  claim every route, since in @missing_since { is_missing_since(@readings, route, since) }
 
 pub fn Settling.new(retiring: [Route], settle: Duration, first: Reading) -> Settling {
-  var settling = Settling {
+  claim result.retiring == retiring and result.settle == settle and result.readings == [first]
+
+  Settling {
     retiring: copy retiring,
     settle,
-    missing_since: Map(),
+    missing_since: still_missing(retiring, Map(), first),
     latest_at: first.at,
+    readings: proof_only([first]),
   }
+}
 
-  settling.record(first)
-  settling
+pub fn Settling.record(edit self, reading: Reading) {
+  claim @retiring == old @retiring and @settle == old @settle
+  claim @readings == old @readings + [reading]
+
+  @missing_since = still_missing(@retiring, @missing_since, reading)
+  @latest_at = reading.at
+  @readings = proof_only(@readings + [reading])
 }
 
 // A faulty reading says nothing of what's announced, so every route has to begin again.
-pub fn Settling.record(edit self, reading: Reading) {
+fn still_missing(
+  retiring: [Route],
+  earlier: Map<Route, MonotonicTime>,
+  reading: Reading,
+) -> Map<Route, MonotonicTime> {
+  claim every route, since in result {
+    reading.lacks(route) and since == (earlier.get(route) else reading.at)
+  }
+
   var missing_since = Map<Route, MonotonicTime>()
   if reading.contents is :listed(routes) {
     listed = Set.of(routes)
-    for route in @retiring {
-      if not listed.has(route) {
-        missing_since[route] = @missing_since.get(route) else reading.at
-      }
+    for route in retiring {
+      if not listed.has(route) { missing_since[route] = earlier.get(route) else reading.at }
     }
   }
 
-  @missing_since = missing_since
-  @latest_at = reading.at
+  missing_since
 }
 
 // Whether it was withdrawn as of the latest reading. Time that has passed since doesn't count.
 pub fn Settling.is_withdrawn(self, route: Route) -> Bool {
+  claim if result { has_settled(@readings, route, @settle) }
+
   @missing_since.get(route) is some(since) and @latest_at - since >= @settle
+}
+
+// A reading that's `settle` or more before the latest lacked the route, and so has every one since.
+pub spec fn has_settled(readings: [Reading], route: Route, settle: Duration) -> Bool {
+  any first in 0..readings.size {
+    readings[readings.size - 1].at - readings[first].at >= settle
+      and every i in first..readings.size { readings[i].lacks(route) }
+  }
+}
+
+spec fn is_missing_since(readings: [Reading], route: Route, since: MonotonicTime) -> Bool {
+  any first in 0..readings.size {
+    readings[first].at == since and every i in first..readings.size { readings[i].lacks(route) }
+  }
+}
+
+spec fn Reading.lacks(self, route: Route) -> Bool {
+  @contents is :listed(routes) and not routes.has(route)
 }
