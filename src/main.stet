@@ -23,6 +23,10 @@ claim never uses network except [registry.Api.list, registry.Api.write]
 claim never uses Registry.list except [read_current, push.run]
 claim never uses read_current except [show_plan]
 
+// The routes are read once for the plan, and after that only by a push's watch.
+claim never uses read_routes except [show_plan, RoutesFile.read]
+claim never uses RoutesFile.read except [watch.take_reading]
+
 // Changes route origin authorizations in an order that drops no announced route.
 data Options { command: Command }
 
@@ -118,6 +122,8 @@ fn no_entries_in(file: cli.File, flag: Str) -> Failure {
 }
 
 fn read_routes(inputs: Inputs) -> List<Route> {
+  claim if succeeds { is_from_file(result, inputs) }
+
   routes = Set.of(read_list(inputs.routes, line => Route.parse(line))).keys()
   if routes.is_empty() and not inputs.allow_empty_routes {
     fail no_entries_in(inputs.routes, "--allow-empty-routes")
@@ -128,6 +134,8 @@ fn read_routes(inputs: Inputs) -> List<Route> {
 
 Inputs is RoutesFile {
   fn read(self) -> RoutesFile.read {
+    claim if result is :found(:listed(routes)) { is_from_file(routes, self) }
+
     routes = read_routes(self) catch failure { return :found(:faulty(failure.message)) }
     :found(:listed(routes))
   }
@@ -135,11 +143,13 @@ Inputs is RoutesFile {
 
 // Returns the routes that an option names, once each and in its order.
 fn routes_named(option: Str, texts: [Text]) -> List<Route> {
-  claim if succeeds { is_just_the_named(result, texts) }
+  claim if succeeds {
+    is_just_the_named(result, texts) and result.is_empty() == texts.is_empty()
+  }
 
   var routes = List<Route>()
   for at, text in texts {
-    invariant is_just_the_named(routes, texts[..at])
+    invariant is_just_the_named(routes, texts[..at]) and routes.is_empty() == (at == 0)
 
     route = Route.parse(text) catch mistake {
       fail Failure { problem: :bad_input, message: "{option} {text}: {mistake.message}" }
@@ -195,6 +205,22 @@ fn show_plan(inputs: Inputs) -> ShownPlan {
   }
 
   claim never fails Failure { problem: :in_doubt, .. }
+
+  // The routes are read once, and the result has that reading and the routes that options name.
+  claim read_routes.calls.size <= 1
+  claim if succeeds {
+    is_just_the_named(result.retiring, inputs.retire)
+      and result.retiring.is_empty() == inputs.retire.is_empty()
+      and is_just_the_named(result.allowed, inputs.allow_drop)
+      and result.reading.contents is :listed(routes)
+      and is_from_file(routes, inputs)
+  }
+
+  claim if succeeds {
+    after read_routes returned _ {
+      any Clock.monotonic returned at { at == result.reading.at }
+    }
+  }
 
   // The result is the planner's, and it's printed with the states of all the announced routes.
   claim if succeeds {
@@ -275,6 +301,22 @@ fn push_plan(inputs: Inputs, limit: Limit, patience: Patience) {
       and last state.wait_left returned wait_left
   }
 
+  // With any --retire, it watches the routes file as the operator asked, from the plan's reading
+  // on.
+  claim before push.run(_, _, _, route_watch, _) {
+    match route_watch {
+      none => inputs.retire.is_empty()
+      some(given) => {
+        inputs.retire.size > 0
+          and is_just_the_named(given.settling.retiring, inputs.retire)
+          and is_just_the_named(given.allowed, inputs.allow_drop)
+          and given.settling.settle == patience.settle
+          and last show_plan(inputs) returned shown
+          and given.settling.readings == [shown.reading]
+      }
+    }
+  }
+
   claim before show_plan(_) { lock_out_other_pushes returned _ }
   claim show_plan.calls.size <= 1 and push.run.calls.size <= 1
 
@@ -326,7 +368,8 @@ fn exit_code_of(work: fn() fails Failure) -> u8 {
 }
 
 fn run(command: Command) -> u8 {
-  claim if command is :plan(_) { Registry.write never called }
+  // So `plan` writes nothing, since every write is made by way of push_plan.
+  claim if command is :plan(_) { push_plan never called }
 
   match command {
     :plan(inputs) => exit_code_of(() => { _ = show_plan(inputs) })

@@ -22,6 +22,15 @@ spec fn has_usable_files(inputs: Inputs) -> Bool {
     }
 }
 
+// `routes` has just the entries of the routes file, which has one or was allowed to have none.
+spec fn is_from_file(routes: [Route], inputs: Inputs) -> Bool {
+  any read_list<Route>(file, _) returned entries {
+    file == inputs.routes
+      and (entries.size > 0 or inputs.allow_empty_routes)
+      and every route: Route { routes.has(route) == entries.has(route) }
+  }
+}
+
 // `protected` has just the announced routes that neither --allow-drop nor --retire names.
 spec fn is_all_but_named(protected: [Route], announced: [Route], inputs: Inputs) -> Bool {
   every route: Route {

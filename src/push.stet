@@ -84,6 +84,23 @@ pub fn run(
   claim before Registry.write(_) { is_listing_fresh() } except [notify]
   claim if succeeds { is_listing_fresh() } except [notify]
 
+  // With a watch, a write drops no route that the latest reading lists, unless that's allowed, and
+  // no retiring route that hasn't settled as withdrawn.
+  claim before Registry.write(step) {
+    if old route_watch is some(given) {
+      last Registry.list() returned :listed(listed)
+        and last watch.take_reading returned reading
+        and given.permits(listed, step, reading, given.all_readings())
+    }
+  } except [notify]
+
+  // The routes were read after the registry, and so after every pause. Without a watch they aren't.
+  claim before Registry.write(_) {
+    old route_watch is none or after Registry.list() returned _ { watch.take_reading called }
+  } except [notify]
+
+  claim if old route_watch is none { watch.RoutesFile.read never called } except [notify]
+
   // No reading is trusted while the last write of an earlier run could still be on its way.
   claim before Registry.list() { has_waited(pace.timeout) } except [notify]
 
@@ -138,7 +155,13 @@ pub fn run(
         pace.owed_after(answer) <= pause or has_waited(pace.owed_after(answer))
       }
 
+      invariant match old route_watch {
+        some(given) => route_watch is some(now) and now.follows(given)
+        none => route_watch is none
+      }
+
       proof next_step_is_harmless(planned, steps_done)
+      proof same_sets_drop_alike(held, step)
       outcome = try_step(step, held, pause, edit route_watch, event => {
         notify(steps_done + 1, :watching(event))
       }) catch reason {

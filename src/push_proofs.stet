@@ -37,7 +37,8 @@ spec fn is_harmless(planned: Plan, held: [Roa], step: Step) -> Bool {
 
 spec fn is_listing_fresh() -> Bool {
   (after Registry.write(_) returned _ { Registry.list called })
-    and after take_turn_after(_) returned _ { Registry.list called }
+    and (after take_turn_after(_) returned _ { Registry.list called })
+    and after watch.sleep_between_readings(_) returned _ { Registry.list called }
 }
 
 // Two readings of the clock were at least this far apart.
@@ -68,6 +69,19 @@ proof fn next_step_is_harmless(planned: Plan, steps_done: Int) {
     next = plan.held_after(planned.current, planned.steps[..steps_done + 1])
     prove next == plan.applied(supposed, step)
     same_sets_rate_alike(plan.applied(listed, step), next)
+  }
+}
+
+proof fn same_sets_drop_alike(held: [Roa], step: Step) {
+  claim every listed: [Roa] {
+    if is_same_set(listed, held) {
+      every route: Route {
+        plan.drops(listed, step, route) == plan.drops(held, step, route)
+      }
+    }
+  } by {
+    same_sets_rate_alike(listed, held)
+    same_sets_rate_alike(plan.applied(listed, step), plan.applied(held, step))
   }
 }
 

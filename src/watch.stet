@@ -1,4 +1,6 @@
 // Reads the routes file during a push, and holds a step back while it would drop a route.
+part watch_proofs
+
 import tasks
 import ./plan { Step }
 import ./roa { Roa, Route }
@@ -32,15 +34,24 @@ pub type Halt = would_drop(List<Route>) | gave_up(Duration, Obstacle) | canceled
 // Reads the file, and returns false if the step can be made to `held` right away. Otherwise it
 // waits until the step could be, and returns true. Fails with a Halt.
 pub fn Watch.holds_back(edit self, step: Step, held: [Roa], notify: fn(Event)) -> Bool {
+  claim if succeeds { @follows(old self) } except [notify]
+  claim if succeeds and not result {
+    last take_reading returned reading and @permits(held, step, reading, @settling.readings)
+  } except [notify]
+
+  claim if succeeds and not result { sleep_between_readings never called } except [notify]
+
   due = step.dropped_routes(held, @settling.retiring)
   start = Clock.monotonic() - (@waited.get(step) else 0s)
   var obstacle = @find_obstacle(step, held, due, notify) else return false
 
   notify(:began(due))
   loop {
+    invariant @follows(old self)
+
     left = @give_up - (Clock.monotonic() - start)
     if left <= 0s { fail Halt.gave_up(@give_up, obstacle) }
-    if tasks.sleep(min(@poll, left)) is not :woke { fail Halt.canceled }
+    sleep_between_readings(min(@poll, left))
     obstacle = @find_obstacle(step, held, due, notify) else break
   }
 
@@ -78,6 +89,16 @@ fn Watch.find_obstacle(
 
 // The limit is for a file that never ends, such as a pipe that nobody writes to.
 fn take_reading(limit: Duration) -> Reading {
+  // It's what the file held, and its time isn't from before the file was read.
+  claim if succeeds and result.contents is :listed(_) {
+    last RoutesFile.read returned :found(contents) and contents == result.contents
+  }
+
+  claim if succeeds {
+    RoutesFile.read.calls.size == 1
+      and after RoutesFile.read returned _ { last Clock.monotonic returned at and at == result.at }
+  }
+
   answer = tasks.limit_waits(limit, () => RoutesFile.read())
   if tasks.is_canceled() { fail Halt.canceled }
 
@@ -87,4 +108,8 @@ fn take_reading(limit: Duration) -> Reading {
   }
 
   Reading { contents, at: Clock.monotonic() }
+}
+
+fn sleep_between_readings(length: Duration) {
+  if tasks.sleep(length) is not :woke { fail Halt.canceled }
 }
