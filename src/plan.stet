@@ -229,14 +229,8 @@ fn safe_ones_first(base: [Roa], order: [Roa], routes: [Route], retiring: [Route]
     moving_up_is_safe(found.order, order, route)
   }
 
-  prove every x: Roa { (found.order.has(x) or found.stuck.has(x)) == order.has(x) }
-  prove every x in later { found.stuck.has(x) }
   proof early_ones_are_all(base, found, later, routes + retiring)
-  prove if order.all_distinct(x => x) { (found.order + later).all_distinct(x => x) } by {
-    prove (found.order + found.stuck).all_distinct(x => x)
-    prove found.order.all_distinct(x => x)
-    prove later.all_distinct(x => x)
-  }
+  prove if order.all_distinct(x => x) { (found.order + later).all_distinct(x => x) }
 
   found.order + later
 }
@@ -316,7 +310,6 @@ pub fn Plan.waits_for(self, retiring: [Route]) -> List<List<Route>> {
 
   var waits = List.filled(@steps.size, List<Route>())
   for index, route in retiring {
-    invariant waits.size == @steps.size
     invariant every at in 0..@steps.size {
       every other: Route {
         waits[at].has(other) == (retiring[..index].has(other) and @drops_at(at, other))
@@ -325,15 +318,6 @@ pub fn Plan.waits_for(self, retiring: [Route]) -> List<List<Route>> {
 
     states = @states_of(route)
     for at in 0..@steps.size {
-      invariant waits.size == @steps.size
-      invariant every i in 0..@steps.size {
-        every other: Route {
-          waits[i].has(other)
-            == ((retiring[..index].has(other) or (other == route and i < at))
-              and @drops_at(i, other))
-        }
-      }
-
       if states[at] != :invalid and states[at + 1] == :invalid { waits[at].push(route) }
     }
   }

@@ -280,19 +280,6 @@ proof fn early_ones_are_all(base: [Roa], found: Ordering, later: [Roa], routes: 
   }
 
   claim is_safe_up_to(base, found.order + later, found.order.size, routes)
-
-  spec order = found.order + later
-  prove order[..found.order.size] == found.order
-  prove every i in found.order.size..order.size {
-    any route in routes {
-      would_drop(order[i], route) and is_uncovered(base, found.order, route)
-    }
-  } by {
-    prove found.stuck.has(order[i])
-    if found.blocking.first_where(route => would_drop(order[i], route)) is some(route) {
-      prove routes.has(route) and is_uncovered(base, found.order, route)
-    }
-  }
 }
 
 proof fn safe_start_is_whole(
@@ -316,7 +303,6 @@ proof fn safe_start_is_whole(
           or state_under(held_after(current, steps[..count][..done]), route) != :invalid
       } by {
         state_at(current, target, forward, backward, steps, done)
-        prove steps[..count][..done] == steps[..done]
         extension_is_safe(
           held_after(current, steps[..done]),
           current,
