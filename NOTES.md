@@ -67,7 +67,7 @@ None.
 - The plan goes to standard output, and progress to standard error. If the plan can't be shown,
   nothing is written.
 - Routers fetch authorizations some time after they're published. The tool orders the writes, and
-  doesn't wait for that.
+  doesn't wait for that, even with `--retire`.
 - If no plan protects the retiring routes, the plan is that of `--allow-drop`, with the additions
   that are safe for them moved to the front. One of those that has to follow another is put off
   until the others have been tried. The remaining steps keep their order.

@@ -29,8 +29,8 @@ That prints:
       2001:db8::/32 AS64500: unknown at 0-1, valid at 2-4
       2001:db8:1::/48 AS64501: unknown at 0, valid at 1-4
 
-Without `--current`, it asks the registry. To let a route become invalid, such as the old origin of
-a prefix that moves, add `--allow-drop '198.51.100.0/24 AS64500'`.
+Without `--current`, it asks the registry. To let a route become invalid while it's still announced,
+add `--allow-drop '198.51.100.0/24 AS64500'`. For one that you'll withdraw, see "Moving a prefix".
 
 A target or routes file with no entries looks like a failed export, so `plan` and `push` exit with 2
 before they ask the registry anything. If it's meant to be empty, add `--allow-empty-target` or
@@ -62,8 +62,8 @@ standard error, both rounded up to the second. If another run saved the wait, it
 
 There are two limits to keep in mind:
 
-- The routes file is read once, however long the push takes. A route that's first announced during
-  the push is only kept safe if it's valid both before and after the change.
+- Without `--retire`, the routes file is read once, however long the push takes. A route that's first
+  announced during the push is then only kept safe if it's valid both before and after the change.
 - The lock that keeps a second push out, and the saved wait, are one for each user and machine, for
   all registries. Pushes by another user or from another machine can break the limit or a wait, and
   one's write can fall between the other's reading and its write.
@@ -85,15 +85,68 @@ The registry gets the token as a bearer token, and has this API. The address is 
 | `PUT /roas/ASN/ADDRESS/LENGTH/MAX_LENGTH` | Adds one. A 2xx means that it's listed from now on |
 | `DELETE /roas/ASN/ADDRESS/LENGTH/MAX_LENGTH` | Removes one |
 
+## Moving a prefix
+
+Say that 198.51.100.0/24 moves from AS64500 to AS64501, and your exporter keeps routes.txt up to
+date. Put the new authorization in target.txt in place of the old, and name the old route:
+
+    out/roa-publisher push --target target.txt --routes routes.txt --limit 5 \
+      --retire '198.51.100.0/24 AS64500'
+
+It shows this plan, as `plan` would:
+
+    Steps:
+      0: the current authorizations
+      1: add 198.51.100.0/24-24 AS64501
+      wait until 198.51.100.0/24 AS64500 is withdrawn
+      2: remove 198.51.100.0/24-24 AS64500
+    Routes, at each step:
+      198.51.100.0/24 AS64500: valid at 0-1, invalid at 2
+
+It publishes the new authorization, and waits:
+
+    Step 1 of 2 waits 43s for the registry's limit.
+    Step 1 of 2 is done: add 198.51.100.0/24-24 AS64501
+    Step 2 of 2 waits for the withdrawal of 198.51.100.0/24 AS64500.
+
+**Give routers time to fetch the new authorization before you switch.** The tool can't see when they
+have, and until then they drop the new route. Then announce the prefix from AS64501, and withdraw it
+from AS64500. Once the old route has been missing from routes.txt for five minutes, the push goes on:
+
+    Step 2 of 2 has finished waiting on the routes file.
+    Step 2 of 2 is done: remove 198.51.100.0/24-24 AS64500
+    The registry holds the target set.
+
+**The tool believes the file.** It never asks a router, so a route that your exporter leaves out
+counts as withdrawn, and it can't tell that a file is out of date or was cut short. Have the exporter
+write a new file and rename it into place.
+
+| Option | Default | Meaning |
+|-|-|-|
+| `--poll` | 10s | How often the file is read during a wait |
+| `--settle` | 5m | How long a retiring route has to be missing from every reading |
+| `--give-up` | 2h | How long one step waits on the file before the push stops with 3. It has to be longer than `--settle`, and should leave time for routers to fetch and for you to switch |
+
+- `--retire` can be repeated. If some order protects the retiring routes like any other, that's the
+  plan. Otherwise every addition that's safe for them comes before the first wait, so you can switch
+  them all at once. A `wait` line before an addition means that the addition itself would drop the
+  old route.
+- A retiring route counts as announced even if the file lacks it. So after a stop, run the same
+  command again, and it waits again.
+- With any `--retire`, the file is read again before every write. If that write would drop a route
+  that has appeared, and that no option names, the push stops with 3.
+- If the file is unreadable, has a bad line, or is empty without `--allow-empty-routes`, the push
+  warns and waits for a good reading, and every route's settling begins again.
+
 ## What's proved
 
 Of a plan:
 
 - One prefix contains another exactly when they're of the same family, it's no longer, and their
   bits agree up to its length. A route is rated valid, invalid or unknown exactly as SPEC.md says.
-- The planner is asked to protect every route in the routes file but those that `--allow-drop` names.
-  No line of a file is skipped, unless it's blank or a comment. Reading the command line, refusing
-  odd line ends and parsing a line are only tested.
+- The planner is asked to protect every route in the routes file but those that `--allow-drop` or
+  `--retire` names. No line of a file is skipped, unless it's blank or a comment. Reading the command
+  line, refusing odd line ends and parsing a line are only tested.
 - If the target or routes file has no entries, and its own flag wasn't given, the registry isn't
   asked and no plan is made. That the flag lets it through is only tested.
 - No protected route that's accepted now becomes invalid at any step. A route that's valid before
@@ -108,6 +161,11 @@ Of a plan:
   and invalid under the target.
 - A refusal never names a route that's invalid already, or that no change touches. Printing each
   list under its heading is only tested.
+- A plan drops a retiring route only if no order protects them all along with the other routes, and
+  it's never refused for a retiring route's sake. If it drops one, each addition that's left by then
+  is one that couldn't be made while they were all announced. The rest of the order is only tested.
+- The waits worked out for a step are exactly the retiring routes that it drops. Their order and
+  printing them are only tested.
 
 Of a push:
 
@@ -127,6 +185,11 @@ Of a push:
   steps, and for a gap more before its first write.
 - Just before each write, it looked for a saved wait and found none left. Saving and finding that
   wait are only tested.
+- With `--retire`, the routes file is read before each write, after its pauses and after the registry
+  was read. That reading was good, and the write drops no route in it unless `--allow-drop` names it.
+- No write drops a retiring route unless a good reading at least `--settle` before the latest lacked
+  it, and every reading since was good and lacked it too. That the push then goes on is only tested.
+- Without `--retire`, the routes file is read no more than once.
 - A write is at most one HTTP request, a PUT to add or a DELETE to remove, and it's acknowledged only
   by a 2xx. Every other request is a GET.
 
@@ -135,7 +198,9 @@ Of a push:
 - That the limit and the registry's waits hold from one run to the next, with late writes, failures,
   kills, a power cut and runs that overlap. NOTES.md has what that assumes.
 - That a read waits when it's asked to, and that a push ends, and is no slower than its limit.
+- `--poll` and `--give-up`, the checks on the options, and that a new route stops a push with 3.
 - Stopping at a signal, the lock, the exit codes and the messages, such as those that explain waits.
 - The requests' paths, reading the registry's list and Retry-After, and which errors mean a wait.
 
 Planning takes time in proportion to routes times authorizations: 4 to 10 seconds for 20,000 of each.
+It can take twice as long with `--retire`.
