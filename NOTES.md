@@ -2,7 +2,10 @@
 
 ## Open questions about the spec
 
-None.
+- May one of several routes files be empty? The ticket doesn't say, and an empty file looks like one
+  router's failed export, so rule 8 applies to each file, even if the others have entries.
+  `--allow-empty-routes` allows them all. So a router with no IPv6 routes needs that flag, and then no
+  other file is checked either. Should the flag be able to name one file?
 
 ## Rules that must always hold
 
@@ -17,10 +20,13 @@ None.
    be empty.
 9. No write comes during a wait that any write's answer asked for, in this run or a later one.
 10. A refusal never names a route that's invalid already, or that no change touches.
-11. With `--retire`, no write drops a route that the latest reading of the routes file lists, unless
+11. With `--retire`, no write drops a route that any routes file lists in the latest reading, unless
     `--allow-drop` names it.
-12. No write drops a retiring route until it has been missing from every reading for `--settle`.
+12. No write drops a retiring route until it has been missing from every routes file, in every
+    reading, for `--settle`.
 13. Without `--retire`, the routes are read once, and nothing waits for a route.
+14. A route is protected just the same whichever of the routes files lists it.
+15. With one `--routes`, plans and pushes are as they were before it could be repeated.
 
 ## Other rules
 
@@ -36,10 +42,14 @@ None.
 - A route may go from valid to unknown, since routers still accept it.
 - A route's origin can't be AS0. An authorization's can, and then it matches no route.
 - A prefix with bits set after its length is an error, and repeated lines count once.
-- If both the target and the routes file are empty and neither may be, the message names the target.
-- Of the options that take a value, only `--allow-drop` and `--retire` may be given more than once,
-  and repeating another is an error. Repeating a flag, or a route, changes nothing.
-- The steps don't depend on the order of the input's lines.
+- If both the target and a routes file are empty and neither may be, the message names the target.
+- Of several routes files, a message or a warning names the first that can't be read or has a bad
+  line. If there's none, it names the first that's empty and may not be.
+- Of the options that take a value, only `--routes`, `--allow-drop` and `--retire` may be given more
+  than once, and repeating another is an error. Repeating a flag, or a route, changes nothing.
+- A routes file whose name is repeated is read once, so it may be a pipe. One that's given by two
+  different names is read by each.
+- The steps don't depend on the order of the input's lines, or of the routes files.
 - After a 429, or a 503 with Retry-After, the same write is sent again, however often that happens.
   It waits for Retry-After, or for one window if there's none.
 - After a 2xx with Retry-After, the step is done, and the next write waits. After the last step, the
@@ -71,14 +81,15 @@ None.
 - If no plan protects the retiring routes, the plan is that of `--allow-drop`, with the additions
   that are safe for them moved to the front. One of those that has to follow another is put off
   until the others have been tried. The remaining steps keep their order.
-- A retiring route isn't an entry of the routes file, so an empty file still needs its flag.
-- The reading that the plan was made from counts toward settling. The file isn't read during a pause
-  for the limit or for the registry, or after the last write.
-- Before a write, a push pauses, checks the registry, reads the routes file and looks for a saved
-  wait, in that order. After a wait on the file, it begins again with the registry.
-- A new route that the next write would drop stops the push at the first reading that lists it, even
-  during a wait. One that only a later write would drop doesn't stop it yet.
-- `--give-up` counts all of one step's waits on the file together, and none of its other pauses. The
-  file is read once more when that time is up. A reading that hangs for that long has failed.
+- A retiring route isn't an entry of a routes file, so an empty file still needs its flag.
+- A reading takes the routes files one after another, and fails as a whole if one can't be used.
+- The reading that the plan was made from counts toward settling. The files aren't read during a
+  pause for the limit or for the registry, or after the last write.
+- Before a write, a push pauses, checks the registry, reads the routes files and looks for a saved
+  wait, in that order. After a wait on the files, it begins again with the registry.
+- A new route that the next write would drop stops the push at the first good reading that lists it,
+  even during a wait. One that only a later write would drop doesn't stop it yet.
+- `--give-up` counts all of one step's waits on the files together, and none of its other pauses. The
+  files are read once more when that time is up. A reading that hangs for that long has failed.
 - `--poll`, `--settle` and `--give-up` are options of `push` alone, as `--window` is. A malformed
   length is an error even without `--retire`.
