@@ -38,13 +38,15 @@ type Command =
 data Inputs {
   current: cli.File?,  // the authorizations that are published now, or else the registry is asked
   target: cli.File,  // the authorizations to end up with
-  routes: cli.File,  // the routes that are announced
+  routes: Files,  // a file of routes that are announced
   allow_drop: List<Text>,  // a route that may become invalid, as in "192.0.2.0/24 AS64500"
   retire: List<Text>,  // a route that will be withdrawn during the change, and is waited for
   allow_empty_target: Bool,  // accept a target file with no entries, which removes everything
-  allow_empty_routes: Bool,  // accept a routes file with no entries
+  allow_empty_routes: Bool,  // accept any routes file with no entries
   timeout: push.Period = 30s,  // how long to wait for each of the registry's answers
 }
+
+type Files = List<cli.File> where it.size > 0
 
 data Limit {
   limit: push.WriteCount,    // how many writes the registry allows in a window
@@ -121,20 +123,31 @@ fn no_entries_in(file: cli.File, flag: Str) -> Failure {
   Failure { problem: :bad_input, message }
 }
 
+// Returns each route that any of the files lists, once and where it first appears.
 fn read_routes(inputs: Inputs) -> List<Route> {
-  claim if succeeds { is_from_file(result, inputs) }
+  claim if succeeds { is_from_files(result, inputs) }
 
-  routes = Set.of(read_list(inputs.routes, line => Route.parse(line))).keys()
-  if routes.is_empty() and not inputs.allow_empty_routes {
-    fail no_entries_in(inputs.routes, "--allow-empty-routes")
+  var routes = List<Route>(), first_empty: cli.File? = none
+  for at, file in inputs.routes {
+    // A pipe would have nothing left for a second read.
+    if inputs.routes[..at].any(earlier => earlier.text() == file.text()) { continue }
+
+    entries = read_list(file, line => Route.parse(line))
+    if entries.is_empty() and first_empty is none { first_empty = file }
+    routes.append(entries)
   }
 
-  routes
+  // One router's export can fail while the others succeed.
+  if first_empty is some(file) and not inputs.allow_empty_routes {
+    fail no_entries_in(file, "--allow-empty-routes")
+  }
+
+  Set.of(routes).keys()
 }
 
 Inputs is RoutesFile {
   fn read(self) -> RoutesFile.read {
-    claim if result is :found(:listed(routes)) { is_from_file(routes, self) }
+    claim if result is :found(:listed(routes)) { is_from_files(routes, self) }
 
     routes = read_routes(self) catch failure { return :found(:faulty(failure.message)) }
     :found(:listed(routes))
@@ -192,13 +205,12 @@ fn show_plan(inputs: Inputs) -> ShownPlan {
     read_current(inputs) returned current
       and read_list<Roa>(inputs.target, _) returned target
       and is_just_the_named(retiring, inputs.retire)
-      and any read_list<Route>(file, _) returned announced {
-        file == inputs.routes and is_all_but_named(routes, announced, inputs)
-      }
+      and has_read_routes_files(inputs)
+      and is_all_but_named(routes, announced(), inputs)
   }
 
-  // A file with no entries may be a failed export. Unless the operator allowed that very file to be
-  // empty, the registry isn't asked and nothing is planned.
+  // A file with no entries may be a failed export. Unless the operator gave the flag for its
+  // kind, the registry isn't asked and nothing is planned.
   claim before read_current(_) { has_usable_files(inputs) }
   claim before plan.make(_, target, _, _) {
     has_usable_files(inputs) and (target.size > 0 or inputs.allow_empty_target)
@@ -213,7 +225,7 @@ fn show_plan(inputs: Inputs) -> ShownPlan {
       and result.retiring.is_empty() == inputs.retire.is_empty()
       and is_just_the_named(result.allowed, inputs.allow_drop)
       and result.reading.contents is :listed(routes)
-      and is_from_file(routes, inputs)
+      and is_from_files(routes, inputs)
   }
 
   claim if succeeds {
@@ -228,11 +240,8 @@ fn show_plan(inputs: Inputs) -> ShownPlan {
   }
 
   claim if succeeds {
-    any read_list<Route>(file, _) returned announced {
-      file == inputs.routes
-        and io.printed()
-          == report.describe_plan(result.planned, Set.of(announced).keys(), result.retiring)
-    }
+    io.printed()
+      == report.describe_plan(result.planned, Set.of(announced()).keys(), result.retiring)
   }
 
   target = read_list(inputs.target, line => Roa.parse(line))
@@ -301,7 +310,7 @@ fn push_plan(inputs: Inputs, limit: Limit, patience: Patience) {
       and last state.wait_left returned wait_left
   }
 
-  // With any --retire, it watches the routes file as the operator asked, from the plan's reading
+  // With any --retire, it watches the routes files as the operator asked, from the plan's reading
   // on.
   claim before push.run(_, _, _, route_watch, _) {
     match route_watch {

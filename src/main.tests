@@ -260,7 +260,7 @@ test "however its lines end, a file is read in full or not at all" (lines: [Draw
 test "a second file for an option doesn't silently replace the first" {
   with_tool(() => {
     write_file("more", "")
-    option = each("--current", "--target", "--routes")
+    option = each("--current", "--target")
     run = run_command("{each(plan_command, "{push_command} --current current")} {option} more")
     expect run.exit_code == 2 and run.stdout == "" and Peers.writes.is_empty()
     expect run.stderr.contains("{option} was given twice")
@@ -1303,5 +1303,197 @@ test "whatever fails, a route that's still announced isn't dropped, and the move
 
     announce([])
     expect run_command(command).exit_code == 0 and holds_target()
+  })
+}
+
+// ## Planning from several routes files
+
+const file_names: [Str] = ["east", "west", "north"]
+
+// Writes a routes file for each of `contents`, and returns the options that name them. A file whose
+// contents are none is missing.
+fn routes_options(contents: [Str?]) -> Text {
+  var options = ""
+  for at, wanted in contents {
+    if wanted is some(text) { write_file(file_names[at], text) }
+    options.add(" --routes {file_names[at]}")
+  }
+
+  options
+}
+
+fn plan_with(options: Str) -> CommandResult {
+  run_command("plan --current current --target target {options}")
+}
+
+fn steps_of(shown: Str) -> Str { shown.cut_text("Routes").0 }
+
+test "the plan shows the routes of every file, in the options' order" {
+  with_tool(() => {
+    (v6, v4) = ("2001:db8::/32 AS64500\n2001:db8:1::/48 AS64501\n", "198.51.100.0/24 AS64500\n")
+    routes = """
+      Routes, at each step:
+        2001:db8::/32 AS64500: unknown at 0-1, valid at 2-4
+        2001:db8:1::/48 AS64501: unknown at 0, valid at 1-4
+        198.51.100.0/24 AS64500: valid at 0-4
+
+      """
+    expect plan_with(routes_options([v6, v4]))
+      == CommandResult { stdout: steps_of(shown_plan) + routes }
+    expect plan_with(routes_options([v4, v6])) == CommandResult { stdout: shown_plan }
+  })
+}
+
+test "a route is shown where it first appears, however it and its file are written" {
+  with_tool(() => {
+    write_file("west", "2001:db8:1::/48 AS64501\n198.51.100.0/24 AS64500 # no line end")
+    write_file(
+      "east",
+      "\u{feff}2001:db8::/32 AS64500\r\n2001:DB8:1:0::/48 AS64501\r\n203.0.113.0/24 AS64502\r\n",
+    )
+    routes = """
+      Routes, at each step:
+        2001:db8:1::/48 AS64501: unknown at 0, valid at 1-4
+        198.51.100.0/24 AS64500: valid at 0-4
+        2001:db8::/32 AS64500: unknown at 0-1, valid at 2-4
+        203.0.113.0/24 AS64502: unknown at 0-4
+
+      """
+    expect plan_with("--routes west --routes east {each("", "--routes west", "--routes ./west")}")
+      == CommandResult { stdout: steps_of(shown_plan) + routes }
+  })
+}
+
+test "a route that only one file lists is protected, unless it may be dropped" {
+  with_tool(() => {
+    kept = "198.51.100.0/24 AS64500\n"
+    write_file("target", kept)
+    options =
+      routes_options([kept, "{kept}198.51.100.128/25 AS64500\n", "203.0.113.0/24 AS64502\n"])
+    run = plan_with(options)
+    expect run.exit_code == 1 and run.stdout == "" and run.stderr.contains("198.51.100.128/25")
+
+    stdout = """
+      Steps:
+        0: the current authorizations
+        1: add 198.51.100.0/24-24 AS64500
+        2: remove 198.51.100.0/24-28 AS64500
+      Routes, at each step:
+        198.51.100.0/24 AS64500: valid at 0-2
+        198.51.100.128/25 AS64500: valid at 0-1, invalid at 2
+        203.0.113.0/24 AS64502: unknown at 0-2
+
+      """
+    expect plan_with("{options} --allow-drop '198.51.100.128/25 AS64500'")
+      == CommandResult { stdout }
+  })
+}
+
+test "a retiring route may be in one file, and its successor in another" {
+  with_tool(() => {
+    before_move = "192.0.2.0/24 AS64500\n198.51.100.0/24 AS64500\n"
+    write_file("current", before_move)
+    write_file("target", "192.0.2.0/24 AS64500\n198.51.100.0/24 AS64501\n")
+    options = routes_options(["198.51.100.0/24 AS64501\n", before_move])
+    stdout = """
+      Steps:
+        0: the current authorizations
+        1: add 198.51.100.0/24-24 AS64501
+        wait until 198.51.100.0/24 AS64500 is withdrawn
+        2: remove 198.51.100.0/24-24 AS64500
+      Routes, at each step:
+        198.51.100.0/24 AS64501: invalid at 0, valid at 1-2
+        192.0.2.0/24 AS64500: valid at 0-2
+        198.51.100.0/24 AS64500: valid at 0-1, invalid at 2
+
+      """
+    expect plan_with("{options} --retire '198.51.100.0/24 AS64500'") == CommandResult { stdout }
+  })
+}
+
+test "the first routes file that's unreadable or has a bad line is named, or else an empty one" {
+  with_tool(() => {
+    (no_as, stray_bit) = ("# exported at noon\n2001:db8:1::/48 64501\n", "203.0.113.1/24 AS64502\n")
+    (contents, message) = each<(List<Str?>, Str)>(
+      ([routes_file, no_as, stray_bit], "west:2: expected an origin"),
+      ([routes_file, none], "west: no such file"),
+      ([none, no_as], "east: no such file"),
+      ([stray_bit, none], "east:1: expected a prefix"),
+      (["", no_as], "west:2: expected an origin"),
+      (["", routes_file, none], "north: no such file"),
+      ([routes_file, "", ""], "west has no entries"),
+    )
+    command = each("plan --target target", "push --target target --limit 2")
+    run = run_command(command + routes_options(contents))
+    expect run.exit_code == 2 and run.stdout == "" and Peers.respond never called
+    expect run.stderr.starts_with("roa-publisher: {message}") and run.stderr.lines().size == 1
+  })
+}
+
+test "one router's failed export isn't hidden by the others' routes" {
+  with_tool(() => {
+    empty_at = each(0..3)
+    options = routes_options(List.filled_by<Str?>(3, at => if at == empty_at {
+      "# export failed\n"
+    } else {
+      routes_file
+    }))
+
+    stderr = "roa-publisher: {file_names[empty_at]} has no entries. "
+      + "If that's intended, add --allow-empty-routes.\n"
+    expect plan_with(options) == CommandResult { exit_code: 2, stderr }
+    expect plan_with("{options} --allow-empty-routes") == CommandResult { stdout: shown_plan }
+  })
+}
+
+test "--routes is required, and the help says that it can be repeated" {
+  with_tool(() => {
+    command = each("plan", "push --limit 2")
+    expect run_command("{command} --target target")
+      == CommandResult { exit_code: 2, stderr: "roa-publisher: --routes is needed (see --help)\n" }
+
+    help = run_command("{command} --help").stdout
+    expect help.lines().any(line => line.contains("--routes ") and line.contains("can be repeated"))
+  })
+}
+
+// The plan from `current_file` to `target_file` keeps the first four, and drops the next two. The
+// last is invalid already.
+const drawn_routes: [Str] = [
+  "198.51.100.0/24 AS64500",
+  "2001:db8::/32 AS64500",
+  "2001:db8:1::/48 AS64501",
+  "203.0.113.0/24 AS64502",
+  "198.51.100.0/25 AS64500",
+  "2001:db8:2::/48 AS9",
+  "198.51.100.0/24 AS9",
+]
+
+type RouteNumber = Int where 0 <= it < 7
+type FileNumber = Int where 0 <= it < 3
+type Leave = neither | allow_drop | retire
+
+test "several files are planned as if they'd been joined by hand, and their order moves no step" (
+  files: [[RouteNumber; 2]; 3],
+  order: [FileNumber; 4],
+  leaves: [Leave; 2],
+) {
+  var flags = ""
+  for at, leave in leaves {
+    if leave is not :neither {
+      flags.add(" --{leave.name.replace("_", "-")} '{drawn_routes[4 + at]}'")
+    }
+  }
+
+  texts = files.map(numbers => numbers.map(number => "{drawn_routes[number]}\n").join(""))
+  options = order.map(at => " --routes {file_names[at]}")
+  with_tool(() => {
+    for at, text in texts { write_file(file_names[at], text) }
+    write_file("joined", order.map(at => texts[at]).join(""))
+    run = plan_with(options.join("") + flags)
+    expect run == plan_with("--routes joined" + flags)
+
+    backward = plan_with(options.reversed().join("") + flags)
+    expect backward.exit_code == run.exit_code and steps_of(backward.stdout) == steps_of(run.stdout)
   })
 }

@@ -16,26 +16,35 @@ spec fn is_parsed<T: Exact>(
 spec fn has_usable_files(inputs: Inputs) -> Bool {
   (any read_list<Roa>(file, _) returned target {
     file == inputs.target and (target.size > 0 or inputs.allow_empty_target)
+  }) and has_read_routes_files(inputs)
+}
+
+// Just the routes files have been read for routes, and each has one or was allowed to have none.
+spec fn has_read_routes_files(inputs: Inputs) -> Bool {
+  (every named in inputs.routes {
+    any read_list<Route>(file, _) returned _ { file == named }
   })
-    and any read_list<Route>(file, _) returned routes {
-      file == inputs.routes and (routes.size > 0 or inputs.allow_empty_routes)
+    and every read_list<Route>(file, _) returned entries {
+      inputs.routes.has(file) and (entries.size > 0 or inputs.allow_empty_routes)
     }
 }
 
-// `routes` has just the entries of the routes file, which has one or was allowed to have none.
-spec fn is_from_file(routes: [Route], inputs: Inputs) -> Bool {
-  any read_list<Route>(file, _) returned entries {
-    file == inputs.routes
-      and (entries.size > 0 or inputs.allow_empty_routes)
-      and every route: Route { routes.has(route) == entries.has(route) }
-  }
+// The entries of all the routes files that have been read, one file after another.
+spec fn announced() -> [Route] {
+  read_list<Route>.calls.filter_map(call => call.result).flatten()
+}
+
+// `routes` has just the entries of the routes files, and all of those could be used.
+spec fn is_from_files(routes: [Route], inputs: Inputs) -> Bool {
+  has_read_routes_files(inputs)
+    and every route: Route { routes.has(route) == announced().has(route) }
 }
 
 // `protected` has just the announced routes that neither --allow-drop nor --retire names.
-spec fn is_all_but_named(protected: [Route], announced: [Route], inputs: Inputs) -> Bool {
+spec fn is_all_but_named(protected: [Route], listed: [Route], inputs: Inputs) -> Bool {
   every route: Route {
     protected.has(route)
-      == (announced.has(route)
+      == (listed.has(route)
         and not is_named(route, inputs.allow_drop)
         and not is_named(route, inputs.retire))
   }
