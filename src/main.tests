@@ -1497,3 +1497,103 @@ test "several files are planned as if they'd been joined by hand, and their orde
     expect backward.exit_code == run.exit_code and steps_of(backward.stdout) == steps_of(run.stdout)
   })
 }
+
+// ## Pushing with several routes files
+
+// The file `routes` has the routes that stay. These two have one that no step touches.
+const routers: [Str] = ["east", "west"]
+const from_routers = "--routes east --routes west"
+
+fn announce_at(router: Str, extra: [Str]) {
+  write_file(router, "203.0.113.0/24 AS64502\n{extra.join("\n")}")
+}
+
+// Returns when the push has begun to wait for the old route, which all three files list.
+fn start_move_at_routers(flags: Str = "") -> HostProcess {
+  for router in routers { announce_at(router, [old_route]) }
+  start_move("{from_routers} {flags}")
+}
+
+test "a push writes nothing that would drop a route, whichever file lists it" {
+  with_tool(() => {
+    for router in routers { announce_at(router, []) }
+    announce_at(each(routers), [old_route])
+    command = "{push_command} {from_routers}"
+    expect run_command(command).exit_code == 1 and Peers.writes.is_empty()
+    expect run_command("{command} --allow-drop '{old_route}'").exit_code == 0 and holds_target()
+  })
+}
+
+test "a retiring route isn't withdrawn while any file lists it, even as it moves between them" {
+  with_tool(() => {
+    process = start_move_at_routers()
+    (first, second) = each(("east", "west"), ("west", "east"))
+    announce([])
+    announce_at(first, [])
+    wait(20m)
+
+    announce_at(first, [old_route])
+    announce_at(second, [])
+    wait(20m)
+
+    announce_at(first, [])
+    finish_move(process)
+  })
+}
+
+test "a fault in one file makes settling begin again, and the warning names that file" {
+  with_tool(() => {
+    process = start_move_at_routers()
+    announce([])
+    for router in routers { announce_at(router, []) }
+    wait(4m)
+
+    broken = each(routers)
+    (contents, why) = each<(Str?, Str)>(
+      ("# export failed\n", " has no entries"),
+      ("\n198.51.1", ":2: expected a prefix"),
+      (none, ": no such file"),
+    )
+    if contents is some(text) { write_file(broken, text) } else { remove_file(broken) }
+    wait(10s)
+
+    announce_at(broken, [])
+    finish_move(process)
+    expect process.stderr().count("warning") == 1
+    expect process.stderr().contains("so settling begins again: {broken}{why}")
+  })
+}
+
+test "a file that's allowed to be empty doesn't hide the others' routes" {
+  with_tool(() => {
+    process = start_move_at_routers("--allow-empty-routes")
+    for router in routers { write_file(router, "") }
+    wait(20m)
+
+    finish_move(process)
+    expect not process.stderr().contains("warning")
+  })
+}
+
+test "a route that appears in any file stops the write that would drop it" {
+  with_tool(() => {
+    process = start_move_at_routers()
+    announce_at(each(routers), [new_route])
+    expect process.wait_for_exit(11s) == 3 and Peers.writes.size == 3
+    expect process.stderr().contains("step 4 would drop {new_route}")
+  })
+}
+
+test "whatever fails, a route that only one file still lists isn't dropped" {
+  with_tool(() => {
+    announce_at("east", [old_route])
+    announce_at("west", [])
+    command = "{retire_command} {from_routers} --settle 20s --give-up 40s"
+    expect simulate(() => run_command(command)).exit_code != 0
+    wait(30s)
+    expect roa.validate(Peers.held.keys(), samples.routes([old_route])[0]) == :valid
+
+    announce_at("east", [])
+    expect run_command(command).exit_code == 0 and holds_target()
+  })
+}
