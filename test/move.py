@@ -54,9 +54,9 @@ def read_until(process, words):
     assert any(words in line for line in process.stderr), words
 
 
-def start_waiting(give_up):
+def start_waiting(give_up, routes="--routes routes"):
     export(old)
-    options = "--target target --routes routes --limit 10 --window 1s --timeout 2s"
+    options = f"--target target {routes} --limit 10 --window 1s --timeout 2s"
     patience = f"--poll 100ms --settle 1s --give-up {give_up}"
     settings = {
         "REGISTRY_URL": f"http://127.0.0.1:{server.server_port}",
@@ -85,6 +85,13 @@ pathlib.Path("target").write_text(new)
 push = start_waiting("3s")
 export_pipe()
 expect_end(push, 3, "waited 3s, and the routes file can't be used")
+
+# Among several files, the one that hangs is the one that's named.
+for name in ["east", "west"]:
+    pathlib.Path(name).write_text(new)
+push = start_waiting("3s", "--routes east --routes routes --routes west")
+export_pipe()
+expect_end(push, 3, "settling begins again: routes: ")
 
 push = start_waiting("40s")
 export_pipe()

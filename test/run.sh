@@ -16,6 +16,11 @@ END
 "$PROGRAM" plan --current current --target target --routes routes > out
 diff expected out
 
+# A pipe can only be read once, even if it's named twice.
+cat routes | "$PROGRAM" plan --current current --target target \
+  --routes /dev/stdin --routes /dev/stdin > out
+diff expected out
+
 echo '10.0.1.0/24 AS1' >> routes
 code=0
 "$PROGRAM" plan --current current --target target --routes routes 2> err || code=$?
