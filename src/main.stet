@@ -125,10 +125,27 @@ fn no_entries_in(file: cli.File, flag: Str) -> Failure {
 
 // Returns each route that any of the files lists, once and where it first appears.
 fn read_routes(inputs: Inputs) -> List<Route> {
-  claim if succeeds { is_from_files(result, inputs) }
+  claim if succeeds {
+    is_from_files(result, inputs) and result == Set.of(announced()).keys()
+  }
+
+  // The files are read in the options' order, and one that's named again isn't read again.
+  claim before read_list<Route>(file, _) {
+    any at in 0..inputs.routes.size {
+      file == inputs.routes[at] and has_read_just(inputs.routes[..at])
+    }
+  }
+
+  claim before read_list<Route>(file, _) {
+    every read_list<Route>(earlier, _) returned _ { earlier.text() != file.text() }
+  }
 
   var routes = List<Route>(), first_empty: cli.File? = none
   for at, file in inputs.routes {
+    invariant has_read_just(inputs.routes[..at]) and routes == announced()
+    invariant (first_empty is not none) == has_read_empty_file()
+    invariant has_every_entry(routes)
+
     // A pipe would have nothing left for a second read.
     if inputs.routes[..at].any(earlier => earlier.text() == file.text()) { continue }
 
@@ -207,6 +224,15 @@ fn show_plan(inputs: Inputs) -> ShownPlan {
       and is_just_the_named(retiring, inputs.retire)
       and has_read_routes_files(inputs)
       and is_all_but_named(routes, announced(), inputs)
+  }
+
+  // No file counts for less than another. Whichever lists a route, only an option gives it up.
+  claim before plan.choose(_, _, routes, retiring) {
+    every read_list<Route>(_, _) returned entries {
+      every route in entries {
+        routes.has(route) or retiring.has(route) or is_named(route, inputs.allow_drop)
+      }
+    }
   }
 
   // A file with no entries may be a failed export. Unless the operator gave the flag for its

@@ -19,24 +19,35 @@ spec fn has_usable_files(inputs: Inputs) -> Bool {
   }) and has_read_routes_files(inputs)
 }
 
-// Just the routes files have been read for routes, and each has one or was allowed to have none.
+// All the routes files have been read, and each has an entry or was allowed to have none.
 spec fn has_read_routes_files(inputs: Inputs) -> Bool {
-  (every named in inputs.routes {
-    any read_list<Route>(file, _) returned _ { file == named }
-  })
-    and every read_list<Route>(file, _) returned entries {
-      inputs.routes.has(file) and (entries.size > 0 or inputs.allow_empty_routes)
-    }
+  has_read_just(inputs.routes) and (inputs.allow_empty_routes or not has_read_empty_file())
+}
+
+// Routes were read from each of these, and from no other. Files with the same name are the same.
+spec fn has_read_just(files: [cli.File]) -> Bool {
+  (every named in files {
+    any read_list<Route>(file, _) returned _ { file.text() == named.text() }
+  }) and every read_list<Route>(file, _) returned _ { files.has(file) }
+}
+
+spec fn has_read_empty_file() -> Bool {
+  any read_list<Route>(_, _) returned entries { entries.is_empty() }
 }
 
 // The entries of all the routes files that have been read, one file after another.
-spec fn announced() -> [Route] {
-  read_list<Route>.calls.filter_map(call => call.result).flatten()
+spec fn announced() -> [Route] { read_list<Route>.calls.flat_map(call => call.result else []) }
+
+spec fn has_every_entry(routes: [Route]) -> Bool {
+  every read_list<Route>(_, _) returned entries {
+    every route in entries { routes.has(route) }
+  }
 }
 
 // `routes` has just the entries of the routes files, and all of those could be used.
 spec fn is_from_files(routes: [Route], inputs: Inputs) -> Bool {
   has_read_routes_files(inputs)
+    and has_every_entry(routes)
     and every route: Route { routes.has(route) == announced().has(route) }
 }
 
