@@ -83,6 +83,9 @@
   until the others have been tried. The remaining steps keep their order.
 - A retiring route isn't an entry of a routes file, so an empty file still needs its flag.
 - A reading takes the routes files one after another, and fails as a whole if one can't be used.
+  Settling counts from the end of one reading up to when the latest had read its first file, so the
+  time that a later file takes doesn't count. A change to a file that has been read is seen by the
+  next reading.
 - The reading that the plan was made from counts toward settling. The files aren't read during a
   pause for the limit or for the registry, or after the last write.
 - Before a write, a push pauses, checks the registry, reads the routes files and looks for a saved

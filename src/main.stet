@@ -10,7 +10,7 @@ import ./push
 import ./registry { Registry }
 import ./report
 import ./roa { Roa, Route }
-import ./settling { Reading, Settling }
+import ./settling { Lag, Reading, Settling }
 import ./state
 import ./watch { RoutesFile, Watch }
 
@@ -124,9 +124,9 @@ fn no_entries_in(file: cli.File, flag: Str) -> Failure {
 }
 
 // Returns each route that any of the files lists, once and where it first appears.
-fn read_routes(inputs: Inputs) -> List<Route> {
+fn read_routes(inputs: Inputs) -> (List<Route>, Lag) {
   claim if succeeds {
-    is_from_files(result, inputs) and result == Set.of(announced()).keys()
+    is_from_files(result.0, inputs) and result.0 == Set.of(announced()).keys()
   }
 
   // The files are read in the options' order, and one that's named again isn't read again.
@@ -140,7 +140,7 @@ fn read_routes(inputs: Inputs) -> List<Route> {
     every read_list<Route>(earlier, _) returned _ { earlier.text() != file.text() }
   }
 
-  var routes = List<Route>(), first_empty: cli.File? = none
+  var routes = List<Route>(), first_empty: cli.File? = none, read_at = List<MonotonicTime>()
   for at, file in inputs.routes {
     invariant has_read_just(inputs.routes[..at]) and routes == announced()
     invariant (first_empty is not none) == has_read_empty_file()
@@ -150,6 +150,7 @@ fn read_routes(inputs: Inputs) -> List<Route> {
     if inputs.routes[..at].any(earlier => earlier.text() == file.text()) { continue }
 
     entries = read_list(file, line => Route.parse(line))
+    read_at.push(Clock.monotonic())
     if entries.is_empty() and first_empty is none { first_empty = file }
     routes.append(entries)
   }
@@ -159,15 +160,15 @@ fn read_routes(inputs: Inputs) -> List<Route> {
     fail no_entries_in(file, "--allow-empty-routes")
   }
 
-  Set.of(routes).keys()
+  (Set.of(routes).keys(), read_at[read_at.size - 1] - read_at[0])
 }
 
 Inputs is RoutesFile {
   fn read(self) -> RoutesFile.read {
-    claim if result is :found(:listed(routes)) { is_from_files(routes, self) }
+    claim if result is :found(:listed(routes), _) { is_from_files(routes, self) }
 
-    routes = read_routes(self) catch failure { return :found(:faulty(failure.message)) }
-    :found(:listed(routes))
+    (routes, lag) = read_routes(self) catch failure { return :found(:faulty(failure.message), 0s) }
+    :found(:listed(routes), lag)
   }
 }
 
@@ -275,8 +276,8 @@ fn show_plan(inputs: Inputs) -> ShownPlan {
     fail no_entries_in(inputs.target, "--allow-empty-target")
   }
 
-  routes = read_routes(inputs)
-  reading = Reading { contents: :listed(routes), at: Clock.monotonic() }
+  (routes, lag) = read_routes(inputs)
+  reading = Reading { contents: :listed(routes), at: Clock.monotonic(), lag }
 
   allowed = routes_named("--allow-drop", inputs.allow_drop)
   retiring = routes_named("--retire", inputs.retire)

@@ -1,20 +1,26 @@
 // Decides when a retiring route counts as withdrawn. Routes flap, so one reading isn't enough.
 import ./roa { Route }
 
-// What the routes file held, or why it couldn't be used.
+// What the routes files held, or why one couldn't be used.
 pub type Contents = listed(List<Route>) | faulty(Text)
 
-// `at` is when the reading ended, so that a slow one can't make a route seem gone for longer.
-pub data Reading { contents: Contents, at: MonotonicTime }
+// How long a reading went on after its first file had been read. With one file, that's 0s.
+pub type Lag = Duration where it >= 0s
+
+// `at` is when the reading ended. Settling counts from there, and up to `lag` before the end of the
+// latest, so that a slow file can't make a route seem gone for longer.
+pub data Reading { contents: Contents, at: MonotonicTime, lag: Lag = 0s }
 
 pub type Settling {
   pub readonly retiring: List<Route>,
   pub readonly settle: Duration,
   missing_since: Map<Route, MonotonicTime>,
   latest_at: MonotonicTime,
+  latest_lag: Lag,
   pub readonly readings: ProofOnly<List<Reading>>,
 }
   claim @readings.size > 0 and @readings[@readings.size - 1].at == @latest_at
+  claim @readings.size > 0 and @readings[@readings.size - 1].lag == @latest_lag
   claim every route, since in @missing_since { is_missing_since(@readings, route, since) }
 
 pub fn Settling.new(retiring: [Route], settle: Duration, first: Reading) -> Settling {
@@ -25,6 +31,7 @@ pub fn Settling.new(retiring: [Route], settle: Duration, first: Reading) -> Sett
     settle,
     missing_since: still_missing(retiring, Map(), first),
     latest_at: first.at,
+    latest_lag: first.lag,
     readings: proof_only([first]),
   }
 }
@@ -35,6 +42,7 @@ pub fn Settling.record(edit self, reading: Reading) {
 
   @missing_since = still_missing(@retiring, @missing_since, reading)
   @latest_at = reading.at
+  @latest_lag = reading.lag
   @readings = proof_only(@readings + [reading])
 }
 
@@ -63,13 +71,15 @@ fn still_missing(
 pub fn Settling.is_withdrawn(self, route: Route) -> Bool {
   claim if result { has_settled(@readings, route, @settle) }
 
-  @missing_since.get(route) is some(since) and @latest_at - since >= @settle
+  @missing_since.get(route) is some(since) and @latest_at - since >= @settle + @latest_lag
 }
 
-// A reading that's `settle` or more before the latest lacked the route, and so has every one since.
+// A reading lacked the route, and so has every one since. It ended `settle` or more before the
+// latest had read its first file.
 pub spec fn has_settled(readings: [Reading], route: Route, settle: Duration) -> Bool {
   any first in 0..readings.size {
-    readings[readings.size - 1].at - readings[first].at >= settle
+    latest = readings[readings.size - 1]
+    latest.at - readings[first].at >= settle + latest.lag
       and every i in first..readings.size { readings[i].lacks(route) }
   }
 }

@@ -12,6 +12,16 @@ test "a route is withdrawn once it has been missing for exactly the settling tim
   expect settling.is_withdrawn(gone) and not settling.is_withdrawn(both()[1])
 }
 
+test "the time that a reading spent on its later files doesn't count" {
+  (start, gone) = (Clock.monotonic(), both()[0])
+  var settling = Settling(both(), 5m, Reading { contents: :listed([]), at: start, lag: 1h })
+  settling.record(Reading { contents: :listed([]), at: start + 15m - 1us, lag: 10m })
+  expect not settling.is_withdrawn(gone)
+
+  settling.record(Reading { contents: :listed([]), at: start + 25m, lag: each(0s, 10m) })
+  expect settling.is_withdrawn(gone)
+}
+
 type Drawn = first | second | neither | faulty
 type Minutes = Int where 0 <= it <= 6
 

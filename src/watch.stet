@@ -1,13 +1,13 @@
-// Reads the routes file during a push, and holds a step back while it would drop a route.
+// Reads the routes files during a push, and holds a step back while it would drop a route.
 part watch_proofs
 
 import tasks
 import ./plan { Step }
 import ./roa { Roa, Route }
-import ./settling { Contents, Reading, Settling }
+import ./settling { Contents, Lag, Reading, Settling }
 
 pub port RoutesFile {
-  read() within forever -> found(Contents)
+  read() within forever -> found(Contents, Lag)
 }
 
 // `allowed` has the routes that may be dropped even while they're announced. `waited` has how long
@@ -31,7 +31,7 @@ pub type Event =
 // Why a step can't be made.
 pub type Halt = would_drop(List<Route>) | gave_up(Duration, Obstacle) | canceled
 
-// Reads the file, and returns false if the step can be made to `held` right away. Otherwise it
+// Reads the files, and returns false if the step can be made to `held` right away. Otherwise it
 // waits until the step could be, and returns true. Fails with a Halt.
 pub fn Watch.holds_back(edit self, step: Step, held: [Roa], notify: fn(Event)) -> Bool {
   claim if succeeds { @follows(old self) } except [notify]
@@ -89,25 +89,30 @@ fn Watch.find_obstacle(
 
 // The limit is for a file that never ends, such as a pipe that nobody writes to.
 fn take_reading(limit: Duration) -> Reading {
-  // It's what the file held, and its time isn't from before the file was read.
+  // It's what the files held, and its time isn't from before they were read.
   claim if succeeds and result.contents is :listed(_) {
-    last RoutesFile.read returned :found(contents) and contents == result.contents
+    last RoutesFile.read returned :found(contents, lag)
+      and contents == result.contents
+      and lag == result.lag
   }
 
   claim if succeeds {
     RoutesFile.read.calls.size == 1
-      and after RoutesFile.read returned _ { last Clock.monotonic returned at and at == result.at }
+      and after RoutesFile.read returned _ {
+        any Clock.monotonic returned at { at == result.at }
+      }
   }
 
   answer = tasks.limit_waits(limit, () => RoutesFile.read())
   if tasks.is_canceled() { fail Halt.canceled }
 
-  contents: Contents = match take answer {
-    :found(found) => found
-    :timed_out | :canceled | :malformed => :faulty("reading the routes file didn't finish")
+  at = Clock.monotonic()
+  match take answer {
+    :found(contents, lag) => Reading { contents, at, lag }
+    :timed_out | :canceled | :malformed => {
+      Reading { contents: :faulty("reading the routes file didn't finish"), at }
+    }
   }
-
-  Reading { contents, at: Clock.monotonic() }
 }
 
 fn sleep_between_readings(length: Duration) {

@@ -54,19 +54,23 @@ def read_until(process, words):
     assert any(words in line for line in process.stderr), words
 
 
-def start_waiting(give_up, routes="--routes routes"):
-    export(old)
+def start(give_up, routes, settle="1s"):
     options = f"--target target {routes} --limit 10 --window 1s --timeout 2s"
-    patience = f"--poll 100ms --settle 1s --give-up {give_up}"
+    patience = f"--poll 100ms --settle {settle} --give-up {give_up}"
     settings = {
         "REGISTRY_URL": f"http://127.0.0.1:{server.server_port}",
         "REGISTRY_TOKEN": "placeholder-token",
         "XDG_STATE_HOME": os.getcwd(),
     }
     command = [os.environ["PROGRAM"], "push", *f"{options} {patience}".split(), "--retire", old]
-    process = subprocess.Popen(
+    return subprocess.Popen(
         command, env={**os.environ, **settings}, stderr=subprocess.PIPE, text=True
     )
+
+
+def start_waiting(give_up, routes="--routes routes"):
+    export(old)
+    process = start(give_up, routes)
     read_until(process, f"waits for the withdrawal of {old}")
     assert origins == {64500, 64501}, origins
     return process
@@ -92,6 +96,21 @@ for name in ["east", "west"]:
 push = start_waiting("3s", "--routes east --routes routes --routes west")
 export_pipe()
 expect_end(push, 3, "settling begins again: routes: ")
+
+# The time that a later file hangs doesn't settle a route in an earlier one, where it has come back.
+export(new)
+push = start("40s", "--routes east --routes routes", settle="6s")
+read_until(push, "for the registry's limit")
+export_pipe()
+with open("routes", "w") as pipe:  # This returns when the push has read east.
+    export(new)
+    pathlib.Path("east").write_text(old)
+    time.sleep(6)
+    pipe.write(new)
+read_until(push, f"waits for the withdrawal of {old}")
+push.send_signal(signal.SIGTERM)
+expect_end(push, 3, "the push was interrupted")
+assert origins == {64500, 64501}, origins
 
 push = start_waiting("40s")
 export_pipe()
