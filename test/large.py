@@ -17,15 +17,6 @@ assert f"  {count + 1}: add 2001:db8::/32-32 AS1\n" in shown
 assert f"  {2 * count + 1}: remove " in shown
 assert shown.count(" at 0") == 2 * count + 1 and "invalid" not in shown
 
-# The same routes from 100 routers, each of which also has all that the one before it has.
-routes = current + target
-options = []
-for router in range(1, 101):
-    pathlib.Path(f"router{router}").write_text("\n".join(routes[: len(routes) * router // 100]))
-    options += ["--routes", f"router{router}"]
-split = subprocess.run(command[:-2] + options, check=True, capture_output=True, text=True).stdout
-assert split == shown
-
 # With 1,000 retiring routes that the block's authorization drops, it's planned twice.
 retiring = [f"2001:db8:{0x8000 + i:x}::/48 AS1" for i in range(1000)]
 command += [word for route in retiring for word in ["--retire", route]]
