@@ -32,9 +32,20 @@ That prints:
 Without `--current`, it asks the registry. To let a route become invalid while it's still announced,
 add `--allow-drop '198.51.100.0/24 AS64500'`. For one that you'll withdraw, see "Moving a prefix".
 
+If your routes are in several files, such as one for each router, repeat `--routes`:
+
+    head -n 1 routes.txt > east.txt
+    tail -n 2 routes.txt > west.txt
+    out/roa-publisher plan --current current.txt --target target.txt \
+      --routes east.txt --routes west.txt
+
+That prints the same plan, and `push` takes them too. A route is announced if any of the files lists
+it, and is shown once, where it first appears. The steps don't depend on the files' order.
+
 A target or routes file with no entries looks like a failed export, so `plan` and `push` exit with 2
 before they ask the registry anything. If it's meant to be empty, add `--allow-empty-target` or
-`--allow-empty-routes`. An empty `--current` needs no flag. A file that was cut short can't be
+`--allow-empty-routes`. Each routes file is checked, even if the others have entries, and the flag
+lets any of them be empty. An empty `--current` needs no flag. A file that was cut short can't be
 detected, so check that your export succeeded.
 
 ## Pushing
@@ -62,8 +73,9 @@ standard error, both rounded up to the second. If another run saved the wait, it
 
 There are two limits to keep in mind:
 
-- Without `--retire`, the routes file is read once, however long the push takes. A route that's first
-  announced during the push is then only kept safe if it's valid both before and after the change.
+- Without `--retire`, each routes file is read once, however long the push takes. A route that's
+  first announced during the push is then only kept safe if it's valid both before and after the
+  change.
 - The lock that keeps a second push out, and the saved wait, are one for each user and machine, for
   all registries. Pushes by another user or from another machine can break the limit or a wait, and
   one's write can fall between the other's reading and its write.
@@ -135,8 +147,11 @@ write a new file and rename it into place.
   command again, and it waits again.
 - With any `--retire`, the file is read again before every write. If that write would drop a route
   that has appeared, and that no option names, the push stops with 3.
-- If the file is unreadable, has a bad line, or is empty without `--allow-empty-routes`, the push
-  warns and waits for a good reading, and every route's settling begins again.
+- If a file is unreadable, has a bad line, or is empty without `--allow-empty-routes`, the push
+  warns, names that file and waits for a good reading, and every route's settling begins again.
+- With several `--routes`, each reading takes in all of the files, one after another. A retiring
+  route that leaves one file but is still in another isn't withdrawn. While one file hangs, a change
+  to those before it isn't seen, so that time doesn't count toward settling until they're read again.
 
 ## What's proved
 
@@ -144,11 +159,14 @@ Of a plan:
 
 - One prefix contains another exactly when they're of the same family, it's no longer, and their
   bits agree up to its length. A route is rated valid, invalid or unknown exactly as SPEC.md says.
-- The planner is asked to protect every route in the routes file but those that `--allow-drop` or
+- The planner is asked to protect every route in every routes file but those that `--allow-drop` or
   `--retire` names. No line of a file is skipped, unless it's blank or a comment. Reading the command
   line, refusing odd line ends and parsing a line are only tested.
-- If the target or routes file has no entries, and its own flag wasn't given, the registry isn't
-  asked and no plan is made. That the flag lets it through is only tested.
+- The routes files are read in the options' order, and a name that's repeated is read once. Each
+  route is handed over to be shown once, where it first appears. That the steps don't depend on that
+  order, and which file a message names, are only tested.
+- If the target or any routes file has no entries, and the flag for that kind wasn't given, the
+  registry isn't asked and no plan is made. That the flag lets it through is only tested.
 - No protected route that's accepted now becomes invalid at any step. A route that's valid before
   and after is valid at every step, whether or not it's on the list.
 - A plan adds what only the target has and removes what only the current set has, once each, and has
@@ -185,11 +203,13 @@ Of a push:
   steps, and for a gap more before its first write.
 - Just before each write, it looked for a saved wait and found none left. Saving and finding that
   wait are only tested.
-- With `--retire`, the routes file is read before each write, after its pauses and after the registry
-  was read. That reading was good, and the write drops no route in it unless `--allow-drop` names it.
+- With `--retire`, all of the routes files are read before each write, after its pauses and after the
+  registry was read. Every one could be used, and the write drops no route in any of them unless
+  `--allow-drop` names it.
 - No write drops a retiring route unless a good reading at least `--settle` before the latest lacked
-  it, and every reading since was good and lacked it too. That the push then goes on is only tested.
-- Without `--retire`, the routes file is read no more than once.
+  it, and every reading since was good and lacked it too. That the push then goes on is only tested,
+  and so is leaving out the time that a reading's later files take.
+- Without `--retire`, the routes are read no more than once.
 - A write is at most one HTTP request, a PUT to add or a DELETE to remove, and it's acknowledged only
   by a 2xx. Every other request is a GET.
 
