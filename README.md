@@ -155,66 +155,79 @@ write a new file and rename it into place.
 
 ## What's proved
 
+A route is *accepted* if it's valid or unknown, and *dropped* if it goes from accepted to invalid.
+It's *protected* if a routes file lists it when the plan is made, and neither `--allow-drop` nor
+`--retire` names it.
+
 Of a plan:
 
-- One prefix contains another exactly when they're of the same family, it's no longer, and their
-  bits agree up to its length. A route is rated valid, invalid or unknown exactly as SPEC.md says.
-- The planner is asked to protect every route in every routes file but those that `--allow-drop` or
-  `--retire` names. No line of a file is skipped, unless it's blank or a comment. Reading the command
-  line, refusing odd line ends and parsing a line are only tested.
-- The routes files are read in the options' order, and a name that's repeated is read once. Each
-  route is handed over to be shown once, where it first appears. That the steps don't depend on that
-  order, and which file a message names, are only tested.
+- One prefix contains another exactly when they're of the same family, the first is no longer than
+  the second, and their bits agree up to the first's length. A route is rated valid, invalid or
+  unknown exactly as SPEC.md says.
+- The routes files are read in the options' order, and a name that's repeated is read once. No line
+  is skipped, unless it's blank or a comment. The plan lists each route once, where it first appears.
 - If the target or any routes file has no entries, and the flag for that kind wasn't given, the
-  registry isn't asked and no plan is made. That the flag lets it through is only tested.
-- No protected route that's accepted now becomes invalid at any step. A route that's valid before
-  and after is valid at every step, whether or not it's on the list.
+  registry isn't asked and no plan is made.
+- A protected route that's accepted now is accepted at every step, whichever file lists it. A route
+  that's valid before and after is valid at every step, even if no file lists it.
 - A plan adds what only the target has and removes what only the current set has, once each, and has
-  no other step. The states worked out for each step are the true ones.
-- When a plan is refused, every order of the changes would drop one of the routes that it names.
-- A route is listed under "Every order" only if it's protected, it's unknown at one end, and some
-  authorization that's added or removed covers it without matching it. That may still be more routes
-  than have to be dropped.
+  no other step. It has each route's true state at each step.
+- When a plan is refused, every order of the changes would drop one of the routes that it names. It
+  never names a route that's invalid already, or that no change touches.
 - The routes under "The target set would drop" are exactly the protected ones that are accepted now
   and invalid under the target.
-- A refusal never names a route that's invalid already, or that no change touches. Printing each
-  list under its heading is only tested.
-- A plan drops a retiring route only if no order protects them all along with the other routes, and
-  it's never refused for a retiring route's sake. If it drops one, each addition that's left by then
-  is one that couldn't be made while they were all announced. The rest of the order is only tested.
-- The waits worked out for a step are exactly the retiring routes that it drops. Their order and
-  printing them are only tested.
+- A route is listed under "Every order" only if it's protected, it's unknown before or after the
+  change, and some authorization that's added or removed covers it without matching it. That may
+  still be more routes than have to be dropped.
+- A plan is never refused for a retiring route's sake. It drops one only if no order keeps all the
+  retiring and protected routes, and only after every addition that can be made while keeping them.
+- A step's `wait` lines name exactly the retiring routes that it drops.
 
 Of a push:
 
-- It pushes the plan that it printed, and writes nothing if that was refused or couldn't be printed.
-  `plan` writes nothing. The printed wording is only tested.
+- It pushes the plan that it showed, and writes nothing if that was refused or couldn't be printed.
+  `plan` writes nothing.
 - Each write is the plan's first step that isn't done, and none follows a write that failed. A push
-  succeeds only if every step was acknowledged, and one that stops counts its steps truly.
-- Before each write, and after any pause for it, the registry was read and held just what the plan
-  supposes, so making that write to what was read drops no protected route. A push succeeds only if
-  a last reading showed the target set. Someone else can still make a change between a reading and
-  the write, which the next reading then shows.
-- Within a run, the clock shows a whole gap between each write's answer and the next write, or the
-  wait that the answer asked for if that's longer, even if it was a success. Writes that arrive a
-  gap apart never exceed `--limit` in any `--window`.
-- Whatever a write's status, any wait that's read from its answer is handed over to be saved.
-- A push waits for `--timeout` before it checks the registry against its plan, even if it has no
-  steps, and for a gap more before its first write.
-- Just before each write, it looked for a saved wait and found none left. Saving and finding that
-  wait are only tested.
-- With `--retire`, all of the routes files are read before each write, after its pauses and after the
-  registry was read. Every one could be used, and the write drops no route in any of them unless
-  `--allow-drop` names it.
-- No write drops a retiring route unless a good reading at least `--settle` before the latest lacked
-  it, and every reading since was good and lacked it too. That the push then goes on is only tested,
-  and so is leaving out the time that a reading's later files take.
-- Without `--retire`, the routes are read no more than once.
+  succeeds only if every step was acknowledged. If it stops, it has the true count of those that were.
 - A write is at most one HTTP request, a PUT to add or a DELETE to remove, and it's acknowledged only
   by a 2xx. Every other request is a GET.
+- Before each write, and after any pause for it, the registry was read and held just what the plan
+  supposes. If it still does, the write drops no protected route. A push succeeds only if a last
+  reading showed the target set.
+- Within a run, each write comes more than `--window` divided by `--limit` after the answer to the
+  one before. Writes that arrive that far apart never exceed the limit in any window.
+- If a write's answer asks for a wait, even with a success, the run writes nothing until it's over,
+  and tries to save it for other runs. Just before each write, it looked for a saved wait and found
+  none left.
+- A push waits for `--timeout` before it checks the registry against its plan, even if it has no
+  steps. Its first write waits for that plus the time between two writes.
+- With `--retire`, all of the routes files are read before each write, after the registry is. Each
+  could be used, and the write drops no route in that reading, unless `--allow-drop` names it.
+- No write drops a retiring route unless it was missing from two good readings at least `--settle`
+  apart, one of them the latest, and every reading between them was good and lacked it too.
+- Without `--retire`, the routes are read no more than once.
+
+These proofs speak of what the tool read, and not of what happens between its readings:
+
+- A route, or someone else's change to the registry, can arrive between the last reading and the
+  write. That time is usually short, but if a routes file hangs, it can be as long as `--give-up`.
+- The files aren't read during a pause for the limit or for the registry. A retiring route can come
+  and go unseen in that time, which still counts toward `--settle`.
+- With `--allow-empty-routes`, an empty file is a good reading, so the routes that only it listed
+  count as withdrawn. A shell's pipe is empty once it has been read, so don't give one to
+  `push --retire`.
 
 ## What's only tested
 
+- Reading the command line, parsing a line, refusing odd line ends, and that `--allow-empty-target`
+  and `--allow-empty-routes` let an empty file through.
+- Printing. The proofs cover the steps, states, waits and refusals that are worked out, and not the
+  text that shows them, or which file a message names.
+- That the steps don't depend on the files' order, and anything else about the order of the steps
+  that isn't given above.
+- That a push goes on once a retiring route has settled, and that a file that hangs doesn't settle a
+  route in the files before it.
+- Saving a wait, and finding it again.
 - That the limit and the registry's waits hold from one run to the next, with late writes, failures,
   kills, a power cut and runs that overlap. NOTES.md has what that assumes.
 - That a read waits when it's asked to, and that a push ends, and is no slower than its limit.
