@@ -83,3 +83,85 @@ live route.
 Also seen: one 500, or one 200 that's cut short, on a read of the registry ends a push with 3. NOTES.md
 says that a read is tried up to four times, and one that timed out was tried again. The stop is safe,
 but a long push has to be started again by hand.
+
+## 2027-01-07, at 6f78c56
+
+A second look at the same code, where the review above didn't go. Its two bugs are still open.
+
+### What I tried
+
+- 400 random pushes and moves from two routes files, each rerun until it ended, with 429s, 500s, 403s,
+  lost answers and kills. The registry judged each of the 1,994 writes. None dropped a live or
+  unsettled route, broke the limit or came during a wait. One plan was refused, and the other 399
+  reached the target.
+- 1,500 random plans with one `--routes`, against a build of 8896a39, from before it could be repeated.
+  The output and the exit codes were the same.
+- Lists from the registry with fields that are missing, null, repeated or extra. Retry-After as a
+  fraction, twice, after a 103, and before a body that stalls. HTTP/1.0, idle connections that close,
+  and a 429, 502 or 503 on every other read of a 40-step push.
+- A routes file whose folder is replaced or relinked during a move, and very long names. A state
+  folder that's linked, relative, unset or removed. A full or closed standard output or error.
+- Signals during planning, parsing and a read's wait, `nohup`, and a push that's suspended.
+- Eight shapes of change with 20,000 routes, which took 3 to 14 s, in line with README.md.
+
+### Bugs
+
+**1. Switching all the retiring routes at once, as README.md says that you can, may cut off a prefix
+for the whole of `--settle`.**
+
+- Input: the registry holds `10.0.1.0/24-24 AS64500`. Two routes move to AS64501, and only one of
+  them has an authorization today:
+
+      echo '10.0.0.0/16-24 AS64501' > target
+      printf '10.0.1.0/24 AS64500\n10.0.2.0/24 AS64500\n' > routes
+      tmp/main push --target target --routes routes --limit 10 --window 1s --timeout 1s \
+        --poll 100ms --settle 4s --give-up 20s \
+        --retire '10.0.1.0/24 AS64500' --retire '10.0.2.0/24 AS64500'
+
+  At the first "waits for the withdrawal", change both lines of `routes` to AS64501.
+- Right answer: the operator isn't led into an outage. README.md says that "every addition that's safe
+  for them comes before the first wait, so you can switch them all at once". Here that isn't safe.
+  10.0.2.0/24 has to be switched first, and 10.0.1.0/24 only after step 1. README.md does explain a
+  `wait` before an addition, but not that it takes away that promise.
+- What it did: it waited before step 1, with nothing published. After the switch, the only route for
+  10.0.1.0/24 was invalid for 4 s, which is five minutes at the default. The push read that route at
+  every poll, gave no warning and exited with 0. The steps are in the order that NOTES.md gives, and
+  no write dropped a route, so every claim holds.
+
+**2. A signal is ignored during a long planning, and then the push doesn't exit with 3.** Minor, since
+nothing is written.
+
+- Input: `big` has a million different /24s, one on each line with an origin. `current` has its first
+  5,000 lines, and `target` its first 5,001. Run
+  `tmp/main push --current current --target target --routes big --limit 5`, and after 3 s send one
+  SIGINT or SIGTERM.
+- Right answer: it stops promptly with 3. README.md says that it does, once any write that's under way
+  has its answer, and none was.
+- What it did: it went on in silence for 35 s, printed "stopped: the grace period after a signal ran
+  out", and was ended by the signal.
+
+### Known gaps, for the owner to decide
+
+These go on from the seven above, and I saw each on the built program. The first two can drop a live
+route.
+
+8. **A write that lands later than `--timeout` can drop a route, and not just break the limit.** The
+   registry held `198.51.0.0/16-16` and `198.51.100.0/24-28`, and I tightened the second to `-24`. The
+   DELETE got a 504, so the push exited with 4, but the registry carried it out 3 s later, with
+   `--timeout 1s`. I rolled back at once, by pushing the old set. That removed `-24`, said "The registry
+   holds the target set" and exited with 0. Then the late DELETE left the /24 invalid. Should the
+   message for exit 4 warn against pushing another target until that step's fate is known?
+9. **Time while the push is suspended counts toward `--settle`,** as a pause does in gap 3, though
+   README.md doesn't name this case. I stopped a waiting push with SIGSTOP for 4 s, with `--settle 4s`.
+   The retiring route was in the file all that time, and left just before SIGCONT. Its authorization
+   was removed at once.
+10. **A target that's cut short at a line's end is believed.** With one line of six left, the push
+    removed the other five authorizations and exited with 0. Their routes became unknown, so they're
+    still accepted, but are no longer guarded against a wrong origin.
+11. **A full routing table takes minutes to plan, even for one step.** With the million routes of bug 2,
+    one addition took 87 s with 5,000 authorizations, and five minutes with 20,000. It matters if a
+    router exports every route that it passes on, and not only the operator's own.
+12. **`--allow-drop` can cost more than it has to.** A refusal named three routes where giving up one
+    would do, and didn't say which. And a route that's named is dropped even if another order would
+    keep it. With no authorization covering `10.0.0.0/24 AS4`, the plan added `10.0.0.0/20-20 AS3`
+    before `10.0.0.0/17-24 AS4`, so that route was invalid for a step.
