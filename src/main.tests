@@ -1597,3 +1597,26 @@ test "whatever fails, a route that only one file still lists isn't dropped" {
     expect run_command(command).exit_code == 0 and holds_target()
   })
 }
+
+// ## Files that go empty during a push
+
+fn emptied_warning(router: Str) -> Text {
+  "roa-publisher: warning: can't use the routes file, so settling begins again: "
+    + "{router} has no entries, but had entries earlier. "
+    + "If that's intended, push again with --allow-empty-routes.\n"
+}
+
+test "a file that goes empty withdraws nothing, even if another was allowed to be empty" {
+  with_tool(() => {
+    announce_at("east", [old_route])
+    write_file("west", "")
+    command = "{retire_command} --routes west --routes east --allow-empty-routes --give-up 10m"
+    process = start_command(command)
+    wait(each(1s, 151s))
+    write_file("east", "")
+
+    expect process.wait_for_exit(1h) == 3 and not holds_target()
+    expect process.stderr().contains(emptied_warning("east"))
+    expect run_command(command).exit_code == 0 and holds_target()
+  })
+}
