@@ -1620,3 +1620,63 @@ test "a file that goes empty withdraws nothing, even if another was allowed to b
     expect run_command(command).exit_code == 0 and holds_target()
   })
 }
+
+// What a router's exporter leaves. The last three were meant to list the old route.
+table Export | contents: [u8]? {
+  missing    | none
+  blank      | ""
+  comment    | "# export failed\n"
+  bystander  | "203.0.113.0/24 AS64502\n"
+  retiring   | "{old_route}\n"
+  cut_short  | "{old_route}\n198.51.1"
+  garbled    | concat([old_route, [0xff]])
+}
+
+fn Export.is_empty(self) -> Bool { self is :blank | :comment }
+
+fn export_at_routers(exports: [Export]) {
+  for at, export in exports {
+    write_file(routers[at], export.contents else "")
+    if export is :missing { remove_file(routers[at]) }
+  }
+}
+
+type FirstExport = Export where it is :blank | :bystander | :retiring
+
+test "whatever the exporters leave, only a file that was always empty may be empty" (
+  first: [FirstExport; 2],
+  rounds: [[Export; 2]; 3],
+) {
+  with_tool(() => {
+    export_at_routers(first.map(export => export))
+    process = start_move("{from_routers} --allow-empty-routes --settle 20s")
+    var seen: List<List<Export>> = first.map(export => [export]), is_withdrawn = false
+
+    // There's one reading in each round, and it stops at a file that can't be used.
+    for exports in rounds {
+      export_at_routers(exports)
+      shown_before = process.stderr().size
+      wait(10s)
+      warning = process.stderr()[shown_before..]
+
+      unusable = exports.find_where(export => export is :missing | :cut_short | :garbled)
+      for at in 0..=(unusable else 1) { seen[at].push(exports[at]) }
+      emptied = [0, 1].find_where(at => {
+        exports[at].is_empty() and seen[at].any(it => not it.is_empty() and it is not :missing)
+      })
+
+      if unusable is some(at) {
+        expect warning.contains("begins again: {routers[at]}:") and warning.lines().size == 1
+      } else {
+        expect warning == (emptied.map(at => emptied_warning(routers[at])) else "")
+      }
+
+      is_withdrawn = warning.is_empty() and not exports.has(:retiring)
+    }
+
+    announce([])
+    wait(1m)
+    expect holds_target() == is_withdrawn
+    if process.exit_code() is none { process.signal(:kill) }
+  })
+}
