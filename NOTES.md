@@ -2,10 +2,7 @@
 
 ## Open questions about the spec
 
-- May one of several routes files be empty? The ticket doesn't say, and an empty file looks like one
-  router's failed export, so rule 8 applies to each file, even if the others have entries.
-  `--allow-empty-routes` allows them all. So a router with no IPv6 routes needs that flag, and then no
-  other file is checked either. Should the flag be able to name one file?
+None.
 
 ## Rules that must always hold
 
@@ -27,6 +24,7 @@
 13. Without `--retire`, the routes are read once, and nothing waits for a route.
 14. A route is protected just the same whichever of the routes files lists it.
 15. With one `--routes`, plans and pushes are as they were before it could be repeated.
+16. A file that empties during a push never makes a route count as withdrawn.
 
 ## Other rules
 
@@ -81,6 +79,9 @@
 - If no plan protects the retiring routes, the plan is that of `--allow-drop`, with the additions
   that are safe for them moved to the front. One of those that has to follow another is put off
   until the others have been tried. The remaining steps keep their order.
+- A routes file has had entries once a push has read anything in it but blanks and comments, even a
+  bad line or bytes that aren't UTF-8, and even if that reading failed. Being missing, unreadable or
+  hung doesn't count. Files are told apart by the names that `--routes` gives.
 - A retiring route isn't an entry of a routes file, so an empty file still needs its flag.
 - A reading takes the routes files one after another, and fails as a whole if one can't be used.
   Settling counts from the end of one reading up to when the latest had read its first file, so the

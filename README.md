@@ -45,8 +45,9 @@ it, and is shown once, where it first appears. The steps don't depend on the fil
 A target or routes file with no entries looks like a failed export, so `plan` and `push` exit with 2
 before they ask the registry anything. If it's meant to be empty, add `--allow-empty-target` or
 `--allow-empty-routes`. Each routes file is checked, even if the others have entries, and the flag
-lets any of them be empty. An empty `--current` needs no flag. A file that was cut short can't be
-detected, so check that your export succeeded.
+lets any of them be empty. **So if you give it for one file, it hides another's export that has
+already failed.** An empty `--current` needs no flag. A file that was cut short can't be detected, so
+check that your export succeeded.
 
 ## Pushing
 
@@ -147,8 +148,11 @@ write a new file and rename it into place.
   command again, and it waits again.
 - With any `--retire`, the file is read again before every write. If that write would drop a route
   that has appeared, and that no option names, the push stops with 3.
-- If a file is unreadable, has a bad line, or is empty without `--allow-empty-routes`, the push
-  warns, names that file and waits for a good reading, and every route's settling begins again.
+- If a file is unreadable, has a bad line or is empty, the push warns, names that file and waits for
+  a good reading, and every route's settling begins again.
+- `--allow-empty-routes` only excuses a file that has been empty every time this push read it. If a
+  file is meant to have gone empty, stop the push, and push again with the flag. A shell's pipe is
+  empty once it has been read, so a push with `--retire` can't go on from one.
 - With several `--routes`, each reading takes in all of the files, one after another. A retiring
   route that leaves one file but is still in another isn't withdrawn. While one file hangs, a change
   to those before it isn't seen, so that time doesn't count toward settling until they're read again.
@@ -203,6 +207,8 @@ Of a push:
   steps. Its first write waits for that plus the time between two writes.
 - With `--retire`, all of the routes files are read before each write, after the registry is. Each
   could be used, and the write drops no route in that reading, unless `--allow-drop` names it.
+- A reading isn't good if a file is empty that the push remembers as having had entries. It
+  remembers every file in which it read an entry or a bad line, and forgets none.
 - No write drops a retiring route unless it was missing from two good readings at least `--settle`
   apart, one of them the latest, and every reading between them was good and lacked it too.
 - Without `--retire`, the routes are read no more than once.
@@ -213,14 +219,12 @@ These proofs speak of what the tool read, and not of what happens between its re
   write. That time is usually short, but if a routes file hangs, it can be as long as `--give-up`.
 - The files aren't read during a pause for the limit or for the registry. A retiring route can come
   and go unseen in that time, which still counts toward `--settle`.
-- With `--allow-empty-routes`, an empty file is a good reading, so the routes that only it listed
-  count as withdrawn. A shell's pipe is empty once it has been read, so don't give one to
-  `push --retire`.
 
 ## What's only tested
 
 - Reading the command line, parsing a line, refusing odd line ends, and that `--allow-empty-target`
   and `--allow-empty-routes` let an empty file through.
+- That what the plan's reading remembered of the files is handed on to the push's own readings.
 - Printing. The proofs cover the steps, states, waits and refusals that are worked out, and not the
   text that shows them, or which file a message names.
 - That the steps don't depend on the files' order, and anything else about the order of the steps

@@ -42,7 +42,7 @@ data Inputs {
   allow_drop: List<Text>,  // a route that may become invalid, as in "192.0.2.0/24 AS64500"
   retire: List<Text>,  // a route that will be withdrawn during the change, and is waited for
   allow_empty_target: Bool,  // accept a target file with no entries, which removes everything
-  allow_empty_routes: Bool,  // accept any routes file with no entries
+  allow_empty_routes: Bool,  // accept any routes file that has no entries from the start
   timeout: push.Period = 30s,  // how long to wait for each of the registry's answers
 }
 
@@ -71,6 +71,7 @@ Patience is cli.Cli
 table Problem | exit_code: u8 {
   refused     | 1
   bad_input   | 2
+  bad_entry   | 2  // A file was read, and has something that isn't an entry.
   stopped     | 3
   in_doubt    | 4
 }
@@ -82,7 +83,8 @@ const other_line_ends: [Str] = ["\r", "\u{b}", "\u{c}", "\u{85}", "\u{2028}", "\
 
 // Reads a file that has an entry on each line. A # begins a comment.
 fn read_list<T: Owned>(file: cli.File, parse: fn(Str) -> T fails roa.Mistake) -> List<T> {
-  claim if fails Failure(failure) { failure.problem == :bad_input }
+  claim if fails Failure(failure) { failure.problem is :bad_input | :bad_entry }
+  claim if fails Failure { problem: :bad_input, .. } { io.read_text never returned _ }
 
   // No line is left out, and nothing is made up.
   claim if succeeds {
@@ -92,7 +94,8 @@ fn read_list<T: Owned>(file: cli.File, parse: fn(Str) -> T fails roa.Mistake) ->
   }
 
   text = io.read_text(file.path()) catch e {
-    fail Failure { problem: :bad_input, message: e.unquoted() }
+    problem: Problem = if e.reason is :not_utf8 { :bad_entry } else { :bad_input }
+    fail Failure { problem, message: e.unquoted() }
   }
 
   var entries = List<T>()
@@ -115,7 +118,7 @@ fn read_list<T: Owned>(file: cli.File, parse: fn(Str) -> T fails roa.Mistake) ->
 }
 
 fn mistake_at(file: cli.File, line_index: Size, why: Str) -> Failure {
-  Failure { problem: :bad_input, message: "{file.text()}:{line_index + 1}: {why}" }
+  Failure { problem: :bad_entry, message: "{file.text()}:{line_index + 1}: {why}" }
 }
 
 fn no_entries_in(file: cli.File, flag: Str) -> Failure {
@@ -123,11 +126,22 @@ fn no_entries_in(file: cli.File, flag: Str) -> Failure {
   Failure { problem: :bad_input, message }
 }
 
-// Returns each route that any of the files lists, once and where it first appears.
-fn read_routes(inputs: Inputs) -> (List<Route>, Lag) {
+fn went_empty(file: cli.File) -> Failure {
+  message = "{file.text()} has no entries, but had entries earlier. "
+    + "If that's intended, push again with --allow-empty-routes."
+  Failure { problem: :bad_input, message }
+}
+
+// Returns each route that any of the files lists, once and where it first appears. `had_entries`
+// has the names of the files that this run has ever read and not found empty.
+fn read_routes(inputs: Inputs, edit had_entries: Set<Text>) -> (List<Route>, Lag) {
   claim if succeeds {
     is_from_files(result.0, inputs) and result.0 == Set.of(announced()).keys()
   }
+
+  // No file that had entries is ever taken as empty, even if their reading failed as a whole.
+  claim remembers_entries(had_entries, old had_entries)
+  claim if succeeds { not has_read_emptied_file(old had_entries) }
 
   // The files are read in the options' order, and one that's named again isn't read again.
   claim before read_list<Route>(file, _) {
@@ -143,31 +157,52 @@ fn read_routes(inputs: Inputs) -> (List<Route>, Lag) {
   var routes = List<Route>(), first_empty: cli.File? = none, read_at = List<MonotonicTime>()
   for at, file in inputs.routes {
     invariant has_read_just(inputs.routes[..at]) and routes == announced()
-    invariant (first_empty is not none) == has_read_empty_file()
+    invariant if first_empty is none {
+      (inputs.allow_empty_routes or not has_read_empty_file())
+        and not has_read_emptied_file(old had_entries)
+    }
+
+    invariant remembers_entries(had_entries, old had_entries)
     invariant has_every_entry(routes)
 
     // A pipe would have nothing left for a second read.
     if inputs.routes[..at].any(earlier => earlier.text() == file.text()) { continue }
 
-    entries = read_list(file, line => Route.parse(line))
+    entries = read_list(file, line => Route.parse(line)) catch failure {
+      if failure.problem is :bad_entry { had_entries.add(file.text()) }
+      fail failure
+    }
+
     read_at.push(Clock.monotonic())
-    if entries.is_empty() and first_empty is none { first_empty = file }
+    if entries.size > 0 { had_entries.add(file.text()) }
+    may_be_empty = inputs.allow_empty_routes and not had_entries.has(file.text())
+    if entries.is_empty() and not may_be_empty and first_empty is none { first_empty = file }
     routes.append(entries)
   }
 
   // One router's export can fail while the others succeed.
-  if first_empty is some(file) and not inputs.allow_empty_routes {
+  if first_empty is some(file) {
+    if had_entries.has(file.text()) { fail went_empty(file) }
     fail no_entries_in(file, "--allow-empty-routes")
   }
 
   (Set.of(routes).keys(), read_at[read_at.size - 1] - read_at[0])
 }
 
-Inputs is RoutesFile {
-  fn read(self) -> RoutesFile.read {
-    claim if result is :found(:listed(routes), _) { is_from_files(routes, self) }
+// Reads the routes files again during a push.
+data Rereader { inputs: Inputs, had_entries: Set<Text> }
 
-    (routes, lag) = read_routes(self) catch failure { return :found(:faulty(failure.message), 0s) }
+Rereader is RoutesFile {
+  fn read(edit self) -> RoutesFile.read {
+    claim @inputs == old @inputs and remembers_entries(@had_entries, old @had_entries)
+    claim if result is :found(:listed(routes), _) {
+      is_from_files(routes, @inputs) and not has_read_emptied_file(old @had_entries)
+    }
+
+    (routes, lag) = read_routes(@inputs, edit @had_entries) catch failure {
+      return :found(:faulty(failure.message), 0s)
+    }
+
     :found(:listed(routes), lag)
   }
 }
@@ -214,7 +249,13 @@ fn read_current(inputs: Inputs) -> List<Roa> {
 }
 
 // A plan that has been shown, and what it was made from.
-data ShownPlan { planned: Plan, retiring: List<Route>, allowed: List<Route>, reading: Reading }
+data ShownPlan {
+  planned: Plan,
+  retiring: List<Route>,
+  allowed: List<Route>,
+  reading: Reading,
+  had_entries: Set<Text>,
+}
 
 fn show_plan(inputs: Inputs) -> ShownPlan {
   // The planner gets the operator's own sets, every announced route that may not be dropped, and
@@ -253,6 +294,7 @@ fn show_plan(inputs: Inputs) -> ShownPlan {
       and is_just_the_named(result.allowed, inputs.allow_drop)
       and result.reading.contents is :listed(routes)
       and is_from_files(routes, inputs)
+      and remembers_entries(result.had_entries, Set())
   }
 
   claim if succeeds {
@@ -276,7 +318,8 @@ fn show_plan(inputs: Inputs) -> ShownPlan {
     fail no_entries_in(inputs.target, "--allow-empty-target")
   }
 
-  (routes, lag) = read_routes(inputs)
+  var had_entries = Set<Text>()
+  (routes, lag) = read_routes(inputs, edit had_entries)
   reading = Reading { contents: :listed(routes), at: Clock.monotonic(), lag }
 
   allowed = routes_named("--allow-drop", inputs.allow_drop)
@@ -297,7 +340,7 @@ fn show_plan(inputs: Inputs) -> ShownPlan {
     fail Failure { problem: :stopped, message: "can't show the plan: {e.text()}" }
   }
 
-  ShownPlan { planned, retiring, allowed, reading }
+  ShownPlan { planned, retiring, allowed, reading, had_entries }
 }
 
 fn ShownPlan.route_watch(self, patience: Patience) -> Watch? {
@@ -358,7 +401,7 @@ fn push_plan(inputs: Inputs, limit: Limit, patience: Patience) {
 
   // The Problem, which picks the exit code, is true to how the push ended.
   claim succeeds == push.run returned _
-  claim if fails Failure(failure) and failure.problem is :refused | :bad_input {
+  claim if fails Failure(failure) and failure.problem is :refused | :bad_input | :bad_entry {
     push.run never called
   }
 
@@ -381,7 +424,7 @@ fn push_plan(inputs: Inputs, limit: Limit, patience: Patience) {
 
   total = shown.planned.steps.size
   pace = push.Pace { writes: limit.limit, window: limit.window, timeout: inputs.timeout }
-  with Registry = api, RoutesFile = inputs {
+  with Registry = api, RoutesFile = Rereader { inputs, had_entries: shown.had_entries } {
     push.run(shown.planned, pace, wait_left, shown.route_watch(patience), (number, progress) => {
       io.print_error(report.describe_progress(number, total, progress))
     }) catch stop {

@@ -1159,7 +1159,7 @@ test "a route that flaps, or a reading that fails, makes settling begin again" {
     wait(4m)
     (contents, warning) = each<(Str?, Str?)>(
       ("{routes_file}\n{old_route}", none),
-      ("# export failed\n", "routes has no entries"),
+      ("# export failed\n", emptied_warning("routes")),
       ("{routes_file}\n198.51.1", "routes:4: expected a prefix"),
       (none, "routes: no such file"),
     )
@@ -1172,10 +1172,10 @@ test "a route that flaps, or a reading that fails, makes settling begin again" {
   })
 }
 
-test "an empty file that's allowed is a good reading" {
+test "a file that's allowed to be empty, and always was, is a good reading" {
   with_tool(() => {
-    process = start_move("--allow-empty-routes")
     write_file("routes", "")
+    process = start_command("{retire_command} --allow-empty-routes")
     expect process.wait_for_exit(5m + 11s) == 0 and not process.stderr().contains("warning")
   })
 }
@@ -1566,8 +1566,8 @@ test "a fault in one file makes settling begin again, and the warning names that
 
 test "a file that's allowed to be empty doesn't hide the others' routes" {
   with_tool(() => {
-    process = start_move_at_routers("--allow-empty-routes")
     for router in routers { write_file(router, "") }
+    process = start_move("{from_routers} --allow-empty-routes")
     wait(20m)
 
     finish_move(process)

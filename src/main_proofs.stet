@@ -35,6 +35,23 @@ spec fn has_read_empty_file() -> Bool {
   any read_list<Route>(_, _) returned entries { entries.is_empty() }
 }
 
+spec fn has_read_emptied_file(had_entries: Set<Text>) -> Bool {
+  any read_list<Route>(file, _) returned entries {
+    entries.is_empty() and had_entries.has(file.text())
+  }
+}
+
+// `had_entries` has the `earlier` names, and that of each routes file that was read and not empty.
+spec fn remembers_entries(had_entries: Set<Text>, earlier: Set<Text>) -> Bool {
+  (every name in earlier { had_entries.has(name) })
+    and (every read_list<Route>(file, _) returned entries {
+      entries.is_empty() or had_entries.has(file.text())
+    })
+    and every read_list<Route>(file, _) failed failure {
+      failure.problem is not :bad_entry or had_entries.has(file.text())
+    }
+}
+
 // The entries of all the routes files that have been read, one file after another.
 spec fn announced() -> [Route] { read_list<Route>.calls.flat_map(call => call.result else []) }
 

@@ -54,7 +54,7 @@ def read_until(process, words):
     assert any(words in line for line in process.stderr), words
 
 
-def start(give_up, routes, settle="1s"):
+def start(give_up, routes, settle="1s", stdin=None):
     options = f"--target target {routes} --limit 10 --window 1s --timeout 2s"
     patience = f"--poll 100ms --settle {settle} --give-up {give_up}"
     settings = {
@@ -64,7 +64,7 @@ def start(give_up, routes, settle="1s"):
     }
     command = [os.environ["PROGRAM"], "push", *f"{options} {patience}".split(), "--retire", old]
     return subprocess.Popen(
-        command, env={**os.environ, **settings}, stderr=subprocess.PIPE, text=True
+        command, env={**os.environ, **settings}, stdin=stdin, stderr=subprocess.PIPE, text=True
     )
 
 
@@ -96,6 +96,13 @@ for name in ["east", "west"]:
 push = start_waiting("3s", "--routes east --routes routes --routes west")
 export_pipe()
 expect_end(push, 3, "settling begins again: routes: ")
+
+# A shell's pipe is empty once it has been read, which withdraws nothing.
+push = start("2s", "--routes /dev/stdin --allow-empty-routes", stdin=subprocess.PIPE)
+with push.stdin as pipe:
+    pipe.write(old)
+expect_end(push, 3, "/dev/stdin has no entries, but had entries earlier")
+assert origins == {64500, 64501}, origins
 
 # The time that a later file hangs doesn't settle a route in an earlier one, where it has come back.
 export(new)
