@@ -1,4 +1,5 @@
 import random
+import ./report
 import ./samples
 
 fn steps_for(current: [Str], target: [Str], routes: [Str]) -> List<Text> {
@@ -218,6 +219,43 @@ test "retiring routes are protected if they can be, and else wait for the safe a
     routes = Set.of(change.routes).keys()
     for count in 0..=routes.size {
       check_retiring(Change { ..change, routes: copy routes[count..] }, routes[..count])
+    }
+  }
+}
+
+// Switches each retiring route to another origin when the printed plan says that it may: at the
+// first wait, or else after the step that its keep line names.
+fn check_advice(change: Change, retiring: [Route]) {
+  plan = choose(change.current, change.target, change.routes, retiring) catch _ { return }
+  shown = report.describe_plan(plan, change.routes, retiring)
+  (before_wait, some(_)) = shown.cut_text("  wait until") else {
+    expect not shown.contains("keep")
+    return
+  }
+
+  done_at_wait = before_wait.count(": add ") + before_wait.count(": remove ")
+  for route in retiring {
+    kept_until = before_wait.cut_text("  keep {route} announced until after step ").1
+    switched_after = kept_until?.cut('\n').0.to_int() else done_at_wait
+    expect kept_until is none or switched_after > done_at_wait
+
+    // A route that's invalid already has no traffic to lose.
+    if roa.validate(change.current, route) == :invalid { continue }
+    expect not plan.states_of(route)[..=switched_after].has(:invalid)
+
+    successor = Route { ..route, origin: 3 - route.origin }
+    if roa.validate(change.target, successor) == :valid {
+      expect plan.states_of(successor)[switched_after] != :invalid
+    }
+  }
+}
+
+test "switching each route when the plan says leaves its prefix reachable" (seed: u32) {
+  for offset in 0..200 {
+    change = random_change(u64(seed) * 200 + u64(offset))
+    routes = Set.of(change.routes).keys()
+    for count in 1..=routes.size {
+      check_advice(Change { ..change, routes: copy routes[count..] }, routes[..count])
     }
   }
 }
