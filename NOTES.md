@@ -79,6 +79,8 @@ None.
 - If no plan protects the retiring routes, the plan is that of `--allow-drop`, with the additions
   that are safe for them moved to the front. One of those that has to follow another is put off
   until the others have been tried. The remaining steps keep their order.
+- `keep` lines come just before the first `wait` line, in the order of the `--retire` options, whether
+  or not a routes file lists the route. They change no step or wait.
 - A routes file has had entries once a push has read anything in it but blanks and comments, even a
   bad line or bytes that aren't UTF-8, and even if that reading failed. Being missing, unreadable or
   hung doesn't count. Files are told apart by the names that `--routes` gives.

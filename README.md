@@ -141,9 +141,21 @@ write a new file and rename it into place.
 | `--give-up` | 2h | How long one step waits on the file before the push stops with 3. It has to be longer than `--settle`, and should leave time for routers to fetch and for you to switch |
 
 - `--retire` can be repeated. If some order protects the retiring routes like any other, that's the
-  plan. Otherwise every addition that's safe for them comes before the first wait, so you can switch
-  them all at once. A `wait` line before an addition means that the addition itself would drop the
-  old route.
+  plan. Otherwise every addition that's safe for them comes before the first wait. A `wait` line
+  before an addition means that the addition itself would drop the old route.
+- At the first wait, you can switch every retiring route that has no `keep` line. **Hold back one that
+  has,** until the step that it names is done and routers have fetched it, since the new route may be
+  invalid before that. Here 10.0.2.0/24 is switched first, and 10.0.1.0/24 only after step 1:
+
+      0: the current authorizations
+      keep 10.0.1.0/24 AS64500 announced until after step 1
+      wait until 10.0.2.0/24 AS64500 is withdrawn
+      1: add 10.0.0.0/16-24 AS64501
+      wait until 10.0.1.0/24 AS64500 is withdrawn
+      2: remove 10.0.1.0/24-24 AS64500
+
+  `keep` lines are advice, and a push doesn't check that you follow them. They suppose that the prefix
+  stays the same. If the new route has another, find the step that authorizes it yourself.
 - A retiring route counts as announced even if the file lacks it. So after a stop, run the same
   command again, and it waits again.
 - With any `--retire`, the file is read again before every write. If that write would drop a route
@@ -186,6 +198,8 @@ Of a plan:
 - A plan is never refused for a retiring route's sake. It drops one only if no order keeps all the
   retiring and protected routes, and only after every addition that can be made while keeping them.
 - A step's `wait` lines name exactly the retiring routes that it drops.
+- A route's `keep` line names the last addition that covers it after a given wait, with the route
+  accepted at every step up to and including that addition. It has none if there's no such addition.
 
 Of a push:
 
@@ -227,6 +241,8 @@ These proofs speak of what the tool read, and not of what happens between its re
 - That what the plan's reading remembered of the files is handed on to the push's own readings.
 - Printing. The proofs cover the steps, states, waits and refusals that are worked out, and not the
   text that shows them, or which file a message names.
+- That `keep` lines count from the first wait and come just before it, and that switching when they
+  say leaves a prefix reachable.
 - That the steps don't depend on the files' order, and anything else about the order of the steps
   that isn't given above.
 - That a push goes on once a retiring route has settled, and that a file that hangs doesn't settle a

@@ -325,6 +325,23 @@ pub fn Plan.waits_for(self, retiring: [Route]) -> List<List<Route>> {
   waits
 }
 
+// Returns the number of the step that a retiring route should stay announced for, since the route
+// that replaces it may need that step. The plan's first wait comes after `done_at_wait` steps.
+pub fn Plan.keep_until(self, route: Route, done_at_wait: Size) -> Int? {
+  claim if result is some(number) { number > done_at_wait and @can_wait_for(number, route) }
+  claim every later in (result else done_at_wait) + 1..=@steps.size {
+    not @can_wait_for(later, route)
+  }
+
+  states = @states_of(route)
+  last_accepted = (states.find(:invalid) else states.size) - 1
+  for at in reverse done_at_wait..last_accepted {
+    if @steps[at] is :add(added) and added.covers(route) { return at + 1 }
+  }
+
+  none
+}
+
 pub Step is Shown {
   fn text(self) -> Text {
     match self {

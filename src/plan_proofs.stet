@@ -49,6 +49,17 @@ spec fn Plan.drops_at(self, at: Int, route: Route) -> Bool {
     and state_under(held_after(@current, @steps[..at + 1]), route) == :invalid
 }
 
+// The step with this number is an addition that covers the route, which is accepted at every step
+// up to and including it.
+spec fn Plan.can_wait_for(self, number: Int, route: Route) -> Bool {
+  1 <= number <= @steps.size
+    and @steps[number - 1] is :add(added)
+    and added.prefix.contains(route.prefix)
+    and every done in 0..=number {
+      state_under(held_after(@current, @steps[..done]), route) != :invalid
+    }
+}
+
 // The first `count` steps drop none of the routes, and any addition that's left would drop one.
 spec fn is_all_that_is_safe(current: [Roa], steps: [Step], count: Int, routes: [Route]) -> Bool {
   0 <= count <= steps.size

@@ -8,7 +8,9 @@ import ./state { Wait }
 pub fn describe_plan(planned: Plan, routes: [Route], retiring: [Route]) -> Text {
   var text = "Steps:\n  0: the current authorizations\n"
   waits = planned.waits_for(retiring)
+  first_wait = waits.find_where(due => due.size > 0)
   for index, step in planned.steps {
+    if index == first_wait { text.add(describe_keeps(planned, retiring, index)) }
     for route in waits[index] { text.add("  wait until {route} is withdrawn\n") }
     text.add("  {index + 1}: {step}\n")
   }
@@ -16,6 +18,17 @@ pub fn describe_plan(planned: Plan, routes: [Route], retiring: [Route]) -> Text 
   text.add(if routes.is_empty() { "Routes: none\n" } else { "Routes, at each step:\n" })
   for route in routes {
     text.add("  {route}: {describe_states(planned.states_of(route))}\n")
+  }
+
+  text
+}
+
+fn describe_keeps(planned: Plan, retiring: [Route], done_at_wait: Size) -> Text {
+  var text = ""
+  for route in retiring {
+    if planned.keep_until(route, done_at_wait) is some(number) {
+      text.add("  keep {route} announced until after step {number}\n")
+    }
   }
 
   text
