@@ -1827,3 +1827,45 @@ test "whatever the exporters leave, only a file that was always empty may be emp
     if process.exit_code() is none { process.signal(:kill) }
   })
 }
+
+// ## Files that hang
+
+// Returns when the old route has settled, and west hangs in the reading just before its removal.
+fn hang_before_removal() -> HostProcess {
+  process = start_move_at_routers("--timeout 5s")
+  announce([])
+  for router in routers { announce_at(router, []) }
+
+  // The registry is slow to answer the check that comes between the wait and that reading.
+  Peers.read_error = FakeResponse { body: listing_of(Peers.held), delay_ms: 4000 }
+  expect becomes_true(6m, () => process.stderr().contains("has finished waiting"))
+  set_disk_fault(:stalled("west"))
+  wait(5s)
+  process
+}
+
+test "a route that comes back while a later file hangs keeps its authorization" {
+  with_tool(() => {
+    process = hang_before_removal()
+    announce_at("east", [old_route])
+    wait(10s)
+    set_disk_fault(:ok)
+    wait(20m)
+    expect Peers.writes.size == 3 and process.stderr().contains("longer than --timeout")
+
+    announce_at("east", [])
+    finish_move(process)
+  })
+}
+
+test "a change to the registry while a file hangs stops the write" {
+  with_tool(() => {
+    process = hang_before_removal()
+    _ = Peers.held.swap_remove(samples.roas(["2001:db8:1::/48 AS64501"])[0])
+    wait(10s)
+    set_disk_fault(:ok)
+
+    expect process.wait_for_exit(1h) == 3 and Peers.writes.size == 3
+    expect process.stderr().contains("the registry lacks 2001:db8:1::/48-48 AS64501")
+  })
+}
