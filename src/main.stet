@@ -343,12 +343,13 @@ fn show_plan(inputs: Inputs) -> ShownPlan {
   ShownPlan { planned, retiring, allowed, reading, had_entries }
 }
 
-fn ShownPlan.route_watch(self, patience: Patience) -> Watch? {
+fn ShownPlan.route_watch(self, patience: Patience, timeout: Duration) -> Watch? {
   if @retiring.is_empty() { return none }
 
   Watch {
     settling: Settling(@retiring, patience.settle, @reading),
     allowed: @allowed,
+    timeout,
     poll: patience.poll,
     give_up: patience.give_up,
   }
@@ -389,6 +390,7 @@ fn push_plan(inputs: Inputs, limit: Limit, patience: Patience) {
         inputs.retire.size > 0
           and is_just_the_named(given.settling.retiring, inputs.retire)
           and is_just_the_named(given.allowed, inputs.allow_drop)
+          and given.timeout == inputs.timeout
           and given.settling.settle == patience.settle
           and last show_plan(inputs) returned shown
           and given.settling.readings == [shown.reading]
@@ -424,8 +426,9 @@ fn push_plan(inputs: Inputs, limit: Limit, patience: Patience) {
 
   total = shown.planned.steps.size
   pace = push.Pace { writes: limit.limit, window: limit.window, timeout: inputs.timeout }
+  route_watch = shown.route_watch(patience, inputs.timeout)
   with Registry = api, RoutesFile = Rereader { inputs, had_entries: shown.had_entries } {
-    push.run(shown.planned, pace, wait_left, shown.route_watch(patience), (number, progress) => {
+    push.run(shown.planned, pace, wait_left, route_watch, (number, progress) => {
       io.print_error(report.describe_progress(number, total, progress))
     }) catch stop {
       problem: Problem = if stop.reason is :in_doubt(_) { :in_doubt } else { :stopped }

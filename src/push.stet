@@ -84,8 +84,8 @@ pub fn run(
   claim before Registry.write(_) { is_listing_fresh() } except [notify]
   claim if succeeds { is_listing_fresh() } except [notify]
 
-  // With a watch, a write drops no route that the latest reading lists, unless that's allowed, and
-  // no retiring route that hasn't settled as withdrawn.
+  // With a watch, a write follows a reading that didn't outlast the timeout. It drops no route that
+  // the reading lists, unless that's allowed, and no retiring route that hasn't settled.
   claim before Registry.write(step) {
     if old route_watch is some(given) {
       last Registry.list() returned :listed(listed)

@@ -29,8 +29,15 @@ pub ScriptedRoutes is RoutesFile {
   }
 }
 
-// Polls every 10s, and gives up after 5m. The first reading listed every retiring route.
+// Polls every 10s, gives each reading 30s, and gives up after 5m. The first reading listed every
+// retiring route.
 pub fn watch_for(retiring: [Route], settle: Duration, allowed: [Route] = []) -> Watch {
   first = Reading { contents: :listed(copy retiring), at: Clock.monotonic() }
-  Watch { settling: Settling(retiring, settle, first), allowed, poll: 10s, give_up: 5m }
+  Watch {
+    settling: Settling(retiring, settle, first),
+    allowed,
+    timeout: 30s,
+    poll: 10s,
+    give_up: 5m,
+  }
 }

@@ -9,7 +9,9 @@ pub type Lag = Duration where it >= 0s
 
 // `at` is when the reading ended. Settling counts from there, and up to `lag` before the end of the
 // latest, so that a slow file can't make a route seem gone for longer.
-pub data Reading { contents: Contents, at: MonotonicTime, lag: Lag = 0s }
+pub data Reading { contents: Contents, at: MonotonicTime, took: Elapsed = 0s, lag: Lag = 0s }
+
+pub type Elapsed = Duration where it >= 0s
 
 pub type Settling {
   pub readonly retiring: List<Route>,

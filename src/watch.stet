@@ -10,11 +10,12 @@ pub port RoutesFile {
   read() within forever -> found(Contents, Lag)
 }
 
-// `allowed` has the routes that may be dropped even while they're announced. `waited` has how long
-// each step has waited on the file, in all.
+// `allowed` has the routes that may be dropped even while they're announced. `timeout` is how long
+// a reading may take. `waited` has how long each step has waited on the file, in all.
 pub data Watch {
   settling: Settling,
   allowed: List<Route>,
+  timeout: Duration,
   poll: Duration,
   give_up: Duration,
   waited: Map<Step, Duration> = Map(),
@@ -103,14 +104,22 @@ fn take_reading(limit: Duration) -> Reading {
       }
   }
 
+  // The time that it took is the clock's, which was read before the files too.
+  claim before RoutesFile.read { Clock.monotonic returned _ }
+  claim if succeeds {
+    any Clock.monotonic returned start { result.at - start == result.took }
+  }
+
+  start = Clock.monotonic()
   answer = tasks.limit_waits(limit, () => RoutesFile.read())
   if tasks.is_canceled() { fail Halt.canceled }
 
   at = Clock.monotonic()
+  took = at - start
   match take answer {
-    :found(contents, lag) => Reading { contents, at, lag }
+    :found(contents, lag) => Reading { contents, at, took, lag }
     :timed_out | :canceled | :malformed => {
-      Reading { contents: :faulty("reading the routes file didn't finish"), at }
+      Reading { contents: :faulty("reading the routes file didn't finish"), at, took }
     }
   }
 }

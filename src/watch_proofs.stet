@@ -1,8 +1,8 @@
 // The terms that claims about watching the routes file use.
 part of watch
 
-// The latest reading is a good one, and lists no route that the step drops unless that's allowed.
-// Each retiring route that it drops has settled as withdrawn.
+// The latest reading is a good one, was finished in time, and lists no route that the step drops
+// unless that's allowed. Each retiring route that it drops has settled as withdrawn.
 pub spec fn Watch.permits(
   self,
   held: [Roa],
@@ -10,7 +10,7 @@ pub spec fn Watch.permits(
   latest: Reading,
   readings: [Reading],
 ) -> Bool {
-  latest.contents is :listed(listed) and every route: Route {
+  latest.contents is :listed(listed) and latest.took <= @timeout and every route: Route {
     if plan.drops(held, step, route) {
       (not listed.has(route) or @allowed.has(route))
         and (not @settling.retiring.has(route)
@@ -27,6 +27,7 @@ pub spec fn Watch.all_readings(self) -> [Reading] {
 // It has the options of `earlier`, and has recorded every reading since.
 pub spec fn Watch.follows(self, earlier: Watch) -> Bool {
   @allowed == earlier.allowed
+    and @timeout == earlier.timeout
     and @settling.retiring == earlier.settling.retiring
     and @settling.settle == earlier.settling.settle
     and @settling.readings == earlier.all_readings()
