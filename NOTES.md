@@ -25,6 +25,7 @@ None.
 14. A route is protected just the same whichever of the routes files lists it.
 15. With one `--routes`, plans and pushes are as they were before it could be repeated.
 16. A file that empties during a push never makes a route count as withdrawn.
+17. The reading of the routes before a write never outlasted `--timeout`.
 
 ## Other rules
 
@@ -96,6 +97,9 @@ None.
 - A new route that the next write would drop stops the push at the first good reading that lists it,
   even during a wait. One that only a later write would drop doesn't stop it yet.
 - `--give-up` counts all of one step's waits on the files together, and none of its other pauses. The
-  files are read once more when that time is up. A reading that hangs for that long has failed.
+  files are read once more when that time is up, and that reading may take `--timeout` more.
+- A reading after the plan's own has `--timeout`, or `--give-up` if that's shorter, for all of its
+  files and for parsing them. Time while the push is suspended counts. The warning names the file
+  that was being waited for, if one was.
 - `--poll`, `--settle` and `--give-up` are options of `push` alone, as `--window` is. A malformed
   length is an error even without `--retire`.

@@ -161,7 +161,8 @@ write a new file and rename it into place.
 - With any `--retire`, the file is read again before every write. If that write would drop a route
   that has appeared, and that no option names, the push stops with 3.
 - If a file is unreadable, has a bad line or is empty, the push warns, names that file and waits for
-  a good reading, and every route's settling begins again.
+  a good reading, and every route's settling begins again. Any reading after the plan's own fails in
+  the same way if it isn't finished within `--timeout`, so allow enough for all the files together.
 - `--allow-empty-routes` only excuses a file that has been empty every time this push read it. If a
   file is meant to have gone empty, stop the push, and push again with the flag. A shell's pipe is
   empty once it has been read, so a push with `--retire` can't go on from one.
@@ -220,7 +221,8 @@ Of a push:
 - A push waits for `--timeout` before it checks the registry against its plan, even if it has no
   steps. Its first write waits for that plus the time between two writes.
 - With `--retire`, all of the routes files are read before each write, after the registry is. Each
-  could be used, and the write drops no route in that reading, unless `--allow-drop` names it.
+  could be used, that reading took no longer than `--timeout`, and the write drops no route in it,
+  unless `--allow-drop` names it.
 - A reading isn't good if a file is empty that the push remembers as having had entries. It
   remembers every file in which it read an entry or a bad line, and forgets none.
 - No write drops a retiring route unless it was missing from two good readings at least `--settle`
@@ -230,7 +232,11 @@ Of a push:
 These proofs speak of what the tool read, and not of what happens between its readings:
 
 - A route, or someone else's change to the registry, can arrive between the last reading and the
-  write. That time is usually short, but if a routes file hangs, it can be as long as `--give-up`.
+  write. That time is usually short. But with `--retire`, what the routes files held can be as old as
+  `--timeout` when their reading ends, and what the registry held can be twice that, since it was read
+  first. The write can then take another `--timeout` to arrive. In between, the push only checks the
+  step and looks for a saved wait, and nothing limits a delay there, as when it's suspended just then
+  or its own state folder hangs.
 - The files aren't read during a pause for the limit or for the registry. A retiring route can come
   and go unseen in that time, which still counts toward `--settle`.
 

@@ -2,6 +2,7 @@
 part main_proofs
 
 import cli
+import cores
 import io
 import sockets
 import tasks
@@ -43,7 +44,7 @@ data Inputs {
   retire: List<Text>,  // a route that will be withdrawn during the change, and is waited for
   allow_empty_target: Bool,  // accept a target file with no entries, which removes everything
   allow_empty_routes: Bool,  // accept any routes file that has no entries from the start
-  timeout: push.Period = 30s,  // how long to wait for each of the registry's answers
+  timeout: push.Period = 30s,  // how long the registry may take to answer, or routes to be reread
 }
 
 type Files = List<cli.File> where it.size > 0
@@ -81,10 +82,26 @@ data Failure { problem: Problem, message: Text }
 // What Unicode counts as the end of a line, apart from LF and CR LF.
 const other_line_ends: [Str] = ["\r", "\u{b}", "\u{c}", "\u{85}", "\u{2028}", "\u{2029}"]
 
+fn read_text(file: cli.File) -> Text {
+  // A mount that hangs would otherwise hold up the whole program, and ignore its time limits.
+  cores.without_blocking(() => io.read_text(file.path())) catch e {
+    fail match e {
+      io.Error(error) => Failure {
+        problem: if error.reason is :not_utf8 { :bad_entry } else { :bad_input },
+        message: error.unquoted(),
+      }
+      cores.Interrupted(_) => Failure {
+        problem: :bad_input,
+        message: "{file.text()}: it wasn't read in time (see --timeout)",
+      }
+    }
+  }
+}
+
 // Reads a file that has an entry on each line. A # begins a comment.
 fn read_list<T: Owned>(file: cli.File, parse: fn(Str) -> T fails roa.Mistake) -> List<T> {
   claim if fails Failure(failure) { failure.problem is :bad_input | :bad_entry }
-  claim if fails Failure { problem: :bad_input, .. } { io.read_text never returned _ }
+  claim if fails Failure { problem: :bad_input, .. } { read_text never returned _ }
 
   // No line is left out, and nothing is made up.
   claim if succeeds {
@@ -93,11 +110,7 @@ fn read_list<T: Owned>(file: cli.File, parse: fn(Str) -> T fails roa.Mistake) ->
     }
   }
 
-  text = io.read_text(file.path()) catch e {
-    problem: Problem = if e.reason is :not_utf8 { :bad_entry } else { :bad_input }
-    fail Failure { problem, message: e.unquoted() }
-  }
-
+  text = read_text(file)
   var entries = List<T>()
   lines = text.trim_prefix("\u{feff}").lines()
   for index, line in lines {

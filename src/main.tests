@@ -1851,10 +1851,33 @@ test "a route that comes back while a later file hangs keeps its authorization" 
     wait(10s)
     set_disk_fault(:ok)
     wait(20m)
-    expect Peers.writes.size == 3 and process.stderr().contains("longer than --timeout")
+    expect Peers.writes.size == 3 and process.stderr().contains("west: it wasn't read in time")
 
     announce_at("east", [])
     finish_move(process)
+  })
+}
+
+test "a push still gives up, or stops at a signal, while a file hangs" {
+  with_tool(() => {
+    process = start_move_at_routers("--give-up 10m")
+    set_disk_fault(:stalled("west"))
+    wait(9m)
+    expect process.exit_code() is none and process.stderr().contains("west: it wasn't read in time")
+
+    is_signaled = each(false, true)
+    if is_signaled { process.signal(:term) }
+    expect process.wait_for_exit(if is_signaled { 1s } else { 90s }) == 3 and Peers.writes.size == 3
+  })
+}
+
+test "the plan's own reading may outlast --timeout" {
+  with_tool(() => {
+    set_disk_fault(:stalled("routes"))
+    process = start_command("{retire_command} --timeout 5s")
+    wait(20s)  // A simulated read gives up after 30s, which a real one doesn't.
+    set_disk_fault(:ok)
+    expect process.wait_for_exit(1h) == 0 and not process.stderr().contains("warning")
   })
 }
 

@@ -69,7 +69,7 @@ fn Watch.find_obstacle(
   due: [Route],
   notify: fn(Event),
 ) -> Obstacle? {
-  reading = take_reading(@give_up)
+  reading = take_reading(min(@timeout, @give_up))
   @settling.record(reading)
   match reading.contents {
     :faulty(why) => {
@@ -88,13 +88,14 @@ fn Watch.find_obstacle(
   }
 }
 
-// The limit is for a file that never ends, such as a pipe that nobody writes to.
+// A reading fails unless it's finished within the limit, since what it read first is old by then.
 fn take_reading(limit: Duration) -> Reading {
-  // It's what the files held, and its time isn't from before they were read.
+  // A good one is what the files held, within the limit. Its time isn't from before they were read.
   claim if succeeds and result.contents is :listed(_) {
     last RoutesFile.read returned :found(contents, lag)
       and contents == result.contents
       and lag == result.lag
+      and result.took <= limit
   }
 
   claim if succeeds {
@@ -117,6 +118,10 @@ fn take_reading(limit: Duration) -> Reading {
   at = Clock.monotonic()
   took = at - start
   match take answer {
+    // The limit only ends a wait, and not slow parsing or time while the push is suspended.
+    :found(:listed(_), _) if took > limit => {
+      Reading { contents: :faulty("it wasn't read in time (see --timeout)"), at, took }
+    }
     :found(contents, lag) => Reading { contents, at, took, lag }
     :timed_out | :canceled | :malformed => {
       Reading { contents: :faulty("reading the routes file didn't finish"), at, took }

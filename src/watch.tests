@@ -76,3 +76,37 @@ test "one step's waits add up, without the time between them or another step's" 
   expect events_of(edit watch, removal()) fails :gave_up(_, _)
   expect 99s < Clock.monotonic() - start < 101s
 }
+
+// Takes its time whatever the limit, as parsing a huge file does, and lists nothing.
+data SlowRoutes { delays: List<Duration> }
+
+SlowRoutes is RoutesFile {
+  fn read(edit self) -> RoutesFile.read {
+    if @delays.size > 0 {
+      delay = @delays.remove(0)
+      _ = tasks.uncanceled(forever, () => tasks.sleep(delay))
+    }
+
+    :found(listing([]), 0s)
+  }
+}
+
+test "a reading that outlasts the timeout fails even if it's finished, and settling begins again" {
+  (delay, is_late) = each((29_900ms, false), (30_100ms, true))
+  var watch = new_watch()
+  with RoutesFile = SlowRoutes { delays: List.filled(4, 0s) + [delay] } {
+    expect events_of(edit watch, removal()).has(:ended)
+
+    expected: List<Event> = if is_late {
+      [
+        :failed_reading("it wasn't read in time (see --timeout)"),
+        :began([part(1), part(2)]),
+        :ended,
+      ]
+    } else {
+      []
+    }
+
+    expect events_of(edit watch, removal()) == expected
+  }
+}

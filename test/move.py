@@ -104,16 +104,15 @@ with push.stdin as pipe:
 expect_end(push, 3, "/dev/stdin has no entries, but had entries earlier")
 assert origins == {64500, 64501}, origins
 
-# The time that a later file hangs doesn't settle a route in an earlier one, where it has come back.
+# A route that has settled comes back in one file, while a later one hangs.
 export(new)
-push = start("40s", "--routes east --routes routes", settle="6s")
+push = start("40s", "--routes east --routes routes")
 read_until(push, "for the registry's limit")
 export_pipe()
-with open("routes", "w") as pipe:  # This returns when the push has read east.
+with open("routes", "w"):  # This returns when the push has read east.
     export(new)
     pathlib.Path("east").write_text(old)
-    time.sleep(6)
-    pipe.write(new)
+    read_until(push, "routes: it wasn't read in time")
 read_until(push, f"waits for the withdrawal of {old}")
 push.send_signal(signal.SIGTERM)
 expect_end(push, 3, "the push was interrupted")
