@@ -1892,3 +1892,20 @@ test "a change to the registry while a file hangs stops the write" {
     expect process.stderr().contains("the registry lacks 2001:db8:1::/48-48 AS64501")
   })
 }
+
+// ## Time in which nothing is read
+
+test "a pause for the limit doesn't settle a route that may have been back during it" {
+  with_tool(() => {
+    process = start_command("{retire_command} --window 20m")  // The writes are 10m apart.
+    wait(31m)
+    expect Peers.writes.size == 3
+    announce([old_route])
+    wait(9m)
+    announce([])
+
+    // Each of the four pauses counts for one --poll, and none makes settling begin again.
+    expect process.wait_for_exit(1h) == 0 and holds_target()
+    expect 4m + 20s <= Peers.writes[3] - Peers.writes[2] - 10m < 4m + 21s
+  })
+}
