@@ -360,10 +360,9 @@ fn ShownPlan.route_watch(self, patience: Patience, timeout: Duration) -> Watch? 
   if @retiring.is_empty() { return none }
 
   Watch {
-    settling: Settling(@retiring, patience.settle, @reading),
+    settling: Settling(@retiring, patience.settle, patience.poll, @reading),
     allowed: @allowed,
     timeout,
-    poll: patience.poll,
     give_up: patience.give_up,
   }
 }
@@ -405,6 +404,7 @@ fn push_plan(inputs: Inputs, limit: Limit, patience: Patience) {
           and is_just_the_named(given.allowed, inputs.allow_drop)
           and given.timeout == inputs.timeout
           and given.settling.settle == patience.settle
+          and given.settling.poll == patience.poll
           and last show_plan(inputs) returned shown
           and given.settling.readings == [shown.reading]
       }

@@ -29,15 +29,13 @@ pub ScriptedRoutes is RoutesFile {
   }
 }
 
-// Polls every 10s, gives each reading 30s, and gives up after 5m. The first reading listed every
-// retiring route.
-pub fn watch_for(retiring: [Route], settle: Duration, allowed: [Route] = []) -> Watch {
+// Gives each reading 30s, and gives up after 5m. The first reading listed every retiring route.
+pub fn watch_for(
+  retiring: [Route],
+  settle: Duration,
+  allowed: [Route] = [],
+  poll: Duration = 10s,
+) -> Watch {
   first = Reading { contents: :listed(copy retiring), at: Clock.monotonic() }
-  Watch {
-    settling: Settling(retiring, settle, first),
-    allowed,
-    timeout: 30s,
-    poll: 10s,
-    give_up: 5m,
-  }
+  Watch { settling: Settling(retiring, settle, poll, first), allowed, timeout: 30s, give_up: 5m }
 }

@@ -4,7 +4,7 @@ fn both() -> List<Route> { samples.routes(["10.0.0.0/8 AS1", "11.0.0.0/8 AS1"]) 
 
 test "a route is withdrawn once it has been missing for exactly the settling time" {
   (start, gone) = (Clock.monotonic(), both()[0])
-  var settling = Settling(both(), 5m, Reading { contents: :listed([]), at: start })
+  var settling = Settling(both(), 5m, 1h, Reading { contents: :listed([]), at: start })
   settling.record(Reading { contents: :listed([]), at: start + 5m - 1us })
   expect not settling.is_withdrawn(gone)
 
@@ -14,7 +14,7 @@ test "a route is withdrawn once it has been missing for exactly the settling tim
 
 test "the time that a reading spent on its later files doesn't count" {
   (start, gone) = (Clock.monotonic(), both()[0])
-  var settling = Settling(both(), 5m, Reading { contents: :listed([]), at: start, lag: 1h })
+  var settling = Settling(both(), 5m, 1h, Reading { contents: :listed([]), at: start, lag: 1h })
   settling.record(Reading { contents: :listed([]), at: start + 15m - 1us, lag: 10m })
   expect not settling.is_withdrawn(gone)
 
@@ -25,12 +25,14 @@ test "the time that a reading spent on its later files doesn't count" {
 type Drawn = first | second | neither | faulty
 type Minutes = Int where 0 <= it <= 6
 
-test "a route is withdrawn just when an old enough reading and all since lacked it" (
-  drawn: List<(Drawn, Minutes)>,
+test "a route is withdrawn just when enough time counts between readings that lacked it" (
+  drawn: List<(Drawn, Minutes, Minutes)>,
+  poll: Minutes,
 ) {
   var readings: List<Reading> = [Reading { contents: :listed([both()[0]]), at: Clock.monotonic() }]
-  var settling = Settling(both(), 5m, readings[0])
-  for (kind, minutes) in drawn {
+  var settling = Settling(both(), 5m, 1m * poll, readings[0])
+  var pauses: List<Minutes> = [0]  // the time before each reading
+  for (kind, pause, length) in drawn {
     contents: Contents = match kind {
       :first => :listed([both()[0]])
       :second => :listed([both()[1]])
@@ -38,9 +40,10 @@ test "a route is withdrawn just when an old enough reading and all since lacked 
       :faulty => :faulty("it's empty")
     }
 
-    now = readings[readings.size - 1].at + 1m * minutes
-    readings.push(Reading { contents, at: now })
-    settling.record(Reading { contents, at: now })
+    at = readings[readings.size - 1].at + 1m * (pause + length)
+    readings.push(Reading { contents, at, took: 1m * length })
+    pauses.push(pause)
+    settling.record(readings[readings.size - 1])
 
     for route in both() {
       last_doubt = readings.find_last_where(reading => match reading.contents {
@@ -48,8 +51,9 @@ test "a route is withdrawn just when an old enough reading and all since lacked 
         :faulty(_) => true
       })
 
-      lacking = readings[(last_doubt else -1) + 1..]
-      expect settling.is_withdrawn(route) == lacking.any(reading => now - reading.at >= 5m)
+      first_lacking = (last_doubt else -1) + 1
+      between = pauses[min(first_lacking + 1, pauses.size)..]
+      expect settling.is_withdrawn(route) == (between.sum(it => Int(min(it, poll))) >= 5)
     }
   }
 }

@@ -16,7 +16,6 @@ pub data Watch {
   settling: Settling,
   allowed: List<Route>,
   timeout: Duration,
-  poll: Duration,
   give_up: Duration,
   waited: Map<Step, Duration> = Map(),
 }
@@ -52,7 +51,7 @@ pub fn Watch.holds_back(edit self, step: Step, held: [Roa], notify: fn(Event)) -
 
     left = @give_up - (Clock.monotonic() - start)
     if left <= 0s { fail Halt.gave_up(@give_up, obstacle) }
-    sleep_between_readings(min(@poll, left))
+    sleep_between_readings(min(@settling.poll, left))
     obstacle = @find_obstacle(step, held, due, notify) else break
   }
 

@@ -9,7 +9,9 @@ fn listing(numbers: [Int]) -> Contents { :listed(numbers.map(number => part(numb
 with RoutesFile = samples.ScriptedRoutes { script: [] }
 
 // Parts 1 and 2 are retiring, and part 3 may be dropped.
-fn new_watch() -> Watch { samples.watch_for([part(1), part(2)], 25s, [part(3)]) }
+fn new_watch(poll: Duration = 10s) -> Watch {
+  samples.watch_for([part(1), part(2)], 25s, [part(3)], poll)
+}
 
 fn events_of(edit watch: Watch, step: Step) -> List<Event> {
   var events = List<Event>()
@@ -54,7 +56,7 @@ test "a step gives up on time however seldom it polls, and says what it was wait
     (Contents.faulty("it's empty"), Obstacle.faulty("it's empty")),
   )
   RoutesFile.script = [contents]
-  var watch = Watch { ..new_watch(), poll: each(7s, 1h) }
+  var watch = new_watch(poll: each(7s, 1h))
   start = Clock.monotonic()
 
   expect events_of(edit watch, removal()) fails Halt(halt) and halt == :gave_up(5m, obstacle)

@@ -14,7 +14,7 @@ pub spec fn Watch.permits(
     if plan.drops(held, step, route) {
       (not listed.has(route) or @allowed.has(route))
         and (not @settling.retiring.has(route)
-          or settling.has_settled(readings, route, @settling.settle))
+          or settling.has_settled(readings, route, @settling.settle, @settling.poll))
     }
   }
 }
@@ -30,5 +30,6 @@ pub spec fn Watch.follows(self, earlier: Watch) -> Bool {
     and @timeout == earlier.timeout
     and @settling.retiring == earlier.settling.retiring
     and @settling.settle == earlier.settling.settle
+    and @settling.poll == earlier.settling.poll
     and @settling.readings == earlier.all_readings()
 }
