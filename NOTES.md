@@ -26,6 +26,7 @@ None.
 15. With one `--routes`, plans and pushes are as they were before it could be repeated.
 16. A file that empties during a push never makes a route count as withdrawn.
 17. The reading of the routes before a write never outlasted `--timeout`.
+18. No interval between readings counts toward `--settle` for more than `--poll`.
 
 ## Other rules
 
@@ -87,9 +88,8 @@ None.
   hung doesn't count. Files are told apart by the names that `--routes` gives.
 - A retiring route isn't an entry of a routes file, so an empty file still needs its flag.
 - A reading takes the routes files one after another, and fails as a whole if one can't be used.
-  Settling counts from the end of one reading up to when the latest had read its first file, so the
-  time that a later file takes doesn't count. A change to a file that has been read is seen by the
-  next reading.
+  An interval runs from the end of one reading to the start of the next. A change to a file that has
+  been read is seen by the next reading.
 - The reading that the plan was made from counts toward settling. The files aren't read during a
   pause for the limit or for the registry, or after the last write.
 - Before a write, a push pauses, checks the registry, reads the routes files and looks for a saved

@@ -136,7 +136,7 @@ write a new file and rename it into place.
 
 | Option | Default | Meaning |
 |-|-|-|
-| `--poll` | 10s | How often the file is read during a wait |
+| `--poll` | 10s | How often the file is read during a wait, and the most that the time between two readings counts toward `--settle` |
 | `--settle` | 5m | How long a retiring route has to be missing from every reading |
 | `--give-up` | 2h | How long one step waits on the file before the push stops with 3. It has to be longer than `--settle`, and should leave time for routers to fetch and for you to switch |
 
@@ -167,8 +167,10 @@ write a new file and rename it into place.
   file is meant to have gone empty, stop the push, and push again with the flag. A shell's pipe is
   empty once it has been read, so a push with `--retire` can't go on from one.
 - With several `--routes`, each reading takes in all of the files, one after another. A retiring
-  route that leaves one file but is still in another isn't withdrawn. While one file hangs, a change
-  to those before it isn't seen, so that time doesn't count toward settling until they're read again.
+  route that leaves one file but is still in another isn't withdrawn.
+- A pause, such as one for the limit, counts toward `--settle` for one `--poll` at most, and doesn't
+  make it begin again. The time that the readings themselves take doesn't count, so with slow files,
+  leave room for it in `--give-up`.
 
 ## What's proved
 
@@ -226,7 +228,8 @@ Of a push:
 - A reading isn't good if a file is empty that the push remembers as having had entries. It
   remembers every file in which it read an entry or a bad line, and forgets none.
 - No write drops a retiring route unless it was missing from two good readings at least `--settle`
-  apart, one of them the latest, and every reading between them was good and lacked it too.
+  apart, one of them the latest, and every reading between them was good and lacked it too. The
+  intervals between those readings add up to `--settle`, even with each one cut to `--poll`.
 - Without `--retire`, the routes are read no more than once.
 
 These proofs speak of what the tool read, and not of what happens between its readings:
@@ -237,8 +240,8 @@ These proofs speak of what the tool read, and not of what happens between its re
   first. The write can then take another `--timeout` to arrive. In between, the push only checks the
   step and looks for a saved wait, and nothing limits a delay there, as when it's suspended just then
   or its own state folder hangs.
-- The files aren't read during a pause for the limit or for the registry. A retiring route can come
-  and go unseen in that time, which still counts toward `--settle`.
+- A retiring route can come and go unseen between two readings, and its settling then goes on. The
+  files aren't read during a pause for the limit or for the registry, however long that is.
 
 ## What's only tested
 
@@ -251,13 +254,13 @@ These proofs speak of what the tool read, and not of what happens between its re
   say leaves a prefix reachable.
 - That the steps don't depend on the files' order, and anything else about the order of the steps
   that isn't given above.
-- That a push goes on once a retiring route has settled, and that a file that hangs doesn't settle a
-  route in the files before it.
+- That a push goes on once a retiring route has settled, that a pause doesn't make settling begin
+  again, and that a file that hangs is given up on.
 - Saving a wait, and finding it again.
 - That the limit and the registry's waits hold from one run to the next, with late writes, failures,
   kills, a power cut and runs that overlap. NOTES.md has what that assumes.
 - That a read waits when it's asked to, and that a push ends, and is no slower than its limit.
-- `--poll` and `--give-up`, the checks on the options, and that a new route stops a push with 3.
+- How often it polls, `--give-up`, the checks on the options, and that a new route stops a push with 3.
 - Stopping at a signal, the lock, the exit codes and the messages, such as those that explain waits.
 - The requests' paths, reading the registry's list and Retry-After, and which errors mean a wait.
 

@@ -11,7 +11,7 @@ import ./push
 import ./registry { Registry }
 import ./report
 import ./roa { Roa, Route }
-import ./settling { Lag, Reading, Settling }
+import ./settling { Reading, Settling }
 import ./state
 import ./watch { RoutesFile, Watch }
 
@@ -147,9 +147,9 @@ fn went_empty(file: cli.File) -> Failure {
 
 // Returns each route that any of the files lists, once and where it first appears. `had_entries`
 // has the names of the files that this run has ever read and not found empty.
-fn read_routes(inputs: Inputs, edit had_entries: Set<Text>) -> (List<Route>, Lag) {
+fn read_routes(inputs: Inputs, edit had_entries: Set<Text>) -> List<Route> {
   claim if succeeds {
-    is_from_files(result.0, inputs) and result.0 == Set.of(announced()).keys()
+    is_from_files(result, inputs) and result == Set.of(announced()).keys()
   }
 
   // No file that had entries is ever taken as empty, even if their reading failed as a whole.
@@ -167,7 +167,7 @@ fn read_routes(inputs: Inputs, edit had_entries: Set<Text>) -> (List<Route>, Lag
     every read_list<Route>(earlier, _) returned _ { earlier.text() != file.text() }
   }
 
-  var routes = List<Route>(), first_empty: cli.File? = none, read_at = List<MonotonicTime>()
+  var routes = List<Route>(), first_empty: cli.File? = none
   for at, file in inputs.routes {
     invariant has_read_just(inputs.routes[..at]) and routes == announced()
     invariant if first_empty is none {
@@ -186,7 +186,6 @@ fn read_routes(inputs: Inputs, edit had_entries: Set<Text>) -> (List<Route>, Lag
       fail failure
     }
 
-    read_at.push(Clock.monotonic())
     if entries.size > 0 { had_entries.add(file.text()) }
     may_be_empty = inputs.allow_empty_routes and not had_entries.has(file.text())
     if entries.is_empty() and not may_be_empty and first_empty is none { first_empty = file }
@@ -199,7 +198,7 @@ fn read_routes(inputs: Inputs, edit had_entries: Set<Text>) -> (List<Route>, Lag
     fail no_entries_in(file, "--allow-empty-routes")
   }
 
-  (Set.of(routes).keys(), read_at[read_at.size - 1] - read_at[0])
+  Set.of(routes).keys()
 }
 
 // Reads the routes files again during a push.
@@ -208,15 +207,15 @@ data Rereader { inputs: Inputs, had_entries: Set<Text> }
 Rereader is RoutesFile {
   fn read(edit self) -> RoutesFile.read {
     claim @inputs == old @inputs and remembers_entries(@had_entries, old @had_entries)
-    claim if result is :found(:listed(routes), _) {
+    claim if result is :found(:listed(routes)) {
       is_from_files(routes, @inputs) and not has_read_emptied_file(old @had_entries)
     }
 
-    (routes, lag) = read_routes(@inputs, edit @had_entries) catch failure {
-      return :found(:faulty(failure.message), 0s)
+    routes = read_routes(@inputs, edit @had_entries) catch failure {
+      return :found(:faulty(failure.message))
     }
 
-    :found(:listed(routes), lag)
+    :found(:listed(routes))
   }
 }
 
@@ -332,8 +331,8 @@ fn show_plan(inputs: Inputs) -> ShownPlan {
   }
 
   var had_entries = Set<Text>()
-  (routes, lag) = read_routes(inputs, edit had_entries)
-  reading = Reading { contents: :listed(routes), at: Clock.monotonic(), lag }
+  routes = read_routes(inputs, edit had_entries)
+  reading = Reading { contents: :listed(routes), at: Clock.monotonic() }
 
   allowed = routes_named("--allow-drop", inputs.allow_drop)
   retiring = routes_named("--retire", inputs.retire)

@@ -1323,7 +1323,7 @@ test "a file that's allowed to be empty, and always was, is a good reading" {
   with_tool(() => {
     write_file("routes", "")
     process = start_command("{retire_command} --allow-empty-routes")
-    expect process.wait_for_exit(5m + 11s) == 0 and not process.stderr().contains("warning")
+    expect process.wait_for_exit(7m) == 0 and not process.stderr().contains("warning")
   })
 }
 
@@ -1368,8 +1368,10 @@ test "a signal stops a waiting push, and a second push waits though the route is
     expect process.wait_for_exit(1s) == 3
     expect process.stderr().contains("after 3 of 4 steps: the push was interrupted\n")
 
-    // Its first reading counts, so its own first pause adds nothing.
-    finish_move(start_command(retire_command))
+    // Its first reading counts, and so does one --poll of its first pause, which is a minute.
+    start = Clock.monotonic()
+    expect run_command(retire_command).exit_code == 0 and holds_target()
+    expect 5m + 50s <= Peers.writes[3] - start < 5m + 51s
   })
 }
 
@@ -1907,5 +1909,13 @@ test "a pause for the limit doesn't settle a route that may have been back durin
     // Each of the four pauses counts for one --poll, and none makes settling begin again.
     expect process.wait_for_exit(1h) == 0 and holds_target()
     expect 4m + 20s <= Peers.writes[3] - Peers.writes[2] - 10m < 4m + 21s
+  })
+}
+
+test "a wait that the registry asks for counts for one --poll too" {
+  with_tool(() => {
+    Peers.script = List.filled(2, FakeResponse {}) + [asks_for_wait("3600", 200)]
+    expect run_command(retire_command).exit_code == 0 and holds_target()
+    expect 4m + 20s <= Peers.writes[3] - Peers.writes[2] - 1h < 4m + 21s
   })
 }

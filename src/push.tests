@@ -166,11 +166,11 @@ test "routes that go together settle together, and only after the additions" {
 
 test "a route that's back when a write is sent again has to settle again" {
   RoutesFile.script =
-    List.filled(10, Contents.listed([])) + [Contents.listed(retiring()), Contents.listed([])]
+    List.filled(14, Contents.listed([])) + [Contents.listed(retiring()), Contents.listed([])]
   Registry.answers = [:done(none), :done(none), :busy(1h)]
   push_retiring()
 
-  (writes, back_at) = (Registry.arrivals, RoutesFile.times[10])
+  (writes, back_at) = (Registry.arrivals, RoutesFile.times[14])
   expect back_at - writes[2] >= 1h and writes[3] - back_at >= 2m + 10s
 }
 

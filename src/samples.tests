@@ -25,7 +25,7 @@ pub shared data ScriptedRoutes { script: List<Contents>, times: List<MonotonicTi
 pub ScriptedRoutes is RoutesFile {
   fn read(edit self) -> RoutesFile.read {
     @times.push(Clock.monotonic())
-    :found(@script[min(@times.size, @script.size) - 1], 0s)
+    :found(@script[min(@times.size, @script.size) - 1])
   }
 }
 

@@ -12,13 +12,13 @@ test "a route is withdrawn once it has been missing for exactly the settling tim
   expect settling.is_withdrawn(gone) and not settling.is_withdrawn(both()[1])
 }
 
-test "the time that a reading spent on its later files doesn't count" {
+test "the time that a reading took doesn't count" {
   (start, gone) = (Clock.monotonic(), both()[0])
-  var settling = Settling(both(), 5m, 1h, Reading { contents: :listed([]), at: start, lag: 1h })
-  settling.record(Reading { contents: :listed([]), at: start + 15m - 1us, lag: 10m })
+  var settling = Settling(both(), 5m, 1h, Reading { contents: :listed([]), at: start, took: 1h })
+  settling.record(Reading { contents: :listed([]), at: start + 15m - 1us, took: 10m })
   expect not settling.is_withdrawn(gone)
 
-  settling.record(Reading { contents: :listed([]), at: start + 25m, lag: each(0s, 10m) })
+  settling.record(Reading { contents: :listed([]), at: start + 25m, took: each(0s, 10m) })
   expect settling.is_withdrawn(gone)
 }
 

@@ -4,10 +4,10 @@ part watch_proofs
 import tasks
 import ./plan { Step }
 import ./roa { Roa, Route }
-import ./settling { Contents, Lag, Reading, Settling }
+import ./settling { Contents, Reading, Settling }
 
 pub port RoutesFile {
-  read() within forever -> found(Contents, Lag)
+  read() within forever -> found(Contents)
 }
 
 // `allowed` has the routes that may be dropped even while they're announced. `timeout` is how long
@@ -91,9 +91,8 @@ fn Watch.find_obstacle(
 fn take_reading(limit: Duration) -> Reading {
   // A good one is what the files held, within the limit. Its time isn't from before they were read.
   claim if succeeds and result.contents is :listed(_) {
-    last RoutesFile.read returned :found(contents, lag)
+    last RoutesFile.read returned :found(contents)
       and contents == result.contents
-      and lag == result.lag
       and result.took <= limit
   }
 
@@ -104,10 +103,10 @@ fn take_reading(limit: Duration) -> Reading {
       }
   }
 
-  // The time that it took is the clock's, which was read before the files too.
+  // The clock was read before the files too, and the time that it took goes back that far.
   claim before RoutesFile.read { Clock.monotonic returned _ }
   claim if succeeds {
-    any Clock.monotonic returned start { result.at - start == result.took }
+    every Clock.monotonic returned earlier { result.at - earlier <= result.took }
   }
 
   start = Clock.monotonic()
@@ -118,10 +117,10 @@ fn take_reading(limit: Duration) -> Reading {
   took = at - start
   match take answer {
     // The limit only ends a wait, and not slow parsing or time while the push is suspended.
-    :found(:listed(_), _) if took > limit => {
+    :found(:listed(_)) if took > limit => {
       Reading { contents: :faulty("it wasn't read in time (see --timeout)"), at, took }
     }
-    :found(contents, lag) => Reading { contents, at, took, lag }
+    :found(contents) => Reading { contents, at, took }
     :timed_out | :canceled | :malformed => {
       Reading { contents: :faulty("reading the routes file didn't finish"), at, took }
     }

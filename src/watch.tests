@@ -89,7 +89,7 @@ SlowRoutes is RoutesFile {
       _ = tasks.uncanceled(forever, () => tasks.sleep(delay))
     }
 
-    :found(listing([]), 0s)
+    :found(listing([]))
   }
 }
 

@@ -104,7 +104,7 @@ with push.stdin as pipe:
 expect_end(push, 3, "/dev/stdin has no entries, but had entries earlier")
 assert origins == {64500, 64501}, origins
 
-# A route that has settled comes back in one file, while a later one hangs.
+# The time that a later file hangs doesn't settle a route in an earlier one, where it has come back.
 export(new)
 push = start("40s", "--routes east --routes routes")
 read_until(push, "for the registry's limit")
@@ -131,3 +131,14 @@ switched_at = time.monotonic()
 export(new)
 expect_end(push, 0, "The registry holds the target set.")
 assert origins == {64501} and removed_at[0] - switched_at >= 1, removed_at
+
+# Time while the push is suspended counts for one poll at most, as does each pause before that.
+origins.add(64500)
+push = start("40s", "--routes routes", settle="3s")
+read_until(push, f"waits for the withdrawal of {old}")
+push.send_signal(signal.SIGSTOP)
+time.sleep(3)
+resumed_at = time.monotonic()
+push.send_signal(signal.SIGCONT)
+expect_end(push, 0, "The registry holds the target set.")
+assert origins == {64501} and removed_at[1] - resumed_at >= 2, removed_at
