@@ -23,7 +23,7 @@ None.
     reading, for `--settle`.
 13. Without `--retire`, the routes are read once, and nothing waits for a route.
 14. A route is protected just the same whichever of the routes files lists it.
-15. With one `--routes`, plans and pushes are as they were before it could be repeated.
+15. Being able to repeat `--routes` changes nothing about a plan or a push that has just one.
 16. A file that empties during a push never makes a route count as withdrawn.
 17. The reading of the routes before a write never outlasted `--timeout`.
 18. No interval between readings counts toward `--settle` for more than `--poll`.
@@ -88,8 +88,8 @@ None.
   hung doesn't count. Files are told apart by the names that `--routes` gives.
 - A retiring route isn't an entry of a routes file, so an empty file still needs its flag.
 - A reading takes the routes files one after another, and fails as a whole if one can't be used.
-  An interval runs from the end of one reading to the start of the next. A change to a file that has
-  been read is seen by the next reading.
+  The interval that counts toward settling runs from the end of one reading to the start of the next.
+  A change to a file that has been read is seen by the next reading.
 - The reading that the plan was made from counts toward settling. The files aren't read during a
   pause for the limit or for the registry, or after the last write.
 - Before a write, a push pauses, checks the registry, reads the routes files and looks for a saved

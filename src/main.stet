@@ -152,7 +152,7 @@ fn read_routes(inputs: Inputs, edit had_entries: Set<Text>) -> List<Route> {
     is_from_files(result, inputs) and result == Set.of(announced()).keys()
   }
 
-  // No file that had entries is ever taken as empty, even if their reading failed as a whole.
+  // No file that had entries is ever taken as empty, even if the reading that saw them failed.
   claim remembers_entries(had_entries, old had_entries)
   claim if succeeds { not has_read_emptied_file(old had_entries) }
 

@@ -13,7 +13,7 @@ pub type Elapsed = Duration where it >= 0s
 pub type Settling {
   pub readonly retiring: List<Route>,
   pub readonly settle: Duration,
-  pub readonly poll: Duration,  // the usual time between readings
+  pub readonly poll: Duration,  // the most that the time between two readings counts for
   missing_for: Map<Route, Duration>,
   latest_at: MonotonicTime,
   pub readonly readings: ProofOnly<List<Reading>>,
