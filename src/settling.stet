@@ -47,6 +47,7 @@ pub fn Settling.record(edit self, reading: Reading) {
   // A route can come and go while it isn't being read, so a long pause counts for no more than a
   // usual one. Nor does the reading's own time count, since it may have read a file at its start.
   pause = reading.at - @latest_at - reading.took
+  proof one_more_reading(@readings, reading, @poll)
   @missing_for = still_missing(@retiring, @missing_for, min(pause, @poll), reading)
   @latest_at = reading.at
   @readings = proof_only(@readings + [reading])
@@ -119,6 +120,31 @@ spec fn is_missing_for(
   any first in 0..readings.size {
     time_counted(readings[first..], poll) == length
       and every i in first..readings.size { readings[i].lacks(route) }
+  }
+}
+
+// A reading that lacks a route begins its time at 0s, or adds one interval to it.
+proof fn one_more_reading(readings: [Reading], next: Reading, poll: Duration) {
+  require readings.size > 0
+
+  spec added = min(next.at - readings[readings.size - 1].at - next.took, poll)
+  claim every route: Route {
+    if next.lacks(route) { is_missing_for(readings + [next], route, 0s, poll) }
+  } by {
+    prove time_counted((readings + [next])[readings.size..], poll) == 0s
+  }
+
+  claim every route: Route {
+    every length: Duration {
+      if next.lacks(route) and is_missing_for(readings, route, length, poll) {
+        is_missing_for(readings + [next], route, length + added, poll)
+      }
+    }
+  }
+
+  prove every first in 0..readings.size {
+    time_counted((readings + [next])[first..], poll)
+      == time_counted(readings[first..], poll) + added
   }
 }
 
