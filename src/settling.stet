@@ -131,6 +131,7 @@ proof fn one_more_reading(readings: [Reading], next: Reading, poll: Duration) {
   claim every route: Route {
     if next.lacks(route) { is_missing_for(readings + [next], route, 0s, poll) }
   } by {
+    // The route's time begins at the new reading.
     prove time_counted((readings + [next])[readings.size..], poll) == 0s
   }
 
@@ -142,6 +143,7 @@ proof fn one_more_reading(readings: [Reading], next: Reading, poll: Duration) {
     }
   }
 
+  // Wherever a route's time began, it grows by the same interval.
   prove every first in 0..readings.size {
     time_counted((readings + [next])[first..], poll)
       == time_counted(readings[first..], poll) + added
