@@ -6,27 +6,23 @@ None.
 
 ## Rules that must always hold
 
-1. A route that is valid before and after the change is valid at every step.
-2. No route that routers accept today is dropped at any step, unless I said that it may be.
-3. A plan is refused only if no order is safe, and the refusal names the route.
-4. A plan makes exactly the changes that lead to my target set.
-5. Routes are rated as routers rate them: valid, invalid or unknown.
+1. Routes are rated as routers rate them: valid, invalid or unknown.
+2. A route that is valid before and after the change is valid at every step.
+3. No route that routers accept today is dropped at any step, whichever routes file lists it, unless
+   I said that it may be.
+4. A plan is refused only if no order is safe. The refusal names the route, and never one that's
+   invalid already or that no change touches.
+5. A plan makes exactly the changes that lead to my target set.
 6. Writes go out in the plan's order, and none follows one that failed.
-7. Writes never exceed the registry's limit in any window, or come during a wait that it asked for.
+7. Writes never exceed the registry's limit in any window, or come during a wait that it asked for,
+   in this run or an earlier one, even if it asked in its answer to a successful write.
 8. A target or routes file with no entry leads to no plan and no write, unless I allowed that file to
-   be empty.
-9. No write comes during a wait that any write's answer asked for, in this run or a later one.
-10. A refusal never names a route that's invalid already, or that no change touches.
-11. With `--retire`, no write drops a route that any routes file lists in the latest reading, unless
-    `--allow-drop` names it.
-12. No write drops a retiring route until it has been missing from every routes file, in every
-    reading, for `--settle`.
-13. Without `--retire`, the routes are read once, and nothing waits for a route.
-14. A route is protected just the same whichever of the routes files lists it.
-15. Being able to repeat `--routes` changes nothing about a plan or a push that has just one.
-16. A file that empties during a push never makes a route count as withdrawn.
-17. The reading of the routes before a write never outlasted `--timeout`.
-18. No interval between readings counts toward `--settle` for more than `--poll`.
+   be empty. One that empties during a push never makes a route count as withdrawn.
+9. With `--retire`, each write follows a reading of the routes files that didn't outlast `--timeout`,
+   and drops no route that any of them lists in it, unless `--allow-drop` names it. Without
+   `--retire`, the routes are read once, and nothing waits for a route.
+10. No write drops a retiring route until it has been missing from every routes file, in every
+    reading, for `--settle`. No interval between readings counts toward that for more than `--poll`.
 
 ## Other rules
 
@@ -36,7 +32,7 @@ None.
   contain the /16 around it. IPv4 and IPv6 prefixes never contain each other.
 - The registry's API is the one in README.md. It takes one change for each write, has no quota on
   authorizations, and can hold two at once that differ only in maximum length.
-- Without `--retire`, a route that's first announced during a push is protected only by rule 1.
+- Without `--retire`, a route that's first announced during a push is protected only by rule 2.
 - The lock and the saved wait are one for each user and machine, and cover all registries.
 - A route that's invalid under the current set is shown, but isn't protected.
 - A route may go from valid to unknown, since routers still accept it.
