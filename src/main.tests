@@ -123,6 +123,66 @@ test "plan shows each route's state at every step" {
   })
 }
 
+test "a shorter prefix is added first if it's the one that matches, and additions precede removals" {
+  with_tool(() => {
+    current = "2001:db8::/32 AS64500\n2001:db8:1::/48 AS64501\n"
+    target = "10.1.0.0/16 AS64501\n10.0.0.0/8-16 AS64500\n"
+    routes = "10.1.0.0/16 AS64500\n{current}"
+    stdout = """
+      Steps:
+        0: the current authorizations
+        1: add 10.0.0.0/8-16 AS64500
+        2: add 10.1.0.0/16-16 AS64501
+        3: remove 2001:db8::/32-32 AS64500
+        4: remove 2001:db8:1::/48-48 AS64501
+      Routes, at each step:
+        10.1.0.0/16 AS64500: unknown at 0, valid at 1-4
+        2001:db8::/32 AS64500: valid at 0-2, unknown at 3-4
+        2001:db8:1::/48 AS64501: valid at 0-3, unknown at 4
+
+      """
+    expect plan_for(current, target, routes) == CommandResult { stdout }
+  })
+}
+
+test "::/0 for AS0 is added last, and covers no IPv4 route, even one with the same leading bits" {
+  with_tool(() => {
+    target = "::/0 AS0\n2001:db8::/32 AS64500\n2001:db8:ffff::1/128 AS4294967295\n"
+    routes = "2001:db8::/32 AS64500\n32.1.13.184/32 AS64500\n2001:db8:ffff::1/128 AS4294967295\n"
+    stdout = """
+      Steps:
+        0: the current authorizations
+        1: add 2001:db8:ffff::1/128-128 AS4294967295
+        2: add 2001:db8::/32-32 AS64500
+        3: add ::/0-0 AS0
+      Routes, at each step:
+        2001:db8::/32 AS64500: unknown at 0-1, valid at 2-3
+        32.1.13.184/32 AS64500: unknown at 0-3
+        2001:db8:ffff::1/128 AS4294967295: unknown at 0, valid at 1-3
+
+      """
+    expect plan_for("", target, routes) == CommandResult { stdout }
+  })
+}
+
+test "the same authorizations in other spellings make no step, and each route is still rated" {
+  with_tool(() => {
+    current = "2001:0DB8:0::/32-32 AS64500\n192.0.2.0/24 AS64500\n192.0.2.0/24-24 AS64500\n"
+    target = "192.0.2.0/24\tAS64500 # kept\n2001:db8::/32 AS64500\n"
+    routes = "192.0.2.0/24 AS64500\n192.0.2.0/25 AS64500\n192.0.0.0/22 AS64500\n"
+    stdout = """
+      Steps:
+        0: the current authorizations
+      Routes, at each step:
+        192.0.2.0/24 AS64500: valid at 0
+        192.0.2.0/25 AS64500: invalid at 0
+        192.0.0.0/22 AS64500: unknown at 0
+
+      """
+    expect plan_for(current, target, routes) == CommandResult { stdout }
+  })
+}
+
 test "empty files make an empty plan, if they're allowed" {
   with_tool(() => {
     write_file("empty", "")
@@ -185,6 +245,24 @@ test "a prefix moves to another system once its old route may be dropped" {
   })
 }
 
+test "a prefix with two origins gets its first authorizations once one route may be dropped" {
+  with_tool(() => {
+    both = "198.51.100.0/24 AS64500\n198.51.100.0/24 AS64501\n"
+    flags = "--allow-drop '198.51.100.0/24 AS64500'"
+    stdout = """
+      Steps:
+        0: the current authorizations
+        1: add 198.51.100.0/24-24 AS64501
+        2: add 198.51.100.0/24-24 AS64500
+      Routes, at each step:
+        198.51.100.0/24 AS64500: unknown at 0, invalid at 1, valid at 2
+        198.51.100.0/24 AS64501: unknown at 0, valid at 1-2
+
+      """
+    expect plan_for("", both, both, flags) == CommandResult { stdout }
+  })
+}
+
 test "each --allow-drop lets off just its own route, however that's spelled" {
   with_tool(() => {
     write_file("target", "2001:db8::/32 AS9\n")
@@ -209,10 +287,20 @@ test "a mistake in the input is reported with its place" {
   })
 }
 
+test "a maximum length that's too long for its family is reported with its place" {
+  with_tool(() => {
+    one = "198.51.100.0/24 AS64500\n"
+    stderr = "roa-publisher: current:2: "
+      + "the maximum length must be from the prefix's length to 32, or to 128 for IPv6\n"
+    expect plan_for("{one}192.0.2.0/24-33 AS64500\n", one, one)
+      == CommandResult { exit_code: 2, stderr }
+  })
+}
+
 test "a file whose lines end with CR alone isn't taken for one long comment" {
   with_tool(() => {
     file = each("current", "target", "routes")
-    write_file(file, "# Ours\r198.51.100.0/24 AS64500\r")
+    write_file(file, "# {each("Ours", "exported at noon")}\r198.51.100.0/24 AS64500\r")
     expect run_command(plan_command) == CommandResult {
       exit_code: 2,
       stderr: "roa-publisher: {file}:1: a line has to end with LF or CR LF\n",
@@ -1106,6 +1194,18 @@ test "--give-up has to be longer than --settle, but only with --retire" {
   })
 }
 
+test "--give-up is checked before the registry's settings are" {
+  scenarios.run(main, autostart: false, () => {
+    flags = "--current current --retire '198.51.100.0/24 AS64500'"
+    stderr = "roa-publisher: --give-up has to be longer than --settle\n"
+    expect run_command("{push_command} {flags} --give-up 5m")
+      == CommandResult { exit_code: 2, stderr }
+
+    run = run_command("{push_command} {flags}")
+    expect run.exit_code == 2 and run.stderr.contains("REGISTRY_")
+  })
+}
+
 // ## Routes to keep announced
 
 test "a route is to be kept until its new authorization is published, if a wait comes first" {
@@ -1569,6 +1669,7 @@ test "the first routes file that's unreadable or has a bad line is named, or els
       ([none, no_as], "east: no such file"),
       ([stray_bit, none], "east:1: expected a prefix"),
       (["", no_as], "west:2: expected an origin"),
+      (["# export failed\n", "198.51.100.0/24 AS64500\n\n203.0.113.0/24 AS0\n"], "west:3: AS0"),
       (["", routes_file, none], "north: no such file"),
       ([routes_file, "", ""], "west has no entries"),
     )
