@@ -6,6 +6,8 @@ import cores
 import io
 import sockets
 import tasks
+import ./exit { Failure, Problem }
+import ./options { Command, Inputs, Limit, Options, Patience }
 import ./plan { Plan }
 import ./push
 import ./registry { Registry }
@@ -27,57 +29,6 @@ claim never uses read_current except [show_plan]
 // The routes are read once for the plan, and after that only by a push's watch.
 claim never uses read_routes except [show_plan, RoutesFile.read]
 claim never uses RoutesFile.read except [watch.take_reading]
-
-// Changes route origin authorizations in an order that drops no announced route.
-data Options { command: Command }
-
-type Command =
-  | plan(Inputs)  // show the steps, and each route's state at every step
-  // show the plan, and then write it to the registry at REGISTRY_URL
-  | push(Inputs, Limit, Patience)
-
-data Inputs {
-  current: cli.File?,  // the authorizations that are published now, or else the registry is asked
-  target: cli.File,  // the authorizations to end up with
-  routes: Files,  // a file of routes that are announced
-  allow_drop: List<Text>,  // a route that may become invalid, as in "192.0.2.0/24 AS64500"
-  retire: List<Text>,  // a route that will be withdrawn during the change, and is waited for
-  allow_empty_target: Bool,  // accept a target file with no entries, which removes everything
-  allow_empty_routes: Bool,  // accept any routes file that has no entries from the start
-  timeout: push.Period = 30s,  // how long the registry may take to answer, or routes to be reread
-}
-
-type Files = List<cli.File> where it.size > 0
-
-data Limit {
-  limit: push.WriteCount,    // how many writes the registry allows in a window
-  window: push.Period = 1m,  // the length of that window
-}
-
-data Patience {
-  poll: push.Period = 10s,    // with --retire, how often to read the routes while waiting
-  settle: push.Period = 5m,   // how long a retiring route has to be missing from them
-  give_up: push.Period = 2h,  // how long one step may wait on them
-}
-
-Options is cli.Cli { command as "COMMAND" }
-
-Inputs is cli.Cli {
-  allow_drop as "--allow-drop ROUTE", retire as "--retire ROUTE"
-}
-
-Limit is cli.Cli
-Patience is cli.Cli
-
-table Problem | exit_code: u8 {
-  refused     | 1
-  bad_input   | 2
-  bad_entry   | 2  // A file was read, and has something that isn't an entry.
-  stopped     | 3
-  in_doubt    | 4
-}
-
-data Failure { problem: Problem, message: Text }
 
 // What Unicode counts as the end of a line, apart from LF and CR LF.
 const other_line_ends: [Str] = ["\r", "\u{b}", "\u{c}", "\u{85}", "\u{2028}", "\u{2029}"]
@@ -451,27 +402,17 @@ fn push_plan(inputs: Inputs, limit: Limit, patience: Patience) {
   io.print_error("The registry holds the target set.")
 }
 
-// Does the work, reports any failure, and returns the exit code.
-fn exit_code_of(work: fn() fails Failure) -> u8 {
-  work() catch failure {
-    io.print_error("roa-publisher: {failure.message}")
-    return failure.problem.exit_code
-  }
-
-  0
-}
-
 fn run(command: Command) -> u8 {
   // So `plan` writes nothing, since every write is made by way of push_plan.
   claim if command is :plan(_) { push_plan never called }
 
   match command {
-    :plan(inputs) => exit_code_of(() => { _ = show_plan(inputs) })
+    :plan(inputs) => exit.code_of(() => { _ = show_plan(inputs) })
     :push(inputs, limit, patience) => {
       // A write that's under way gets its answer, and then there's time to save a wait and report.
       grace = inputs.timeout + 5s
       (exit_code, _) = sockets.until_signal([:int, :term, :hup], grace, () => {
-        exit_code_of(() => push_plan(inputs, limit, patience))
+        exit.code_of(() => push_plan(inputs, limit, patience))
       })
 
       exit_code
@@ -480,9 +421,7 @@ fn run(command: Command) -> u8 {
 }
 
 fn main() -> u8 {
-  options = cli.read<Options>("roa-publisher", reject_repeats: true) catch e {
-    return cli.report(e)
-  }
+  given = cli.read<Options>("roa-publisher", reject_repeats: true) catch e { return cli.report(e) }
 
-  run(options.command)
+  run(given.command)
 }
