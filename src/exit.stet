@@ -4,7 +4,6 @@ import io
 pub table Problem | exit_code: u8 {
   refused         | 1
   bad_input       | 2
-  bad_entry       | 2  // A file was read, and has something that isn't an entry.
   stopped         | 3
   in_doubt        | 4
 }

@@ -2,11 +2,11 @@
 part main_proofs
 
 import cli
-import cores
 import io
 import sockets
 import tasks
 import ./exit { Failure, Problem }
+import ./list_file { Fault, read_list }
 import ./options { Command, Inputs, Limit, Options, Patience }
 import ./plan { Plan }
 import ./push
@@ -30,70 +30,10 @@ claim never uses read_current except [show_plan]
 claim never uses read_routes except [show_plan, RoutesFile.read]
 claim never uses RoutesFile.read except [watch.take_reading]
 
-// What Unicode counts as the end of a line, apart from LF and CR LF.
-const other_line_ends: [Str] = ["\r", "\u{b}", "\u{c}", "\u{85}", "\u{2028}", "\u{2029}"]
-
-fn read_text(file: cli.File) -> Text {
-  // A mount that hangs would otherwise hold up the whole program, and ignore its time limits.
-  cores.without_blocking(() => io.read_text(file.path())) catch e {
-    fail match e {
-      io.Error(error) => Failure {
-        problem: if error.reason is :not_utf8 { :bad_entry } else { :bad_input },
-        message: error.unquoted(),
-      }
-      cores.Interrupted(_) => Failure {
-        problem: :bad_input,
-        message: "{file.text()}: it wasn't read in time (see --timeout)",
-      }
-    }
-  }
-}
-
-// Reads a file that has an entry on each line. A # begins a comment.
-fn read_list<T: Owned>(file: cli.File, parse: fn(Str) -> T fails roa.Mistake) -> List<T> {
-  claim if fails Failure(failure) { failure.problem is :bad_input | :bad_entry }
-  claim if fails Failure { problem: :bad_input, .. } { read_text never returned _ }
-
-  // No line is left out, and nothing is made up.
-  claim if succeeds {
-    any io.read_text(path, _) returned text {
-      path == file.path() and is_parsed(result, text.trim_prefix("\u{feff}").lines(), parse)
-    }
-  }
-
-  text = read_text(file)
-  var entries = List<T>()
-  lines = text.trim_prefix("\u{feff}").lines()
-  for index, line in lines {
-    invariant is_parsed(entries, lines[..index], parse)
-
-    // An editor may show several lines here, and a comment would hide all that come after it.
-    if other_line_ends.any(end => line.trim().contains(end)) {
-      fail mistake_at(file, index, "a line has to end with LF or CR LF")
-    }
-
-    (entry, _) = line.cut('#')
-    if entry.is_blank() { continue }
-    parsed = parse(entry) catch mistake { fail mistake_at(file, index, mistake.message) }
-    entries.push(parsed)
-  }
-
-  entries
-}
-
-fn mistake_at(file: cli.File, line_index: Size, why: Str) -> Failure {
-  Failure { problem: :bad_entry, message: "{file.text()}:{line_index + 1}: {why}" }
-}
-
-fn no_entries_in(file: cli.File, flag: Str) -> Failure {
-  message = "{file.text()} has no entries. If that's intended, add {flag}."
-  Failure { problem: :bad_input, message }
-}
-
-fn went_empty(file: cli.File) -> Failure {
+fn went_empty(file: cli.File) -> Fault {
   message = "{file.text()} has no entries, but had entries earlier. "
     + "If that's intended, push again with --allow-empty-routes."
-  Failure { problem: :bad_input, message }
+  :empty(message)
 }
 
 // Returns each route that any of the files lists, once and where it first appears. `had_entries`
@@ -132,9 +72,9 @@ fn read_routes(inputs: Inputs, edit had_entries: Set<Text>) -> List<Route> {
     // A pipe would have nothing left for a second read.
     if inputs.routes[..at].any(earlier => earlier.text() == file.text()) { continue }
 
-    entries = read_list(file, line => Route.parse(line)) catch failure {
-      if failure.problem is :bad_entry { had_entries.add(file.text()) }
-      fail failure
+    entries = read_list(file, line => Route.parse(line)) catch fault {
+      if fault is :malformed(_) { had_entries.add(file.text()) }
+      fail fault
     }
 
     if entries.size > 0 { had_entries.add(file.text()) }
@@ -146,7 +86,7 @@ fn read_routes(inputs: Inputs, edit had_entries: Set<Text>) -> List<Route> {
   // One router's export can fail while the others succeed.
   if first_empty is some(file) {
     if had_entries.has(file.text()) { fail went_empty(file) }
-    fail no_entries_in(file, "--allow-empty-routes")
+    fail list_file.no_entries_in(file, "--allow-empty-routes")
   }
 
   Set.of(routes).keys()
@@ -162,8 +102,9 @@ Rereader is RoutesFile {
       is_from_files(routes, @inputs) and not has_read_emptied_file(old @had_entries)
     }
 
-    routes = read_routes(@inputs, edit @had_entries) catch failure {
-      return :found(:faulty(failure.message))
+    routes = read_routes(@inputs, edit @had_entries) catch fault {
+      if fault is :interrupted(file) { return :interrupted(file) }
+      return :found(:faulty(fault.message()))
     }
 
     :found(:listed(routes))
@@ -194,6 +135,8 @@ fn connect(timeout: Duration) -> registry.Api {
   registry.from_env(timeout) catch e { fail Failure { problem: :bad_input, message: "{e}" } }
 }
 
+fn bad_file(fault: Fault) -> Failure { Failure { problem: :bad_input, message: fault.message() } }
+
 fn read_current(inputs: Inputs) -> List<Roa> {
   claim if succeeds {
     match inputs.current {
@@ -202,7 +145,9 @@ fn read_current(inputs: Inputs) -> List<Roa> {
     }
   }
 
-  if inputs.current is some(file) { return read_list(file, line => Roa.parse(line)) }
+  if inputs.current is some(file) {
+    return read_list(file, line => Roa.parse(line)) catch fault { fail bad_file(fault) }
+  }
 
   with Registry = connect(inputs.timeout) {
     registry.read_roas() catch e {
@@ -247,6 +192,11 @@ fn show_plan(inputs: Inputs) -> ShownPlan {
     has_usable_files(inputs) and (target.size > 0 or inputs.allow_empty_target)
   }
 
+  // A file that can't be read or parsed exits with 2, and no failure here leaves a write in doubt.
+  claim if read_list<Roa> failed _ or read_list<Route> failed _ {
+    fails Failure { problem: :bad_input, .. }
+  }
+
   claim never fails Failure { problem: :in_doubt, .. }
 
   // The routes are read once, and the result has that reading and the routes that options name.
@@ -276,13 +226,13 @@ fn show_plan(inputs: Inputs) -> ShownPlan {
       == report.describe_plan(result.planned, Set.of(announced()).keys(), result.retiring)
   }
 
-  target = read_list(inputs.target, line => Roa.parse(line))
+  target = read_list(inputs.target, line => Roa.parse(line)) catch fault { fail bad_file(fault) }
   if target.is_empty() and not inputs.allow_empty_target {
-    fail no_entries_in(inputs.target, "--allow-empty-target")
+    fail bad_file(list_file.no_entries_in(inputs.target, "--allow-empty-target"))
   }
 
   var had_entries = Set<Text>()
-  routes = read_routes(inputs, edit had_entries)
+  routes = read_routes(inputs, edit had_entries) catch fault { fail bad_file(fault) }
   reading = Reading { contents: :listed(routes), at: Clock.monotonic() }
 
   allowed = routes_named("--allow-drop", inputs.allow_drop)
@@ -366,7 +316,7 @@ fn push_plan(inputs: Inputs, limit: Limit, patience: Patience) {
 
   // The Problem, which picks the exit code, is true to how the push ended.
   claim succeeds == push.run returned _
-  claim if fails Failure(failure) and failure.problem is :refused | :bad_input | :bad_entry {
+  claim if fails Failure(failure) and failure.problem is :refused | :bad_input {
     push.run never called
   }
 

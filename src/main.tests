@@ -1954,7 +1954,8 @@ test "a route that comes back while a later file hangs keeps its authorization" 
     wait(10s)
     set_disk_fault(:ok)
     wait(20m)
-    expect Peers.writes.size == 3 and process.stderr().contains("west: it wasn't read in time")
+    expect Peers.writes.size == 3
+    expect process.stderr().contains("begins again: west: it wasn't read in time (see --timeout)\n")
 
     announce_at("east", [])
     finish_move(process)

@@ -1,17 +1,6 @@
 // The terms that the command's claims use.
 part of main
 
-// `entries` has what `parse` makes of each line that's more than a comment, in order.
-spec fn is_parsed<T: Exact>(
-  entries: [T],
-  lines: [Str],
-  parse: fn(Str) -> T fails roa.Mistake,
-) -> Bool {
-  wanted = lines.filter(line => not line.cut('#').0.is_blank())
-  entries.size == wanted.size
-    and every i, line in wanted { parse(line.cut('#').0) returns entry and entry == entries[i] }
-}
-
 // The target and the routes have been read, and each has an entry or was allowed to have none.
 spec fn has_usable_files(inputs: Inputs) -> Bool {
   (any read_list<Roa>(file, _) returned target {
@@ -47,8 +36,8 @@ spec fn remembers_entries(had_entries: Set<Text>, earlier: Set<Text>) -> Bool {
     and (every read_list<Route>(file, _) returned entries {
       entries.is_empty() or had_entries.has(file.text())
     })
-    and every read_list<Route>(file, _) failed failure {
-      failure.problem is not :bad_entry or had_entries.has(file.text())
+    and every read_list<Route>(file, _) failed fault {
+      fault is not :malformed(_) or had_entries.has(file.text())
     }
 }
 

@@ -7,7 +7,8 @@ import ./roa { Roa, Route }
 import ./settling { Contents, Reading, Settling }
 
 pub port RoutesFile {
-  read() within forever -> found(Contents)
+  // `interrupted` names the file that was being waited for when a time limit or a signal came.
+  read() within forever -> found(Contents) | interrupted(file: Text)
 }
 
 // `allowed` has the routes that may be dropped even while they're announced. `timeout` is how long
@@ -115,16 +116,18 @@ fn take_reading(limit: Duration) -> Reading {
 
   at = Clock.monotonic()
   took = at - start
-  match take answer {
+  too_slow = "it wasn't read in time (see --timeout)"
+  contents: Contents = match take answer {
     // The limit only ends a wait, and not slow parsing or time while the push is suspended.
-    :found(:listed(_)) if took > limit => {
-      Reading { contents: :faulty("it wasn't read in time (see --timeout)"), at, took }
-    }
-    :found(contents) => Reading { contents, at, took }
-    :timed_out | :canceled | :malformed => {
-      Reading { contents: :faulty("reading the routes file didn't finish"), at, took }
-    }
+    :found(:listed(_)) if took > limit => :faulty(too_slow)
+    :found(found) => found
+
+    // The push wasn't canceled, so it was the limit.
+    :interrupted(file) => :faulty("{file}: {too_slow}")
+    :timed_out | :canceled | :malformed => :faulty("reading the routes file didn't finish")
   }
+
+  Reading { contents, at, took }
 }
 
 fn sleep_between_readings(length: Duration) {
