@@ -13,6 +13,7 @@ import ./push
 import ./registry { Registry }
 import ./report
 import ./roa { Roa, Route }
+import ./routes_files { RoutesFiles, announced }
 import ./settling { Reading, Settling }
 import ./state
 import ./watch { RoutesFile, Watch }
@@ -27,89 +28,8 @@ claim never uses Registry.list except [read_current, push.run]
 claim never uses read_current except [show_plan]
 
 // The routes are read once for the plan, and after that only by a push's watch.
-claim never uses read_routes except [show_plan, RoutesFile.read]
+claim never uses RoutesFiles.read_routes except [show_plan, RoutesFile.read]
 claim never uses RoutesFile.read except [watch.take_reading]
-
-fn went_empty(file: cli.File) -> Fault {
-  message = "{file.text()} has no entries, but had entries earlier. "
-    + "If that's intended, push again with --allow-empty-routes."
-  :empty(message)
-}
-
-// Returns each route that any of the files lists, once and where it first appears. `had_entries`
-// has the names of the files that this run has ever read and not found empty.
-fn read_routes(inputs: Inputs, edit had_entries: Set<Text>) -> List<Route> {
-  claim if succeeds {
-    is_from_files(result, inputs) and result == Set.of(announced()).keys()
-  }
-
-  // No file that had entries is ever taken as empty, even if the reading that saw them failed.
-  claim remembers_entries(had_entries, old had_entries)
-  claim if succeeds { not has_read_emptied_file(old had_entries) }
-
-  // The files are read in the options' order, and one that's named again isn't read again.
-  claim before read_list<Route>(file, _) {
-    any at in 0..inputs.routes.size {
-      file == inputs.routes[at] and has_read_just(inputs.routes[..at])
-    }
-  }
-
-  claim before read_list<Route>(file, _) {
-    every read_list<Route>(earlier, _) returned _ { earlier.text() != file.text() }
-  }
-
-  var routes = List<Route>(), first_empty: cli.File? = none
-  for at, file in inputs.routes {
-    invariant has_read_just(inputs.routes[..at]) and routes == announced()
-    invariant if first_empty is none {
-      (inputs.allow_empty_routes or not has_read_empty_file())
-        and not has_read_emptied_file(old had_entries)
-    }
-
-    invariant remembers_entries(had_entries, old had_entries)
-    invariant has_every_entry(routes)
-
-    // A pipe would have nothing left for a second read.
-    if inputs.routes[..at].any(earlier => earlier.text() == file.text()) { continue }
-
-    entries = read_list(file, line => Route.parse(line)) catch fault {
-      if fault is :malformed(_) { had_entries.add(file.text()) }
-      fail fault
-    }
-
-    if entries.size > 0 { had_entries.add(file.text()) }
-    may_be_empty = inputs.allow_empty_routes and not had_entries.has(file.text())
-    if entries.is_empty() and not may_be_empty and first_empty is none { first_empty = file }
-    routes.append(entries)
-  }
-
-  // One router's export can fail while the others succeed.
-  if first_empty is some(file) {
-    if had_entries.has(file.text()) { fail went_empty(file) }
-    fail list_file.no_entries_in(file, "--allow-empty-routes")
-  }
-
-  Set.of(routes).keys()
-}
-
-// Reads the routes files again during a push.
-data Rereader { inputs: Inputs, had_entries: Set<Text> }
-
-Rereader is RoutesFile {
-  fn read(edit self) -> RoutesFile.read {
-    claim @inputs == old @inputs and remembers_entries(@had_entries, old @had_entries)
-    claim if result is :found(:listed(routes)) {
-      is_from_files(routes, @inputs) and not has_read_emptied_file(old @had_entries)
-    }
-
-    routes = read_routes(@inputs, edit @had_entries) catch fault {
-      if fault is :interrupted(file) { return :interrupted(file) }
-      return :found(:faulty(fault.message()))
-    }
-
-    :found(:listed(routes))
-  }
-}
 
 // Returns the routes that an option names, once each and in its order.
 fn routes_named(option: Str, texts: [Text]) -> List<Route> {
@@ -162,7 +82,7 @@ data ShownPlan {
   retiring: List<Route>,
   allowed: List<Route>,
   reading: Reading,
-  had_entries: Set<Text>,
+  files: RoutesFiles,
 }
 
 fn show_plan(inputs: Inputs) -> ShownPlan {
@@ -172,7 +92,7 @@ fn show_plan(inputs: Inputs) -> ShownPlan {
     read_current(inputs) returned current
       and read_list<Roa>(inputs.target, _) returned target
       and is_just_the_named(retiring, inputs.retire)
-      and has_read_routes_files(inputs)
+      and routes_files.has_read_all(inputs.routes, inputs.allow_empty_routes)
       and is_all_but_named(routes, announced(), inputs)
   }
 
@@ -200,18 +120,24 @@ fn show_plan(inputs: Inputs) -> ShownPlan {
   claim never fails Failure { problem: :in_doubt, .. }
 
   // The routes are read once, and the result has that reading and the routes that options name.
-  claim read_routes.calls.size <= 1
+  claim RoutesFiles.read_routes.calls.size <= 1
   claim if succeeds {
     is_just_the_named(result.retiring, inputs.retire)
       and result.retiring.is_empty() == inputs.retire.is_empty()
       and is_just_the_named(result.allowed, inputs.allow_drop)
       and result.reading.contents is :listed(routes)
-      and is_from_files(routes, inputs)
-      and remembers_entries(result.had_entries, Set())
+      and routes_files.is_from_files(routes, inputs.routes, inputs.allow_empty_routes)
+  }
+
+  // A push can go on reading the same files, knowing which of them had entries.
+  claim if succeeds {
+    result.files.files == inputs.routes
+      and result.files.allow_empty == inputs.allow_empty_routes
+      and result.files.remembers_entries()
   }
 
   claim if succeeds {
-    after read_routes returned _ {
+    after RoutesFiles.read_routes returned _ {
       any Clock.monotonic returned at { at == result.reading.at }
     }
   }
@@ -231,8 +157,8 @@ fn show_plan(inputs: Inputs) -> ShownPlan {
     fail bad_file(list_file.no_entries_in(inputs.target, "--allow-empty-target"))
   }
 
-  var had_entries = Set<Text>()
-  routes = read_routes(inputs, edit had_entries) catch fault { fail bad_file(fault) }
+  var files = RoutesFiles(inputs.routes, inputs.allow_empty_routes)
+  routes = files.read_routes() catch fault { fail bad_file(fault) }
   reading = Reading { contents: :listed(routes), at: Clock.monotonic() }
 
   allowed = routes_named("--allow-drop", inputs.allow_drop)
@@ -253,7 +179,7 @@ fn show_plan(inputs: Inputs) -> ShownPlan {
     fail Failure { problem: :stopped, message: "can't show the plan: {e.text()}" }
   }
 
-  ShownPlan { planned, retiring, allowed, reading, had_entries }
+  ShownPlan { planned, retiring, allowed, reading, files }
 }
 
 fn ShownPlan.route_watch(self, patience: Patience, timeout: Duration) -> Watch? {
@@ -340,7 +266,7 @@ fn push_plan(inputs: Inputs, limit: Limit, patience: Patience) {
   total = shown.planned.steps.size
   pace = push.Pace { writes: limit.limit, window: limit.window, timeout: inputs.timeout }
   route_watch = shown.route_watch(patience, inputs.timeout)
-  with Registry = api, RoutesFile = Rereader { inputs, had_entries: shown.had_entries } {
+  with Registry = api, RoutesFile = copy shown.files {
     push.run(shown.planned, pace, wait_left, route_watch, (number, progress) => {
       io.print_error(report.describe_progress(number, total, progress))
     }) catch stop {
