@@ -7,6 +7,7 @@ import server/scenarios {
   peer_address, power_loss, read_file, remove_file, run_command, set_disk_fault, set_peer,
   start_command, wait, write_file,
 }
+import ./roa { Roa }
 import ./samples
 
 with scenarios

@@ -1,6 +1,8 @@
 // The command line. The comments on these types and their fields are the text of --help.
 import cli
+import ./exit { Failure }
 import ./push
+import ./roa { Route }
 
 // Changes route origin authorizations in an order that drops no announced route.
 pub data Options { command: Command }
@@ -42,3 +44,31 @@ Inputs is cli.Cli {
 
 Limit is cli.Cli
 Patience is cli.Cli
+
+// Returns the routes that an option names, once each and in its order.
+pub fn routes_named(option: Str, texts: [Text]) -> List<Route> {
+  claim if succeeds {
+    is_just_the_named(result, texts) and result.is_empty() == texts.is_empty()
+  }
+
+  var routes = List<Route>()
+  for at, text in texts {
+    invariant is_just_the_named(routes, texts[..at]) and routes.is_empty() == (at == 0)
+
+    route = Route.parse(text) catch mistake {
+      fail Failure { problem: :bad_input, message: "{option} {text}: {mistake.message}" }
+    }
+
+    routes.push_unique(route)
+  }
+
+  routes
+}
+
+pub spec fn is_just_the_named(routes: [Route], texts: [Text]) -> Bool {
+  every route: Route { routes.has(route) == is_named(route, texts) }
+}
+
+pub spec fn is_named(route: Route, texts: [Text]) -> Bool {
+  any text in texts { Route.parse(text) returns named and named == route }
+}

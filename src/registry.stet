@@ -5,6 +5,7 @@ import system
 import tasks
 import time
 import web
+import ./exit { Failure }
 import ./plan { Step }
 import ./prefix
 import ./report
@@ -38,9 +39,12 @@ pub fn read_roas() -> List<Roa> {
 
 pub type Api { client: web.Client }
 
-// The token goes only to this URL's host.
-pub fn from_env(timeout: Duration) -> Api {
-  client = web.from_env(url: "REGISTRY_URL", bearer: "REGISTRY_TOKEN")
+// The token goes only to this URL's host. Fails with a Failure if a setting is missing or wrong.
+pub fn connect(timeout: Duration) -> Api {
+  client = web.from_env(url: "REGISTRY_URL", bearer: "REGISTRY_TOKEN") catch e {
+    fail Failure { problem: :bad_input, message: "{e}" }
+  }
+
   Api { client: web.Client { ..client, timeout } }
 }
 
