@@ -1,15 +1,30 @@
-// What a user's runs share: a folder, and in it the end of any wait that the registry asked for.
+// What a user's runs share: a folder, and in it the pushes' lock and the end of any wait that the
+// registry asked for.
 import io
 import settings
 import tasks
 import time
+import ./exit { Failure }
 
-pub fn folder() -> Path {
+fn folder() -> Path {
   path = settings.path("XDG_STATE_HOME/roa-publisher")
     else settings.path("HOME/.local/state/roa-publisher")
     else fail settings.invalid("HOME", "it isn't set")
   io.make_private_folders(path)
   path
+}
+
+// Two pushes at once would each keep the limit, but break it together.
+pub fn lock_out_other_pushes() -> io.Lock {
+  io.lock("{folder()}/push.lock", wait: 0s) catch e {
+    fail match e {
+      io.Error { reason: :busy, .. } => Failure {
+        problem: :stopped,
+        message: "another push is running",
+      }
+      else => Failure { problem: :bad_input, message: "can't lock out other pushes: {e}" }
+    }
+  }
 }
 
 fn wait_file() -> Path { "{folder()}/wait-until" }
