@@ -34,7 +34,8 @@ const shown_plan = """
 
   """
 
-const plan_command = "plan --current current --target target --routes routes"
+const plan_without_routes = "plan --current current --target target"
+const plan_command = "{plan_without_routes} --routes routes"
 const push_command = "push --target target --routes routes --limit 2"
 const allow_empty = "--allow-empty-target --allow-empty-routes"
 
@@ -109,14 +110,82 @@ fn with_tool(scene: fn()) {
   )
 }
 
-// ## Planning
+// ## Routes files
 
-fn plan_for(current: Str, target: Str, routes: Str, flags: Str = "") -> CommandResult {
+// Most tests have just `routes`. A test of several files adds one for each of two routers.
+const one_file: [Str] = ["routes"]
+const routers: [Str] = ["east", "west"]
+const all_files: [Str] = ["routes", "east", "west"]
+
+fn routes_options(files: [Str]) -> Text { files.map(file => "--routes {file}").join(" ") }
+
+// Leaves the file as an exporter might. With no contents, it's missing.
+fn export(file: Str, contents: [u8]?) {
+  write_file(file, contents else "")
+  if contents is none { remove_file(file) }
+}
+
+// Each file gets its usual routes and the extra ones. A router usually has one that no step
+// touches.
+fn announce(extra: [Str], files: [Str] = one_file) {
+  for file in files {
+    usual: Str = if routers.has(file) { "203.0.113.0/24 AS64502" } else { routes_file }
+    export(file, "{usual}\n{extra.join("\n")}")
+  }
+}
+
+// Plans with a routes file for each of `routes`, named in the order of `all_files`.
+fn plan_for(current: Str, target: Str, routes: [Str], flags: Str = "") -> CommandResult {
   write_file("current", current)
   write_file("target", target)
-  write_file("routes", routes)
-  run_command("{plan_command} {flags}")
+  for at, text in routes { export(all_files[at], text) }
+  run_command("{plan_without_routes} {routes_options(all_files[..routes.size])} {flags}")
 }
+
+fn emptied_warning(file: Str) -> Text {
+  "roa-publisher: warning: can't use the routes file, so settling begins again: "
+    + "{file} has no entries, but had entries earlier. "
+    + "If that's intended, push again with --allow-empty-routes.\n"
+}
+
+// ## The registry's waits
+
+const wait_file = "/home/noc/.local/state/roa-publisher/wait-until"
+
+fn asks_for_wait(seconds: Str, status: Int = 429) -> FakeResponse {
+  FakeResponse { status, headers: [("retry-after", seconds)] }
+}
+
+// ## Moves
+
+// The last step drops each of these. The steps are 30s apart, and the last is due after 150s.
+const old_route = "198.51.100.0/25 AS64500"
+const new_route = "198.51.100.128/25 AS64500"
+const wait_began = "Step 4 of 4 waits for the withdrawal of {old_route}.\n"
+
+fn move_command(files: [Str] = one_file) -> Text {
+  "push --target target {routes_options(files)} --limit 2 --retire '{old_route}'"
+}
+
+// Returns when the push has begun to wait for the old route, which each of the files lists.
+fn start_move(flags: Str = "", files: [Str] = one_file) -> HostProcess {
+  announce([old_route], files)
+  process = start_command("{move_command(files)} {flags}")
+  wait(151s)
+  expect process.stderr().ends_with(wait_began) and Peers.writes.size == 3
+  process
+}
+
+// Withdraws the old route from the files, and expects the last write when that has settled.
+fn finish_move(process: HostProcess, files: [Str] = one_file) {
+  expect Peers.writes.size == 3
+  announce([], files)
+  gone_at = Clock.monotonic()
+  expect process.wait_for_exit(1h) == 0 and holds_target()
+  expect 5m <= Peers.writes[3] - gone_at < 5m + 11s
+}
+
+// ## Planning
 
 test "plan shows each route's state at every step" {
   with_tool(() => {
@@ -142,7 +211,7 @@ test "a shorter prefix is added first if it's the one that matches, and addition
         2001:db8:1::/48 AS64501: valid at 0-3, unknown at 4
 
       """
-    expect plan_for(current, target, routes) == CommandResult { stdout }
+    expect plan_for(current, target, [routes]) == CommandResult { stdout }
   })
 }
 
@@ -162,7 +231,7 @@ test "::/0 for AS0 is added last, and covers no IPv4 route, even one with the sa
         2001:db8:ffff::1/128 AS4294967295: unknown at 0, valid at 1-3
 
       """
-    expect plan_for("", target, routes) == CommandResult { stdout }
+    expect plan_for("", target, [routes]) == CommandResult { stdout }
   })
 }
 
@@ -180,7 +249,7 @@ test "the same authorizations in other spellings make no step, and each route is
         192.0.0.0/22 AS64500: unknown at 0
 
       """
-    expect plan_for(current, target, routes) == CommandResult { stdout }
+    expect plan_for(current, target, [routes]) == CommandResult { stdout }
   })
 }
 
@@ -228,7 +297,7 @@ test "a refusal names no bystander" {
       If you'll withdraw it during the change, name it with --retire.
 
       """
-    expect plan_for(kept, kept + shared, shared + untouched + invalid_already)
+    expect plan_for(kept, kept + shared, [shared + untouched + invalid_already])
       == CommandResult { exit_code: 1, stderr }
   })
 }
@@ -260,7 +329,7 @@ test "a prefix with two origins gets its first authorizations once one route may
         198.51.100.0/24 AS64501: unknown at 0, valid at 1-2
 
       """
-    expect plan_for("", both, both, flags) == CommandResult { stdout }
+    expect plan_for("", both, [both], flags) == CommandResult { stdout }
   })
 }
 
@@ -293,7 +362,7 @@ test "a maximum length that's too long for its family is reported with its place
     one = "198.51.100.0/24 AS64500\n"
     stderr = "roa-publisher: current:2: "
       + "the maximum length must be from the prefix's length to 32, or to 128 for IPv6\n"
-    expect plan_for("{one}192.0.2.0/24-33 AS64500\n", one, one)
+    expect plan_for("{one}192.0.2.0/24-33 AS64500\n", one, [one])
       == CommandResult { exit_code: 2, stderr }
   })
 }
@@ -431,13 +500,13 @@ test "an empty target that's allowed removes everything, if that drops no route"
         198.51.100.0/24 AS64500: valid at 0, unknown at 1
 
       """
-    expect plan_for(one, "# none left\n", one, "--allow-empty-target") == CommandResult { stdout }
+    expect plan_for(one, "# none left\n", [one], "--allow-empty-target") == CommandResult { stdout }
 
     two = "{one}198.51.100.0/24 AS64501\n"
-    run = plan_for(two, "", two, allow_empty)
+    run = plan_for(two, "", [two], allow_empty)
     expect run.exit_code == 1 and run.stdout == "" and run.stderr.contains("AS64501")
 
-    run_without_routes = plan_for(one, "", "", "--allow-empty-target")
+    run_without_routes = plan_for(one, "", [""], "--allow-empty-target")
     expect run_without_routes.stderr.contains("--allow-empty-routes")
   })
 }
@@ -453,7 +522,7 @@ test "an empty routes file that's allowed makes a plan with no routes" {
 
       """
     (current, target) = ("198.51.100.0/22-24 AS64500\n", "198.51.100.0/22 AS64500\n")
-    expect plan_for(current, target, "", "--allow-empty-routes") == CommandResult { stdout }
+    expect plan_for(current, target, [""], "--allow-empty-routes") == CommandResult { stdout }
   })
 }
 
@@ -468,7 +537,7 @@ test "an empty --current needs no flag" {
         198.51.100.0/24 AS64500: unknown at 0, valid at 1
 
       """
-    expect plan_for("", one, one) == CommandResult { stdout }
+    expect plan_for("", one, [one]) == CommandResult { stdout }
   })
 }
 
@@ -638,12 +707,6 @@ test "a push needs a sensible limit" {
 }
 
 // ## Waits that outlast a run
-
-const wait_file = "/home/noc/.local/state/roa-publisher/wait-until"
-
-fn asks_for_wait(seconds: Str, status: Int = 429) -> FakeResponse {
-  FakeResponse { status, headers: [("retry-after", seconds)] }
-}
 
 // Starts a push, and returns when it has begun to wait after its first write.
 fn start_push_that_waits(command: Str = push_command) -> HostProcess {
@@ -1025,7 +1088,7 @@ test "a move waits for the old route before it removes the old authorization" {
         198.51.100.0/24 AS64500: valid at 0-1, invalid at 2
 
       """
-    expect plan_for(current, target, routes, flags) == CommandResult { stdout }
+    expect plan_for(current, target, [routes], flags) == CommandResult { stdout }
   })
 }
 
@@ -1044,7 +1107,7 @@ test "a retiring route is waited for even if the file lacks it" {
         198.51.100.0/24 AS64501: valid at 0-1
 
       """
-    expect plan_for(current, target, routes, flags) == CommandResult { stdout }
+    expect plan_for(current, target, [routes], flags) == CommandResult { stdout }
   })
 }
 
@@ -1067,7 +1130,7 @@ test "an addition that drops a retiring route comes after those that don't" {
         192.0.2.0/24 AS64500: unknown at 0-1, invalid at 2-3
 
       """
-    expect plan_for(current, target, routes, flags) == CommandResult { stdout }
+    expect plan_for(current, target, [routes], flags) == CommandResult { stdout }
   })
 }
 
@@ -1095,7 +1158,7 @@ test "waits are in the options' order, once each, and only for routes that the s
         2001:db8:4::/64 AS64500: invalid at 0-2
 
       """
-    expect plan_for(current, target, routes, flags) == CommandResult { stdout }
+    expect plan_for(current, target, [routes], flags) == CommandResult { stdout }
   })
 }
 
@@ -1114,7 +1177,7 @@ test "a plan that protects the retiring route is preferred" {
         198.51.100.0/24 AS64501: valid at 0-1, unknown at 2
 
       """
-    expect plan_for(current, target, routes, flags) == CommandResult { stdout }
+    expect plan_for(current, target, [routes], flags) == CommandResult { stdout }
   })
 }
 
@@ -1135,7 +1198,7 @@ test "a retiring route is waited for even if it's only invalid for a time" {
         198.51.100.0/24 AS64501: unknown at 0, valid at 1-2
 
       """
-    expect plan_for(current, target, routes, flags) == CommandResult { stdout }
+    expect plan_for(current, target, [routes], flags) == CommandResult { stdout }
   })
 }
 
@@ -1145,9 +1208,9 @@ test "retiring one route doesn't let another be dropped" {
     target = "198.51.100.0/23-24 AS64501\n"
     routes = "198.51.100.0/24 AS64500\n198.51.101.0/24 AS64500\n"
     flags = "--retire '198.51.100.0/24 AS64500'"
-    run = plan_for(current, target, routes, flags)
+    run = plan_for(current, target, [routes], flags)
     expect run.exit_code == 1 and run.stdout == "" and run.stderr.contains("198.51.101.0/24")
-    expect run == plan_for(current, target, routes, flags.replace("--retire", "--allow-drop"))
+    expect run == plan_for(current, target, [routes], flags.replace("--retire", "--allow-drop"))
   })
 }
 
@@ -1158,7 +1221,7 @@ test "a route can't be both retired and allowed to drop" {
     routes = "198.51.100.0/24 AS64500\n"
     flags = "--retire '198.51.100.0/24 AS64500' --allow-drop '198.51.100.0/24 AS64500'"
     stderr = "roa-publisher: --retire and --allow-drop both name 198.51.100.0/24 AS64500\n"
-    expect plan_for(current, target, routes, flags) == CommandResult { exit_code: 2, stderr }
+    expect plan_for(current, target, [routes], flags) == CommandResult { exit_code: 2, stderr }
   })
 }
 
@@ -1177,7 +1240,7 @@ test "a mistake in --retire is named before the registry is asked" {
 
 test "a retiring route doesn't excuse an empty routes file" {
   with_tool(() => {
-    run = plan_for(current_file, target_file, "", "--retire '198.51.100.0/25 AS64500'")
+    run = plan_for(current_file, target_file, [""], "--retire '198.51.100.0/25 AS64500'")
     expect run.exit_code == 2 and run.stderr.contains("--allow-empty-routes")
   })
 }
@@ -1228,7 +1291,7 @@ test "a route is to be kept until its new authorization is published, if a wait 
         10.0.2.0/24 AS64500: unknown at 0, invalid at 1-2
 
       """
-    expect plan_for(current, target, routes, flags) == CommandResult { stdout }
+    expect plan_for(current, target, [routes], flags) == CommandResult { stdout }
   })
 }
 
@@ -1251,7 +1314,7 @@ test "an addition after the first wait keeps no route that it doesn't cover, or 
         10.0.2.0/24 AS64500: unknown at 0-1, invalid at 2-3
 
       """
-    expect plan_for(current, target, routes, flags) == CommandResult { stdout }
+    expect plan_for(current, target, [routes], flags) == CommandResult { stdout }
   })
 }
 
@@ -1279,7 +1342,7 @@ test "keep lines are in the options' order, once each, even for a route that no 
         2001:db8:2::/48 AS64500: unknown at 0-1, invalid at 2-4
 
       """
-    expect plan_for(current, target, routes, flags) == CommandResult { stdout }
+    expect plan_for(current, target, [routes], flags) == CommandResult { stdout }
   })
 }
 
@@ -1303,7 +1366,7 @@ test "a keep line names the last addition that covers its route" {
         10.0.2.0/24 AS64500: unknown at 0, invalid at 1-3
 
       """
-    expect plan_for(current, target, routes, flags) == CommandResult { stdout }
+    expect plan_for(current, target, [routes], flags) == CommandResult { stdout }
   })
 }
 
@@ -1327,15 +1390,14 @@ test "a route that's invalid before its addition is made isn't to be kept" {
         10.0.8.0/24 AS64502: unknown at 0-1, invalid at 2
 
       """
-    expect plan_for(current, target, routes, flags) == CommandResult { stdout }
+    expect plan_for(current, target, [routes], flags) == CommandResult { stdout }
   })
 }
 
 test "a plan has no keep line if its additions all come before the first wait" {
   with_tool(() => {
-    write_file("current", "10.0.1.0/24 AS64500\n10.0.2.0/24 AS64500\n")
-    write_file("target", "10.0.0.0/16-24 AS64501\n")
-    options = routes_options(["10.0.1.0/24 AS64500\n10.0.2.0/24 AS64500\n", ""])
+    current = "10.0.1.0/24 AS64500\n10.0.2.0/24 AS64500\n"
+    target = "10.0.0.0/16-24 AS64501\n"
     flags = "--retire '10.0.1.0/24 AS64500' --retire '10.0.2.0/24 AS64500' --allow-empty-routes"
     stdout = """
       Steps:
@@ -1350,37 +1412,11 @@ test "a plan has no keep line if its additions all come before the first wait" {
         10.0.2.0/24 AS64500: valid at 0-1, invalid at 2-3
 
       """
-    expect plan_with("{options} {flags}") == CommandResult { stdout }
+    expect plan_for(current, target, [current, ""], flags) == CommandResult { stdout }
   })
 }
 
 // ## Pushing with --retire
-
-// The last step drops each of these. The steps are 30s apart, and the last is due after 150s.
-const old_route = "198.51.100.0/25 AS64500"
-const new_route = "198.51.100.128/25 AS64500"
-const retire_command = "{push_command} --retire '{old_route}'"
-const wait_began = "Step 4 of 4 waits for the withdrawal of {old_route}.\n"
-
-fn announce(extra: [Str]) { write_file("routes", "{routes_file}\n{extra.join("\n")}") }
-
-// Returns when the push has begun to wait for the old route.
-fn start_move(flags: Str = "") -> HostProcess {
-  announce([old_route])
-  process = start_command("{retire_command} {flags}")
-  wait(151s)
-  expect process.stderr().ends_with(wait_began) and Peers.writes.size == 3
-  process
-}
-
-// Withdraws the old route, and expects the last write when that has settled.
-fn finish_move(process: HostProcess) {
-  expect Peers.writes.size == 3
-  announce([])
-  gone_at = Clock.monotonic()
-  expect process.wait_for_exit(1h) == 0 and holds_target()
-  expect 5m <= Peers.writes[3] - gone_at < 5m + 11s
-}
 
 test "a move publishes, waits for the switch without asking the registry, and then removes" {
   with_tool(() => {
@@ -1411,7 +1447,7 @@ test "a route that flaps, or a reading that fails, makes settling begin again" {
       ("{routes_file}\n198.51.1", "routes:4: expected a prefix"),
       (none, "routes: no such file"),
     )
-    if contents is some(text) { write_file("routes", text) } else { remove_file("routes") }
+    export("routes", contents?.bytes)
     wait(10s)
 
     finish_move(process)
@@ -1423,7 +1459,7 @@ test "a route that flaps, or a reading that fails, makes settling begin again" {
 test "a file that's allowed to be empty, and always was, is a good reading" {
   with_tool(() => {
     write_file("routes", "")
-    process = start_command("{retire_command} --allow-empty-routes")
+    process = start_command("{move_command()} --allow-empty-routes")
     expect process.wait_for_exit(7m) == 0 and not process.stderr().contains("warning")
   })
 }
@@ -1471,7 +1507,7 @@ test "a signal stops a waiting push, and a second push waits though the route is
 
     // Its first reading counts, and so does one --poll of its first pause, which is a minute.
     start = Clock.monotonic()
-    expect run_command(retire_command).exit_code == 0 and holds_target()
+    expect run_command(move_command()).exit_code == 0 and holds_target()
     expect 5m + 50s <= Peers.writes[3] - start < 5m + 51s
   })
 }
@@ -1480,7 +1516,7 @@ test "a route that appears stops the write that would drop it, unless it may be 
   with_tool(() => {
     is_allowed = each(false, true)
     flags = if is_allowed { "--allow-drop '{new_route}'" } else { "" }
-    process = start_command("{retire_command} {flags}")
+    process = start_command("{move_command()} {flags}")
     wait(each(1s, 140s, 200s))
     announce([new_route, "198.51.100.0/24 AS9"])  // The second is invalid already.
 
@@ -1495,7 +1531,7 @@ test "a route that appears stops the write that would drop it, unless it may be 
 
 test "a route that appears stops an addition that would drop it" {
   with_tool(() => {
-    process = start_command(retire_command)
+    process = start_command(move_command())
     wait(1s)
     announce(["2001:db8:2::/48 AS9"])
     expect process.wait_for_exit(1h) == 3 and Peers.writes.size == 1
@@ -1546,7 +1582,7 @@ test "a route that comes back during the registry's wait is seen, and that wait 
 test "whatever fails, a route that's still announced isn't dropped, and the move can be finished" {
   with_tool(() => {
     announce([old_route])
-    command = "{retire_command} --settle 20s --give-up 40s"
+    command = "{move_command()} --settle 20s --give-up 40s"
     expect simulate(() => run_command(command)).exit_code != 0
     wait(30s)
     expect roa.validate(Peers.held.keys(), samples.routes([old_route])[0]) == :valid
@@ -1557,24 +1593,6 @@ test "whatever fails, a route that's still announced isn't dropped, and the move
 }
 
 // ## Planning from several routes files
-
-const file_names: [Str] = ["east", "west", "north"]
-
-// Writes a routes file for each of `contents`, and returns the options that name them. A file whose
-// contents are none is missing.
-fn routes_options(contents: [Str?]) -> Text {
-  var options = ""
-  for at, wanted in contents {
-    if wanted is some(text) { write_file(file_names[at], text) }
-    options.add(" --routes {file_names[at]}")
-  }
-
-  options
-}
-
-fn plan_with(options: Str) -> CommandResult {
-  run_command("plan --current current --target target {options}")
-}
 
 fn steps_of(shown: Str) -> Str { shown.cut_text("Routes").0 }
 
@@ -1588,9 +1606,9 @@ test "the plan shows the routes of every file, in the options' order" {
         198.51.100.0/24 AS64500: valid at 0-4
 
       """
-    expect plan_with(routes_options([v6, v4]))
+    expect plan_for(current_file, target_file, [v6, v4])
       == CommandResult { stdout: steps_of(shown_plan) + routes }
-    expect plan_with(routes_options([v4, v6])) == CommandResult { stdout: shown_plan }
+    expect plan_for(current_file, target_file, [v4, v6]) == CommandResult { stdout: shown_plan }
   })
 }
 
@@ -1609,7 +1627,8 @@ test "a route is shown where it first appears, however it and its file are writt
         203.0.113.0/24 AS64502: unknown at 0-4
 
       """
-    expect plan_with("--routes west --routes east {each("", "--routes west", "--routes ./west")}")
+    again = each("", "--routes west", "--routes ./west")
+    expect run_command("{plan_without_routes} --routes west --routes east {again}")
       == CommandResult { stdout: steps_of(shown_plan) + routes }
   })
 }
@@ -1617,10 +1636,8 @@ test "a route is shown where it first appears, however it and its file are writt
 test "a route that only one file lists is protected, unless it may be dropped" {
   with_tool(() => {
     kept = "198.51.100.0/24 AS64500\n"
-    write_file("target", kept)
-    options =
-      routes_options([kept, "{kept}198.51.100.128/25 AS64500\n", "203.0.113.0/24 AS64502\n"])
-    run = plan_with(options)
+    routes: [Str] = [kept, "{kept}198.51.100.128/25 AS64500\n", "203.0.113.0/24 AS64502\n"]
+    run = plan_for(current_file, kept, routes)
     expect run.exit_code == 1 and run.stdout == "" and run.stderr.contains("198.51.100.128/25")
 
     stdout = """
@@ -1634,17 +1651,17 @@ test "a route that only one file lists is protected, unless it may be dropped" {
         203.0.113.0/24 AS64502: unknown at 0-2
 
       """
-    expect plan_with("{options} --allow-drop '198.51.100.128/25 AS64500'")
+    expect plan_for(current_file, kept, routes, "--allow-drop '198.51.100.128/25 AS64500'")
       == CommandResult { stdout }
   })
 }
 
 test "a retiring route may be in one file, and its successor in another" {
   with_tool(() => {
-    before_move = "192.0.2.0/24 AS64500\n198.51.100.0/24 AS64500\n"
-    write_file("current", before_move)
-    write_file("target", "192.0.2.0/24 AS64500\n198.51.100.0/24 AS64501\n")
-    options = routes_options(["198.51.100.0/24 AS64501\n", before_move])
+    current = "192.0.2.0/24 AS64500\n198.51.100.0/24 AS64500\n"
+    target = "192.0.2.0/24 AS64500\n198.51.100.0/24 AS64501\n"
+    routes: [Str] = ["198.51.100.0/24 AS64501\n", current]
+    flags = "--retire '198.51.100.0/24 AS64500'"
     stdout = """
       Steps:
         0: the current authorizations
@@ -1657,7 +1674,7 @@ test "a retiring route may be in one file, and its successor in another" {
         198.51.100.0/24 AS64500: valid at 0-1, invalid at 2
 
       """
-    expect plan_with("{options} --retire '198.51.100.0/24 AS64500'") == CommandResult { stdout }
+    expect plan_for(current, target, routes, flags) == CommandResult { stdout }
   })
 }
 
@@ -1665,17 +1682,19 @@ test "the first routes file that's unreadable or has a bad line is named, or els
   with_tool(() => {
     (no_as, stray_bit) = ("# exported at noon\n2001:db8:1::/48 64501\n", "203.0.113.1/24 AS64502\n")
     (contents, message) = each<(List<Str?>, Str)>(
-      ([routes_file, no_as, stray_bit], "west:2: expected an origin"),
-      ([routes_file, none], "west: no such file"),
-      ([none, no_as], "east: no such file"),
-      ([stray_bit, none], "east:1: expected a prefix"),
-      (["", no_as], "west:2: expected an origin"),
-      (["# export failed\n", "198.51.100.0/24 AS64500\n\n203.0.113.0/24 AS0\n"], "west:3: AS0"),
-      (["", routes_file, none], "north: no such file"),
-      ([routes_file, "", ""], "west has no entries"),
+      ([routes_file, no_as, stray_bit], "east:2: expected an origin"),
+      ([routes_file, none], "east: no such file"),
+      ([none, no_as], "routes: no such file"),
+      ([stray_bit, none], "routes:1: expected a prefix"),
+      (["", no_as], "east:2: expected an origin"),
+      (["# export failed\n", "198.51.100.0/24 AS64500\n\n203.0.113.0/24 AS0\n"], "east:3: AS0"),
+      (["", routes_file, none], "west: no such file"),
+      ([routes_file, "", ""], "east has no entries"),
     )
+    for at, text in contents { export(all_files[at], text?.bytes) }
+
     command = each("plan --target target", "push --target target --limit 2")
-    run = run_command(command + routes_options(contents))
+    run = run_command("{command} {routes_options(all_files[..contents.size])}")
     expect run.exit_code == 2 and run.stdout == "" and Peers.respond never called
     expect run.stderr.starts_with("roa-publisher: {message}") and run.stderr.lines().size == 1
   })
@@ -1683,17 +1702,14 @@ test "the first routes file that's unreadable or has a bad line is named, or els
 
 test "one router's failed export isn't hidden by the others' routes" {
   with_tool(() => {
-    empty_at = each(0..3)
-    options = routes_options(List.filled_by<Str?>(3, at => if at == empty_at {
-      "# export failed\n"
-    } else {
-      routes_file
-    }))
+    failed = each(all_files)
+    routes = all_files.map(file => if file == failed { "# export failed\n" } else { routes_file })
 
-    stderr = "roa-publisher: {file_names[empty_at]} has no entries. "
-      + "If that's intended, add --allow-empty-routes.\n"
-    expect plan_with(options) == CommandResult { exit_code: 2, stderr }
-    expect plan_with("{options} --allow-empty-routes") == CommandResult { stdout: shown_plan }
+    stderr =
+      "roa-publisher: {failed} has no entries. If that's intended, add --allow-empty-routes.\n"
+    expect plan_for(current_file, target_file, routes) == CommandResult { exit_code: 2, stderr }
+    expect plan_for(current_file, target_file, routes, "--allow-empty-routes")
+      == CommandResult { stdout: shown_plan }
   })
 }
 
@@ -1737,39 +1753,25 @@ test "several files are planned as if they'd been joined by hand, and their orde
   }
 
   texts = files.map(numbers => numbers.map(number => "{drawn_routes[number]}\n").join(""))
-  options = order.map(at => " --routes {file_names[at]}")
+  names = order.map(at => all_files[at])
   with_tool(() => {
-    for at, text in texts { write_file(file_names[at], text) }
+    for at, text in texts { write_file(all_files[at], text) }
     write_file("joined", order.map(at => texts[at]).join(""))
-    run = plan_with(options.join("") + flags)
-    expect run == plan_with("--routes joined" + flags)
+    run = run_command("{plan_without_routes} {routes_options(names)}{flags}")
+    expect run == run_command("{plan_without_routes} --routes joined{flags}")
 
-    backward = plan_with(options.reversed().join("") + flags)
+    backward = run_command("{plan_without_routes} {routes_options(names.reversed())}{flags}")
     expect backward.exit_code == run.exit_code and steps_of(backward.stdout) == steps_of(run.stdout)
   })
 }
 
 // ## Pushing with several routes files
 
-// The file `routes` has the routes that stay. These two have one that no step touches.
-const routers: [Str] = ["east", "west"]
-const from_routers = "--routes east --routes west"
-
-fn announce_at(router: Str, extra: [Str]) {
-  write_file(router, "203.0.113.0/24 AS64502\n{extra.join("\n")}")
-}
-
-// Returns when the push has begun to wait for the old route, which all three files list.
-fn start_move_at_routers(flags: Str = "") -> HostProcess {
-  for router in routers { announce_at(router, [old_route]) }
-  start_move("{from_routers} {flags}")
-}
-
 test "a push writes nothing that would drop a route, whichever file lists it" {
   with_tool(() => {
-    for router in routers { announce_at(router, []) }
-    announce_at(each(routers), [old_route])
-    command = "{push_command} {from_routers}"
+    announce([], routers)
+    announce([old_route], [each(routers)])
+    command = "{push_command} {routes_options(routers)}"
     expect run_command(command).exit_code == 1 and Peers.writes.is_empty()
     expect run_command("{command} --allow-drop '{old_route}'").exit_code == 0 and holds_target()
   })
@@ -1777,26 +1779,25 @@ test "a push writes nothing that would drop a route, whichever file lists it" {
 
 test "a retiring route isn't withdrawn while any file lists it, even as it moves between them" {
   with_tool(() => {
-    process = start_move_at_routers()
+    process = start_move(files: all_files)
     (first, second) = each(("east", "west"), ("west", "east"))
     announce([])
-    announce_at(first, [])
+    announce([], [first])
     wait(20m)
 
-    announce_at(first, [old_route])
-    announce_at(second, [])
+    announce([old_route], [first])
+    announce([], [second])
     wait(20m)
 
-    announce_at(first, [])
+    announce([], [first])
     finish_move(process)
   })
 }
 
 test "a fault in one file makes settling begin again, and the warning names that file" {
   with_tool(() => {
-    process = start_move_at_routers()
-    announce([])
-    for router in routers { announce_at(router, []) }
+    process = start_move(files: all_files)
+    announce([], all_files)
     wait(4m)
 
     broken = each(routers)
@@ -1805,10 +1806,10 @@ test "a fault in one file makes settling begin again, and the warning names that
       ("\n198.51.1", ":2: expected a prefix"),
       (none, ": no such file"),
     )
-    if contents is some(text) { write_file(broken, text) } else { remove_file(broken) }
+    export(broken, contents?.bytes)
     wait(10s)
 
-    announce_at(broken, [])
+    announce([], [broken])
     finish_move(process)
     expect process.stderr().count("warning") == 1
     expect process.stderr().contains("so settling begins again: {broken}{why}")
@@ -1818,7 +1819,7 @@ test "a fault in one file makes settling begin again, and the warning names that
 test "a file that's allowed to be empty doesn't hide the others' routes" {
   with_tool(() => {
     for router in routers { write_file(router, "") }
-    process = start_move("{from_routers} --allow-empty-routes")
+    process = start_move("{routes_options(routers)} --allow-empty-routes")
     wait(20m)
 
     finish_move(process)
@@ -1828,8 +1829,8 @@ test "a file that's allowed to be empty doesn't hide the others' routes" {
 
 test "a route that appears in any file stops the write that would drop it" {
   with_tool(() => {
-    process = start_move_at_routers()
-    announce_at(each(routers), [new_route])
+    process = start_move(files: all_files)
+    announce([new_route], [each(routers)])
     expect process.wait_for_exit(11s) == 3 and Peers.writes.size == 3
     expect process.stderr().contains("step 4 would drop {new_route}")
   })
@@ -1837,31 +1838,25 @@ test "a route that appears in any file stops the write that would drop it" {
 
 test "whatever fails, a route that only one file still lists isn't dropped" {
   with_tool(() => {
-    announce_at("east", [old_route])
-    announce_at("west", [])
-    command = "{retire_command} {from_routers} --settle 20s --give-up 40s"
+    announce([old_route], ["east"])
+    announce([], ["west"])
+    command = "{move_command(all_files)} --settle 20s --give-up 40s"
     expect simulate(() => run_command(command)).exit_code != 0
     wait(30s)
     expect roa.validate(Peers.held.keys(), samples.routes([old_route])[0]) == :valid
 
-    announce_at("east", [])
+    announce([], ["east"])
     expect run_command(command).exit_code == 0 and holds_target()
   })
 }
 
 // ## Files that go empty during a push
 
-fn emptied_warning(router: Str) -> Text {
-  "roa-publisher: warning: can't use the routes file, so settling begins again: "
-    + "{router} has no entries, but had entries earlier. "
-    + "If that's intended, push again with --allow-empty-routes.\n"
-}
-
 test "a file that goes empty withdraws nothing, even if another was allowed to be empty" {
   with_tool(() => {
-    announce_at("east", [old_route])
+    announce([old_route], ["east"])
     write_file("west", "")
-    command = "{retire_command} --routes west --routes east --allow-empty-routes --give-up 10m"
+    command = "{move_command(["routes", "west", "east"])} --allow-empty-routes --give-up 10m"
     process = start_command(command)
     wait(each(1s, 151s))
     write_file("east", "")
@@ -1885,13 +1880,6 @@ table Export | contents: [u8]? {
 
 fn Export.is_empty(self) -> Bool { self is :blank | :comment }
 
-fn export_at_routers(exports: [Export]) {
-  for at, export in exports {
-    write_file(routers[at], export.contents else "")
-    if export is :missing { remove_file(routers[at]) }
-  }
-}
-
 type FirstExport = Export where it is :blank | :bystander | :retiring
 
 test "whatever the exporters leave, only a file that was always empty may be empty" (
@@ -1899,18 +1887,18 @@ test "whatever the exporters leave, only a file that was always empty may be emp
   rounds: [[Export; 2]; 3],
 ) {
   with_tool(() => {
-    export_at_routers(first.map(export => export))
-    process = start_move("{from_routers} --allow-empty-routes --settle 20s")
-    var seen: List<List<Export>> = first.map(export => [export]), is_withdrawn = false
+    for at, it in first { export(routers[at], it.contents) }
+    process = start_move("{routes_options(routers)} --allow-empty-routes --settle 20s")
+    var seen: List<List<Export>> = first.map(it => [it]), is_withdrawn = false
 
     // There's one reading in each round, and it stops at a file that can't be used.
     for exports in rounds {
-      export_at_routers(exports)
+      for at, it in exports { export(routers[at], it.contents) }
       shown_before = process.stderr().size
       wait(10s)
       warning = process.stderr()[shown_before..]
 
-      unusable = exports.find_where(export => export is :missing | :cut_short | :garbled)
+      unusable = exports.find_where(it => it is :missing | :cut_short | :garbled)
       for at in 0..=(unusable else 1) { seen[at].push(exports[at]) }
       emptied = [0, 1].find_where(at => {
         exports[at].is_empty() and seen[at].any(it => not it.is_empty() and it is not :missing)
@@ -1936,9 +1924,8 @@ test "whatever the exporters leave, only a file that was always empty may be emp
 
 // Returns when the old route has settled, and west hangs in the reading just before its removal.
 fn hang_before_removal() -> HostProcess {
-  process = start_move_at_routers("--timeout 5s")
-  announce([])
-  for router in routers { announce_at(router, []) }
+  process = start_move("--timeout 5s", all_files)
+  announce([], all_files)
 
   // The registry is slow to answer the check that comes between the wait and that reading.
   Peers.read_error = FakeResponse { body: listing_of(Peers.held), delay_ms: 4000 }
@@ -1951,21 +1938,21 @@ fn hang_before_removal() -> HostProcess {
 test "a route that comes back while a later file hangs keeps its authorization" {
   with_tool(() => {
     process = hang_before_removal()
-    announce_at("east", [old_route])
+    announce([old_route], ["east"])
     wait(10s)
     set_disk_fault(:ok)
     wait(20m)
     expect Peers.writes.size == 3
     expect process.stderr().contains("begins again: west: it wasn't read in time (see --timeout)\n")
 
-    announce_at("east", [])
+    announce([], ["east"])
     finish_move(process)
   })
 }
 
 test "a push still gives up, or stops at a signal, while a file hangs" {
   with_tool(() => {
-    process = start_move_at_routers("--give-up 10m")
+    process = start_move("--give-up 10m", all_files)
     set_disk_fault(:stalled("west"))
     wait(9m)
     expect process.exit_code() is none and process.stderr().contains("west: it wasn't read in time")
@@ -1979,7 +1966,7 @@ test "a push still gives up, or stops at a signal, while a file hangs" {
 test "the plan's own reading may outlast --timeout" {
   with_tool(() => {
     set_disk_fault(:stalled("routes"))
-    process = start_command("{retire_command} --timeout 5s")
+    process = start_command("{move_command()} --timeout 5s")
     wait(20s)  // A simulated read gives up after 30s, which a real one doesn't.
     set_disk_fault(:ok)
     expect process.wait_for_exit(1h) == 0 and not process.stderr().contains("warning")
@@ -2002,7 +1989,7 @@ test "a change to the registry while a file hangs stops the write" {
 
 test "a pause for the limit doesn't settle a route that may have been back during it" {
   with_tool(() => {
-    process = start_command("{retire_command} --window 20m")  // The writes are 10m apart.
+    process = start_command("{move_command()} --window 20m")  // The writes are 10m apart.
     wait(31m)
     expect Peers.writes.size == 3
     announce([old_route])
@@ -2018,7 +2005,7 @@ test "a pause for the limit doesn't settle a route that may have been back durin
 test "a wait that the registry asks for counts for one --poll too" {
   with_tool(() => {
     Peers.script = List.filled(2, FakeResponse {}) + [asks_for_wait("3600", 200)]
-    expect run_command(retire_command).exit_code == 0 and holds_target()
+    expect run_command(move_command()).exit_code == 0 and holds_target()
     expect 4m + 20s <= Peers.writes[3] - Peers.writes[2] - 1h < 4m + 21s
   })
 }
