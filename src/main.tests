@@ -117,6 +117,13 @@ const one_file: [Str] = ["routes"]
 const routers: [Str] = ["east", "west"]
 const all_files: [Str] = ["routes", "east", "west"]
 
+// A rule that holds for any routes file is tried on each row. The test acts on the `chosen` file.
+table Layout | files: [Str] | chosen: Str {
+  alone      | one_file     | "routes"
+  middle     | all_files    | "east"
+  last       | all_files    | "west"
+}
+
 fn routes_options(files: [Str]) -> Text { files.map(file => "--routes {file}").join(" ") }
 
 // Leaves the file as an exporter might. With no contents, it's missing.
@@ -1436,21 +1443,25 @@ test "a move publishes, waits for the switch without asking the registry, and th
   })
 }
 
-test "a route that flaps, or a reading that fails, makes settling begin again" {
+test "a flap or a fault in any file makes settling begin again, and a warning names that file" {
   with_tool(() => {
-    process = start_move()
-    announce([])
+    layout = each(Layout.all)
+    process = start_move(files: layout.files)
+    announce([], layout.files)
     wait(4m)
+
+    file = layout.chosen
     (contents, warning) = each<(Str?, Str?)>(
       ("{routes_file}\n{old_route}", none),
-      ("# export failed\n", emptied_warning("routes")),
-      ("{routes_file}\n198.51.1", "routes:4: expected a prefix"),
-      (none, "routes: no such file"),
+      ("# export failed\n", emptied_warning(file)),
+      ("{routes_file}\n198.51.1", "so settling begins again: {file}:4: expected a prefix"),
+      ("\n198.51.1", "so settling begins again: {file}:2: expected a prefix"),
+      (none, "so settling begins again: {file}: no such file"),
     )
-    export("routes", contents?.bytes)
+    export(file, contents?.bytes)
     wait(10s)
 
-    finish_move(process)
+    finish_move(process, layout.files)
     expect process.stderr().count("warning") == if warning is none { 0 } else { 1 }
     if warning is some(text) { expect process.stderr().contains(text) }
   })
@@ -1512,13 +1523,15 @@ test "a signal stops a waiting push, and a second push waits though the route is
   })
 }
 
-test "a route that appears stops the write that would drop it, unless it may be dropped" {
+test "a route that appears in any file stops the write that would drop it, unless that's allowed" {
   with_tool(() => {
+    layout = each(Layout.all)
+    announce([], layout.files)
     is_allowed = each(false, true)
     flags = if is_allowed { "--allow-drop '{new_route}'" } else { "" }
-    process = start_command("{move_command()} {flags}")
+    process = start_command("{move_command(layout.files)} {flags}")
     wait(each(1s, 140s, 200s))
-    announce([new_route, "198.51.100.0/24 AS9"])  // The second is invalid already.
+    announce([new_route, "198.51.100.0/24 AS9"], [layout.chosen])  // The second is invalid already.
 
     if is_allowed {
       expect process.wait_for_exit(1h) == 0 and holds_target()
@@ -1526,6 +1539,16 @@ test "a route that appears stops the write that would drop it, unless it may be 
       expect process.wait_for_exit(150s) == 3 and Peers.writes.size == 3
       expect process.stderr().contains("step 4 would drop {new_route}, which the routes file now")
     }
+  })
+}
+
+test "a route that appears during a wait stops the push at the next reading" {
+  with_tool(() => {
+    layout = each(Layout.all)
+    process = start_move(files: layout.files)
+    announce([new_route], [layout.chosen])
+    expect process.wait_for_exit(11s) == 3 and Peers.writes.size == 3
+    expect process.stderr().contains("step 4 would drop {new_route}")
   })
 }
 
@@ -1579,15 +1602,17 @@ test "a route that comes back during the registry's wait is seen, and that wait 
   })
 }
 
-test "whatever fails, a route that's still announced isn't dropped, and the move can be finished" {
+test "whatever fails, a route that any file still lists isn't dropped, and the move can be finished" {
   with_tool(() => {
-    announce([old_route])
-    command = "{move_command()} --settle 20s --give-up 40s"
+    layout = each(Layout.all)
+    announce([], layout.files)
+    announce([old_route], [layout.chosen])
+    command = "{move_command(layout.files)} --settle 20s --give-up 40s"
     expect simulate(() => run_command(command)).exit_code != 0
     wait(30s)
     expect roa.validate(Peers.held.keys(), samples.routes([old_route])[0]) == :valid
 
-    announce([])
+    announce([], layout.files)
     expect run_command(command).exit_code == 0 and holds_target()
   })
 }
@@ -1794,28 +1819,6 @@ test "a retiring route isn't withdrawn while any file lists it, even as it moves
   })
 }
 
-test "a fault in one file makes settling begin again, and the warning names that file" {
-  with_tool(() => {
-    process = start_move(files: all_files)
-    announce([], all_files)
-    wait(4m)
-
-    broken = each(routers)
-    (contents, why) = each<(Str?, Str)>(
-      ("# export failed\n", " has no entries"),
-      ("\n198.51.1", ":2: expected a prefix"),
-      (none, ": no such file"),
-    )
-    export(broken, contents?.bytes)
-    wait(10s)
-
-    announce([], [broken])
-    finish_move(process)
-    expect process.stderr().count("warning") == 1
-    expect process.stderr().contains("so settling begins again: {broken}{why}")
-  })
-}
-
 test "a file that's allowed to be empty doesn't hide the others' routes" {
   with_tool(() => {
     for router in routers { write_file(router, "") }
@@ -1824,29 +1827,6 @@ test "a file that's allowed to be empty doesn't hide the others' routes" {
 
     finish_move(process)
     expect not process.stderr().contains("warning")
-  })
-}
-
-test "a route that appears in any file stops the write that would drop it" {
-  with_tool(() => {
-    process = start_move(files: all_files)
-    announce([new_route], [each(routers)])
-    expect process.wait_for_exit(11s) == 3 and Peers.writes.size == 3
-    expect process.stderr().contains("step 4 would drop {new_route}")
-  })
-}
-
-test "whatever fails, a route that only one file still lists isn't dropped" {
-  with_tool(() => {
-    announce([old_route], ["east"])
-    announce([], ["west"])
-    command = "{move_command(all_files)} --settle 20s --give-up 40s"
-    expect simulate(() => run_command(command)).exit_code != 0
-    wait(30s)
-    expect roa.validate(Peers.held.keys(), samples.routes([old_route])[0]) == :valid
-
-    announce([], ["east"])
-    expect run_command(command).exit_code == 0 and holds_target()
   })
 }
 
