@@ -110,6 +110,23 @@ fn with_tool(scene: fn()) {
   )
 }
 
+// ## When things happen in a push
+
+// The options' defaults, as README.md gives them.
+const timeout = 30s
+const poll = 10s
+const settle = 5m
+const give_up = 2h
+
+const gap = 30s    // between writes, at two a minute
+const moment = 1s  // enough for a run to do all that it can without waiting
+
+// How long after a push starts it writes this step, if nothing holds it back.
+fn write_time(step: Int) -> Duration { timeout + gap * step }
+
+// A time in the pause before this step, halfway through its gap.
+fn pause_before(step: Int) -> Duration { write_time(step) - gap / 2 }
+
 // ## Routes files
 
 // Most tests have just `routes`. A test of several files adds one for each of two routers.
@@ -165,7 +182,7 @@ fn asks_for_wait(seconds: Str, status: Int = 429) -> FakeResponse {
 
 // ## Moves
 
-// The last step drops each of these. The steps are 30s apart, and the last is due after 150s.
+// The last step drops each of these.
 const old_route = "198.51.100.0/25 AS64500"
 const new_route = "198.51.100.128/25 AS64500"
 const wait_began = "Step 4 of 4 waits for the withdrawal of {old_route}.\n"
@@ -178,7 +195,7 @@ fn move_command(files: [Str] = one_file) -> Text {
 fn start_move(flags: Str = "", files: [Str] = one_file) -> HostProcess {
   announce([old_route], files)
   process = start_command("{move_command(files)} {flags}")
-  wait(151s)
+  wait(write_time(4) + moment)
   expect process.stderr().ends_with(wait_began) and Peers.writes.size == 3
   process
 }
@@ -189,7 +206,7 @@ fn finish_move(process: HostProcess, files: [Str] = one_file) {
   announce([], files)
   gone_at = Clock.monotonic()
   expect process.wait_for_exit(1h) == 0 and holds_target()
-  expect 5m <= Peers.writes[3] - gone_at < 5m + 11s
+  expect settle <= Peers.writes[3] - gone_at < settle + poll + moment
 }
 
 // ## Planning
@@ -643,9 +660,9 @@ test "a write whose answer doesn't come is reported as in doubt" {
 // finishes. Returns whether that happened.
 fn finish_despite_late_write() -> Bool {
   process = start_command(push_command)
-  expect becomes_true(1s, () => process.stdout().contains("Routes"))
+  expect becomes_true(moment, () => process.stdout().contains("Routes"))
   (planned_from, has_steps) = (copy Peers.held, process.stdout().contains("\n  1: "))
-  wait(30s)  // Any late write has landed by now, and the push's own come later.
+  wait(timeout)  // Any late write has landed by now, and the push's own come later.
   (is_outdated, writes) = (has_steps and Peers.held != planned_from, Peers.writes.size)
 
   if is_outdated {
@@ -679,7 +696,7 @@ test "a push that undoes a killed one doesn't succeed while that one's write is 
     _ = simulate(replay: "crash_before_work(peer_call, 3)", () => run_command(push_command))
     write_file("target", current_file)
     run = run_command(push_command)
-    wait(30s)
+    wait(timeout)
 
     expect not run.stdout.contains("\n  1: ") and Peers.held != original
     expect run.exit_code == 3 and run.stderr.contains("the registry holds 2001:db8:1::/48-48")
@@ -699,7 +716,7 @@ test "of several pushes at once, only one writes" {
 test "a push that's under way keeps others out, but not a plan" {
   with_tool(() => {
     first = start_command(push_command)
-    wait(each(1s, 70s, 140s))
+    wait(each(moment, write_time(1) + 10s, write_time(4) - 10s))
     expect run_command(push_command).stderr == "roa-publisher: another push is running\n"
     expect run_command("plan --target target --routes routes").exit_code == 0
     expect first.wait_for_exit(1h) == 0 and Peers.writes.size == 4
@@ -728,7 +745,7 @@ test "a push that's ended during a wait leaves the rest of it to the next" {
     process = start_push_that_waits()
     wait(100s)
     if each(true, false) { process.signal(each(:int, :kill)) } else { power_loss() }
-    _ = process.wait_for_exit(1s)
+    _ = process.wait_for_exit(moment)
 
     expect run_command(push_command).exit_code == 0 and holds_target()
     expect 600s <= Peers.writes[1] - Peers.writes[0] < 601s
@@ -781,7 +798,7 @@ test "a wait that a read was asked for holds the next push back, despite a short
     start = Clock.monotonic()
     Peers.read_error = asks_for_wait("600")
     process = start_command(each(push_command, "plan --target target --routes routes"))
-    wait(1s)
+    wait(moment)
     process.signal(:kill)
 
     Peers.read_error = asks_for_wait("1")
@@ -793,7 +810,7 @@ test "a wait that a plan was asked for holds back a push that's under way" {
   with_tool(() => {
     writes_made = each(0..4)
     process = start_command(push_command)
-    wait(45s + 30s * writes_made)
+    wait(pause_before(writes_made + 1))
     start = Clock.monotonic()
     Peers.read_error = asks_for_wait("600")
     expect run_command("plan --target target --routes routes").exit_code == 0
@@ -838,7 +855,7 @@ test "nothing is written if the saved wait can't be read" {
 test "a push stops if the saved wait becomes unreadable" {
   with_tool(() => {
     process = start_command(push_command)
-    wait(75s)
+    wait(pause_before(2))
     write_file(wait_file, "soon")
 
     expect process.wait_for_exit(1h) == 3 and Peers.writes.size == 1
@@ -851,7 +868,7 @@ test "a wait that can't be saved is still kept, with a warning" {
   with_tool(() => {
     Peers.script = [asks_for_wait("600")]
     process = start_command(push_command)
-    wait(1s)
+    wait(moment)
     set_disk_fault(:full)
 
     expect process.wait_for_exit(1h) == 0 and Peers.writes[1] - Peers.writes[0] >= 600s
@@ -874,7 +891,7 @@ test "a read says how long it was asked to wait" {
     wait(100ms)
     expect process.stderr()
       == "The registry asked for a wait of 3600s, until 2027-01-07T10:16:35Z.\n"
-    expect process.wait_for_exit(3601s) == 0 and process.stdout() == shown_plan
+    expect process.wait_for_exit(3600s + moment) == 0 and process.stdout() == shown_plan
   })
 }
 
@@ -945,7 +962,7 @@ test "whatever is asked for a wait, and whichever run keeps it, it's explained i
     files = "--target target --routes routes"
     command = "push {files} --limit 10000 --window {seconds}s --timeout {timeout_ms}ms"
     var process = start_command(command)
-    if asked is not :first_read { wait(1s) }
+    if asked is not :first_read { wait(moment) }
     match asked {
       :first_read | :later_read | :plan_beside => Peers.read_error = asks_for_wait("{seconds}")
       :success => Peers.script = [asks_for_wait("{seconds}", 200)]
@@ -982,10 +999,10 @@ test "an interrupted push says how far it got, and can be finished" {
   with_tool(() => {
     steps_done = each(0..4)
     process = start_command(push_command)
-    wait(45s + 30s * steps_done)
+    wait(pause_before(steps_done + 1))
     process.signal(each(:int, :term, :hup))
 
-    expect process.wait_for_exit(1s) == 3 and Peers.writes.size == steps_done
+    expect process.wait_for_exit(moment) == 3 and Peers.writes.size == steps_done
     expect process.stderr().contains("after {steps_done} of 4 steps: the push was interrupted\n")
     expect run_command(push_command).exit_code == 0 and holds_target() and Peers.writes.size == 4
   })
@@ -1007,7 +1024,8 @@ test "Ctrl-C during a write waits for its answer, and reports it" {
       (40_000, 4, "stopped after 0 of 4 steps: step 1 may or may not have been made"),
     )
     process = interrupt_write(FakeResponse { delay_ms })
-    expect process.wait_for_exit(31s) == exit_code and process.stderr().contains(message)
+    expect process.wait_for_exit(timeout + moment) == exit_code
+      and process.stderr().contains(message)
     expect Peers.writes.size == 1
   })
 }
@@ -1015,7 +1033,7 @@ test "Ctrl-C during a write waits for its answer, and reports it" {
 test "a wait that's asked for after Ctrl-C holds the next push back" {
   with_tool(() => {
     process = interrupt_write(FakeResponse { ..asks_for_wait("600"), delay_ms: 20_000 })
-    expect process.wait_for_exit(21s) == 3
+    expect process.wait_for_exit(20s + moment) == 3
     expect run_command(push_command).exit_code == 0 and Peers.writes[1] - Peers.writes[0] >= 620s
   })
 }
@@ -1023,9 +1041,9 @@ test "a wait that's asked for after Ctrl-C holds the next push back" {
 test "a second Ctrl-C ends a push at once" {
   with_tool(() => {
     process = interrupt_write(FakeResponse { delay_ms: 29_000 })
-    wait(1s)
+    wait(moment)
     process.signal(:int)
-    expect process.wait_for_exit(1s) == 130
+    expect process.wait_for_exit(moment) == 130
   })
 }
 
@@ -1033,14 +1051,18 @@ test "Ctrl-C during a read isn't blamed on the registry" {
   with_tool(() => {
     Peers.read_error = FakeResponse { delay_ms: 20_000 }
     (options, delay, message) = each(
-      ("", 1s, "roa-publisher: the push was interrupted before its first step\n"),
-      ("--current current", 61s, "stopped after 0 of 4 steps: the push was interrupted\n"),
+      ("", moment, "roa-publisher: the push was interrupted before its first step\n"),
+      (
+        "--current current",
+        write_time(1) + moment,
+        "stopped after 0 of 4 steps: the push was interrupted\n",
+      ),
     )
     process = start_command("{push_command} {options}")
     wait(delay)
     process.signal(:int)
 
-    expect process.wait_for_exit(1s) == 3 and process.stderr().contains(message)
+    expect process.wait_for_exit(moment) == 3 and process.stderr().contains(message)
     expect Peers.writes.is_empty()
   })
 }
@@ -1063,7 +1085,7 @@ test "however pushes are interrupted, no write breaks the limit or comes during 
       process = start_command(push_command)
       wait(1s * run_time + 500ms)
       if process.exit_code() is none { process.signal(:int) }
-      expect process.wait_for_exit(30s) is some(0 | 3 | 4)
+      expect process.wait_for_exit(timeout) is some(0 | 3 | 4)
     }
 
     for index, reply in replies {
@@ -1448,7 +1470,7 @@ test "a flap or a fault in any file makes settling begin again, and a warning na
     layout = each(Layout.all)
     process = start_move(files: layout.files)
     announce([], layout.files)
-    wait(4m)
+    wait(settle - 1m)
 
     file = layout.chosen
     (contents, warning) = each<(Str?, Str?)>(
@@ -1459,7 +1481,7 @@ test "a flap or a fault in any file makes settling begin again, and a warning na
       (none, "so settling begins again: {file}: no such file"),
     )
     export(file, contents?.bytes)
-    wait(10s)
+    wait(poll)
 
     finish_move(process, layout.files)
     expect process.stderr().count("warning") == if warning is none { 0 } else { 1 }
@@ -1478,14 +1500,14 @@ test "a file that's allowed to be empty, and always was, is a good reading" {
 test "a write that drops nothing waits for a good reading too" {
   with_tool(() => {
     process = start_command("{push_command} --retire '203.0.113.0/24 AS1'")
-    wait(75s)
+    wait(pause_before(2))
     write_file("routes", "")
     wait(1h)
     expect Peers.writes.size == 1
     expect process.stderr().contains("Step 2 of 4 waits for a good reading of the routes file.\n")
 
     announce([])
-    expect process.wait_for_exit(75s) == 0 and holds_target()
+    expect process.wait_for_exit(write_time(4) - pause_before(2)) == 0 and holds_target()
   })
 }
 
@@ -1494,10 +1516,10 @@ test "a push gives up with 3, and names the route or the file's fault" {
     process = start_move()
     is_faulty = each(false, true)
     if is_faulty { remove_file("routes") }
-    wait(2h - 2s)
+    wait(give_up - moment * 2)
     expect process.exit_code() is none
 
-    expect process.wait_for_exit(2s) == 3 and Peers.writes.size == 3
+    expect process.wait_for_exit(moment * 2) == 3 and Peers.writes.size == 3
     cause = if is_faulty {
       ", and the routes file can't be used: routes: no such file or folder"
     } else {
@@ -1513,13 +1535,14 @@ test "a signal stops a waiting push, and a second push waits though the route is
     process = start_move("--poll 1h")
     announce([])
     process.signal(each(:int, :term, :hup))
-    expect process.wait_for_exit(1s) == 3
+    expect process.wait_for_exit(moment) == 3
     expect process.stderr().contains("after 3 of 4 steps: the push was interrupted\n")
 
-    // Its first reading counts, and so does one --poll of its first pause, which is a minute.
+    // Its first reading counts, and so does one --poll of its first pause.
+    settled_after = write_time(1) + settle - poll
     start = Clock.monotonic()
     expect run_command(move_command()).exit_code == 0 and holds_target()
-    expect 5m + 50s <= Peers.writes[3] - start < 5m + 51s
+    expect settled_after <= Peers.writes[3] - start < settled_after + moment
   })
 }
 
@@ -1530,13 +1553,13 @@ test "a route that appears in any file stops the write that would drop it, unles
     is_allowed = each(false, true)
     flags = if is_allowed { "--allow-drop '{new_route}'" } else { "" }
     process = start_command("{move_command(layout.files)} {flags}")
-    wait(each(1s, 140s, 200s))
+    wait(each(moment, write_time(4) - 10s, write_time(4) + 50s))
     announce([new_route, "198.51.100.0/24 AS9"], [layout.chosen])  // The second is invalid already.
 
     if is_allowed {
       expect process.wait_for_exit(1h) == 0 and holds_target()
     } else {
-      expect process.wait_for_exit(150s) == 3 and Peers.writes.size == 3
+      expect process.wait_for_exit(write_time(4)) == 3 and Peers.writes.size == 3
       expect process.stderr().contains("step 4 would drop {new_route}, which the routes file now")
     }
   })
@@ -1547,7 +1570,7 @@ test "a route that appears during a wait stops the push at the next reading" {
     layout = each(Layout.all)
     process = start_move(files: layout.files)
     announce([new_route], [layout.chosen])
-    expect process.wait_for_exit(11s) == 3 and Peers.writes.size == 3
+    expect process.wait_for_exit(poll + moment) == 3 and Peers.writes.size == 3
     expect process.stderr().contains("step 4 would drop {new_route}")
   })
 }
@@ -1555,7 +1578,7 @@ test "a route that appears during a wait stops the push at the next reading" {
 test "a route that appears stops an addition that would drop it" {
   with_tool(() => {
     process = start_command(move_command())
-    wait(1s)
+    wait(moment)
     announce(["2001:db8:2::/48 AS9"])
     expect process.wait_for_exit(1h) == 3 and Peers.writes.size == 1
     expect process.stderr().contains("step 2 would drop 2001:db8:2::/48 AS9")
@@ -1565,9 +1588,9 @@ test "a route that appears stops an addition that would drop it" {
 test "without --retire, the routes aren't read again" {
   with_tool(() => {
     process = start_command("{push_command} --poll 1s --settle 1s")
-    wait(1s)
+    wait(moment)
     if each(true, false) { announce([new_route]) } else { remove_file("routes") }
-    expect process.wait_for_exit(150s) == 0 and not process.stderr().contains("routes")
+    expect process.wait_for_exit(write_time(4)) == 0 and not process.stderr().contains("routes")
   })
 }
 
@@ -1587,18 +1610,19 @@ test "a route that comes back during the registry's wait is seen, and that wait 
     announce([])
     match each("read", "plan", "write") {
       "read" => Peers.read_error = asks_for_wait("3600")
-      "plan" => write_file(wait_file, time.format(Clock.now() + 65m))
+      "plan" => write_file(wait_file, time.format(Clock.now() + settle + 1h))
       else => Peers.script = List.filled(3, FakeResponse {}) + [asks_for_wait("3600")]
     }
 
+    // The registry's wait begins once the route has settled, and the route is back before it ends.
     wait(30m)
     announce([old_route])
     wait(40m)
     expect not holds_target() and process.stderr().count(wait_began) == 2
 
     announce([])
-    wait(5m)
-    expect not holds_target() and process.wait_for_exit(11s) == 0 and holds_target()
+    wait(settle)
+    expect not holds_target() and process.wait_for_exit(poll + moment) == 0 and holds_target()
   })
 }
 
@@ -1609,7 +1633,7 @@ test "whatever fails, a route that any file still lists isn't dropped, and the m
     announce([old_route], [layout.chosen])
     command = "{move_command(layout.files)} --settle 20s --give-up 40s"
     expect simulate(() => run_command(command)).exit_code != 0
-    wait(30s)
+    wait(timeout)
     expect roa.validate(Peers.held.keys(), samples.routes([old_route])[0]) == :valid
 
     announce([], layout.files)
@@ -1808,11 +1832,11 @@ test "a retiring route isn't withdrawn while any file lists it, even as it moves
     (first, second) = each(("east", "west"), ("west", "east"))
     announce([])
     announce([], [first])
-    wait(20m)
+    wait(settle * 4)
 
     announce([old_route], [first])
     announce([], [second])
-    wait(20m)
+    wait(settle * 4)
 
     announce([], [first])
     finish_move(process)
@@ -1823,7 +1847,7 @@ test "a file that's allowed to be empty doesn't hide the others' routes" {
   with_tool(() => {
     for router in routers { write_file(router, "") }
     process = start_move("{routes_options(routers)} --allow-empty-routes")
-    wait(20m)
+    wait(settle * 4)
 
     finish_move(process)
     expect not process.stderr().contains("warning")
@@ -1838,7 +1862,7 @@ test "a file that goes empty withdraws nothing, even if another was allowed to b
     write_file("west", "")
     command = "{move_command(["routes", "west", "east"])} --allow-empty-routes --give-up 10m"
     process = start_command(command)
-    wait(each(1s, 151s))
+    wait(each(moment, write_time(4) + moment))
     write_file("east", "")
 
     expect process.wait_for_exit(1h) == 3 and not holds_target()
@@ -1875,7 +1899,7 @@ test "whatever the exporters leave, only a file that was always empty may be emp
     for exports in rounds {
       for at, it in exports { export(routers[at], it.contents) }
       shown_before = process.stderr().size
-      wait(10s)
+      wait(poll)
       warning = process.stderr()[shown_before..]
 
       unusable = exports.find_where(it => it is :missing | :cut_short | :garbled)
@@ -1908,10 +1932,10 @@ fn hang_before_removal() -> HostProcess {
   announce([], all_files)
 
   // The registry is slow to answer the check that comes between the wait and that reading.
-  Peers.read_error = FakeResponse { body: listing_of(Peers.held), delay_ms: 4000 }
-  expect becomes_true(6m, () => process.stderr().contains("has finished waiting"))
+  Peers.read_error = FakeResponse { body: listing_of(Peers.held), delay_ms: 4_000 }
+  expect becomes_true(settle + 1m, () => process.stderr().contains("has finished waiting"))
   set_disk_fault(:stalled("west"))
-  wait(5s)
+  wait(4s + moment)
   process
 }
 
@@ -1921,7 +1945,7 @@ test "a route that comes back while a later file hangs keeps its authorization" 
     announce([old_route], ["east"])
     wait(10s)
     set_disk_fault(:ok)
-    wait(20m)
+    wait(settle * 4)
     expect Peers.writes.size == 3
     expect process.stderr().contains("begins again: west: it wasn't read in time (see --timeout)\n")
 
@@ -1934,12 +1958,13 @@ test "a push still gives up, or stops at a signal, while a file hangs" {
   with_tool(() => {
     process = start_move("--give-up 10m", all_files)
     set_disk_fault(:stalled("west"))
-    wait(9m)
+    wait(9m)  // That leaves a minute, and the last reading can take its --timeout more.
     expect process.exit_code() is none and process.stderr().contains("west: it wasn't read in time")
 
     is_signaled = each(false, true)
     if is_signaled { process.signal(:term) }
-    expect process.wait_for_exit(if is_signaled { 1s } else { 90s }) == 3 and Peers.writes.size == 3
+    expect process.wait_for_exit(if is_signaled { moment } else { 1m + timeout }) == 3
+      and Peers.writes.size == 3
   })
 }
 
@@ -1969,16 +1994,18 @@ test "a change to the registry while a file hangs stops the write" {
 
 test "a pause for the limit doesn't settle a route that may have been back during it" {
   with_tool(() => {
-    process = start_command("{move_command()} --window 20m")  // The writes are 10m apart.
-    wait(31m)
+    long_gap = 10m
+    process = start_command("{move_command()} --window 20m")
+    wait(long_gap * 3 + 1m)
     expect Peers.writes.size == 3
     announce([old_route])
-    wait(9m)
+    wait(long_gap - 1m)
     announce([])
 
     // Each of the four pauses counts for one --poll, and none makes settling begin again.
     expect process.wait_for_exit(1h) == 0 and holds_target()
-    expect 4m + 20s <= Peers.writes[3] - Peers.writes[2] - 10m < 4m + 21s
+    left = settle - poll * 4
+    expect left <= Peers.writes[3] - Peers.writes[2] - long_gap < left + moment
   })
 }
 
@@ -1986,6 +2013,9 @@ test "a wait that the registry asks for counts for one --poll too" {
   with_tool(() => {
     Peers.script = List.filled(2, FakeResponse {}) + [asks_for_wait("3600", 200)]
     expect run_command(move_command()).exit_code == 0 and holds_target()
-    expect 4m + 20s <= Peers.writes[3] - Peers.writes[2] - 1h < 4m + 21s
+
+    // That wait is the last of four pauses.
+    left = settle - poll * 4
+    expect left <= Peers.writes[3] - Peers.writes[2] - 1h < left + moment
   })
 }
