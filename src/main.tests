@@ -1,4 +1,5 @@
-// These tests run the real main on a simulated machine, against a fake registry.
+// What the tests in end_to_end/ share. They run the real main on a simulated machine, against a
+// fake registry, and each file there has one subject.
 import json
 import tasks
 import time
@@ -18,9 +19,10 @@ const current_file = "# Too loose.\n198.51.100.0/24-28 AS64500\n"
 const target_file =
   "198.51.100.0/24 AS64500\n\n2001:db8::/32 AS64500\n2001:db8:1::/48 AS64501 # new\n"
 
-const routes_file = "198.51.100.0/24 AS64500\r\n2001:db8::/32 AS64500\r\n2001:db8:1::/48 AS64501"
+pub const routes_file =
+  "198.51.100.0/24 AS64500\r\n2001:db8::/32 AS64500\r\n2001:db8:1::/48 AS64501"
 
-const shown_plan = """
+pub const shown_plan = """
   Steps:
     0: the current authorizations
     1: add 2001:db8:1::/48-48 AS64501
@@ -35,14 +37,14 @@ const shown_plan = """
   """
 
 const plan_without_routes = "plan --current current --target target"
-const plan_command = "{plan_without_routes} --routes routes"
-const push_command = "push --target target --routes routes --limit 2"
-const allow_empty = "--allow-empty-target --allow-empty-routes"
+pub const plan_command = "{plan_without_routes} --routes routes"
+pub const push_command = "push --target target --routes routes --limit 2"
+pub const allow_empty = "--allow-empty-target --allow-empty-routes"
 
 // It fails the test at any write that breaks its limit of two a minute, or that harms a route.
 // `script` has its responses to the first writes, where a 200 makes the change, and `read_error` is
 // its response to the next read.
-shared type FakeRegistry {
+pub shared data FakeRegistry {
   held: Set<Roa> = Set.of(samples.roas(["198.51.100.0/24-28 AS64500"])),
   script: List<FakeResponse> = [],
   read_error: FakeResponse? = none,
@@ -50,7 +52,7 @@ shared type FakeRegistry {
   answered_at: Moment = Moment.epoch(),
 }
 
-FakeRegistry is Peers {
+pub FakeRegistry is Peers {
   fn respond(edit self, request: PeerRequest) -> FakeResponse {
     expect request.header("authorization") == "Bearer placeholder-token"
     @answered_at = Clock.now()
@@ -87,7 +89,7 @@ fn listing_of(held: Set<Roa>) -> Text {
 
 with Peers = FakeRegistry {}
 
-fn holds_target() -> Bool {
+pub fn holds_target() -> Bool {
   Peers.held == Set.of(samples.roas([
     "198.51.100.0/24 AS64500",
     "2001:db8::/32 AS64500",
@@ -95,7 +97,7 @@ fn holds_target() -> Bool {
   ]))
 }
 
-fn with_tool(scene: fn()) {
+pub fn with_tool(scene: fn()) {
   variables: [Str] = [
     "REGISTRY_URL={peer_address("registry")}",
     "REGISTRY_TOKEN=placeholder-token",
@@ -109,6 +111,9 @@ fn with_tool(scene: fn()) {
     scene,
   )
 }
+
+// The machine has no files, and doesn't say where the registry is.
+pub fn with_no_settings(scene: fn()) { scenarios.run(main, autostart: false, scene) }
 
 // ## When things happen in a push
 
@@ -132,7 +137,7 @@ fn pause_before(step: Int) -> Duration { write_time(step) - gap / 2 }
 // Most tests have just `routes`. A test of several files adds one for each of two routers.
 const one_file: [Str] = ["routes"]
 const routers: [Str] = ["east", "west"]
-const all_files: [Str] = ["routes", "east", "west"]
+pub const all_files: [Str] = ["routes", "east", "west"]
 
 // A rule that holds for any routes file is tried on each row. The test acts on the `chosen` file.
 table Layout | files: [Str] | chosen: Str {
@@ -141,10 +146,10 @@ table Layout | files: [Str] | chosen: Str {
   last       | all_files    | "west"
 }
 
-fn routes_options(files: [Str]) -> Text { files.map(file => "--routes {file}").join(" ") }
+pub fn routes_options(files: [Str]) -> Text { files.map(file => "--routes {file}").join(" ") }
 
 // Leaves the file as an exporter might. With no contents, it's missing.
-fn export(file: Str, contents: [u8]?) {
+pub fn export(file: Str, contents: [u8]?) {
   write_file(file, contents else "")
   if contents is none { remove_file(file) }
 }
@@ -159,7 +164,7 @@ fn announce(extra: [Str], files: [Str] = one_file) {
 }
 
 // Plans with a routes file for each of `routes`, named in the order of `all_files`.
-fn plan_for(current: Str, target: Str, routes: [Str], flags: Str = "") -> CommandResult {
+pub fn plan_for(current: Str, target: Str, routes: [Str], flags: Str = "") -> CommandResult {
   write_file("current", current)
   write_file("target", target)
   for at, text in routes { export(all_files[at], text) }
@@ -367,88 +372,6 @@ test "each --allow-drop lets off just its own route, however that's spelled" {
   })
 }
 
-test "a mistake in the input is reported with its place" {
-  with_tool(() => {
-    expect run_command("{plan_command} --allow-drop 10.0.0.0/8").exit_code == 2
-    expect run_command("plan --current gone --target target --routes routes")
-      == CommandResult { exit_code: 2, stderr: "roa-publisher: gone: no such file or folder\n" }
-
-    write_file("routes", "# Routes\n\n10.0.0.0/8 AS0\n")
-    expect run_command(plan_command) == CommandResult {
-      exit_code: 2,
-      stderr: "roa-publisher: routes:3: AS0 can't announce a route\n",
-    }
-  })
-}
-
-test "a maximum length that's too long for its family is reported with its place" {
-  with_tool(() => {
-    one = "198.51.100.0/24 AS64500\n"
-    stderr = "roa-publisher: current:2: "
-      + "the maximum length must be from the prefix's length to 32, or to 128 for IPv6\n"
-    expect plan_for("{one}192.0.2.0/24-33 AS64500\n", one, [one])
-      == CommandResult { exit_code: 2, stderr }
-  })
-}
-
-test "a file whose lines end with CR alone isn't taken for one long comment" {
-  with_tool(() => {
-    file = each("current", "target", "routes")
-    write_file(file, "# {each("Ours", "exported at noon")}\r198.51.100.0/24 AS64500\r")
-    expect run_command(plan_command) == CommandResult {
-      exit_code: 2,
-      stderr: "roa-publisher: {file}:1: a line has to end with LF or CR LF\n",
-    }
-  })
-}
-
-// Everything that Unicode counts as the end of a line.
-table LineEnd         | text: Str {
-  lf                  | "\n"
-  cr_lf               | "\r\n"
-  cr                  | "\r"
-  vertical_tab        | "\u{b}"
-  form_feed           | "\u{c}"
-  next_line           | "\u{85}"
-  line_separator      | "\u{2028}"
-  paragraph_separator | "\u{2029}"
-}
-
-data DrawnLine { has_entry: Bool, has_comment: Bool, end: LineEnd }
-
-test "however its lines end, a file is read in full or not at all" (lines: [DrawnLine; 3]) {
-  var text = "", shown = ""
-  for index, line in lines {
-    if line.has_entry {
-      text.add("{index}.0.0.0/8 AS1")
-      shown.add("  {index}.0.0.0/8 AS1: valid at 0\n")
-    }
-
-    if line.has_comment { text.add(" # Zürich") }
-    text.add(line.end.text)
-  }
-
-  with_tool(() => {
-    write_file("drawn", text)
-    run = run_command("plan --current drawn --target drawn --routes drawn {allow_empty}")
-    if run.exit_code == 0 {
-      expect (run.stdout.cut_text("at each step:\n").1 else "") == shown
-    } else {
-      expect run.exit_code == 2 and lines.any(line => line.end is not :lf | :cr_lf)
-    }
-  })
-}
-
-test "a second file for an option doesn't silently replace the first" {
-  with_tool(() => {
-    write_file("more", "")
-    option = each("--current", "--target")
-    run = run_command("{each(plan_command, "{push_command} --current current")} {option} more")
-    expect run.exit_code == 2 and run.stdout == "" and Peers.writes.is_empty()
-    expect run.stderr.contains("{option} was given twice")
-  })
-}
-
 test "plan asks the registry for the current set, and writes nothing" {
   with_tool(() => {
     expect run_command("plan --target target --routes routes")
@@ -501,15 +424,6 @@ test "each flag lets just its own file be empty, however that's written" {
       expect run.exit_code == 0 and run.stderr == ""
       if not is_target_empty and not is_routes_empty { expect run.stdout == shown_plan }
     }
-  })
-}
-
-test "a flag for an empty file takes no value, and may be repeated" {
-  with_tool(() => {
-    flag = each("--allow-empty-target", "--allow-empty-routes")
-    run = run_command("{plan_command} {flag}{each("=false", "=true", " true")}")
-    expect run.exit_code == 2 and run.stdout == ""
-    expect run_command("{plan_command} {flag} {flag}") == CommandResult { stdout: shown_plan }
   })
 }
 
@@ -720,13 +634,6 @@ test "a push that's under way keeps others out, but not a plan" {
     expect run_command(push_command).stderr == "roa-publisher: another push is running\n"
     expect run_command("plan --target target --routes routes").exit_code == 0
     expect first.wait_for_exit(1h) == 0 and Peers.writes.size == 4
-  })
-}
-
-test "a push needs a sensible limit" {
-  with_tool(() => {
-    options = each("", "--limit 0", "--limit 2 --window 0s", "--limit 2 --timeout 0s")
-    expect run_command("push --target target --routes routes {options}").exit_code == 2
   })
 }
 
@@ -1243,59 +1150,10 @@ test "retiring one route doesn't let another be dropped" {
   })
 }
 
-test "a route can't be both retired and allowed to drop" {
-  with_tool(() => {
-    current = "198.51.100.0/24 AS64500\n"
-    target = "198.51.100.0/24 AS64501\n"
-    routes = "198.51.100.0/24 AS64500\n"
-    flags = "--retire '198.51.100.0/24 AS64500' --allow-drop '198.51.100.0/24 AS64500'"
-    stderr = "roa-publisher: --retire and --allow-drop both name 198.51.100.0/24 AS64500\n"
-    expect plan_for(current, target, [routes], flags) == CommandResult { exit_code: 2, stderr }
-  })
-}
-
-test "a mistake in --retire is named before the registry is asked" {
-  with_tool(() => {
-    (flags, named) = each(
-      ("--retire 10.0.0.0/8", "--retire 10.0.0.0/8: "),
-      ("--retire '10.0.0.0/8-9 AS1'", "--retire 10.0.0.0/8-9 AS1: "),
-      ("--retire '2001:0DB8:0::/32 AS1' --allow-drop '2001:db8::/32 AS1'", "2001:db8::/32 AS1"),
-    )
-    run = run_command("{each("plan --target target --routes routes", push_command)} {flags}")
-    expect run.exit_code == 2 and run.stdout == "" and run.stderr.contains(named)
-    expect Peers.respond never called
-  })
-}
-
 test "a retiring route doesn't excuse an empty routes file" {
   with_tool(() => {
     run = plan_for(current_file, target_file, [""], "--retire '198.51.100.0/25 AS64500'")
     expect run.exit_code == 2 and run.stderr.contains("--allow-empty-routes")
-  })
-}
-
-test "--give-up has to be longer than --settle, but only with --retire" {
-  with_tool(() => {
-    lengths = each("--give-up 5m", "--settle 2h", "--settle 2s --give-up 1s")
-    stderr = "roa-publisher: --give-up has to be longer than --settle\n"
-    expect run_command("{push_command} {lengths} --retire '198.51.100.0/25 AS64500'")
-      == CommandResult { exit_code: 2, stderr }
-    expect Peers.respond never called
-
-    expect run_command("{push_command} {each("--poll", "--settle", "--give-up")} 0s").exit_code == 2
-    expect run_command("{push_command} {lengths}").exit_code == 0 and holds_target()
-  })
-}
-
-test "--give-up is checked before the registry's settings are" {
-  scenarios.run(main, autostart: false, () => {
-    flags = "--current current --retire '198.51.100.0/24 AS64500'"
-    stderr = "roa-publisher: --give-up has to be longer than --settle\n"
-    expect run_command("{push_command} {flags} --give-up 5m")
-      == CommandResult { exit_code: 2, stderr }
-
-    run = run_command("{push_command} {flags}")
-    expect run.exit_code == 2 and run.stderr.contains("REGISTRY_")
   })
 }
 
@@ -1727,28 +1585,6 @@ test "a retiring route may be in one file, and its successor in another" {
   })
 }
 
-test "the first routes file that's unreadable or has a bad line is named, or else an empty one" {
-  with_tool(() => {
-    (no_as, stray_bit) = ("# exported at noon\n2001:db8:1::/48 64501\n", "203.0.113.1/24 AS64502\n")
-    (contents, message) = each<(List<Str?>, Str)>(
-      ([routes_file, no_as, stray_bit], "east:2: expected an origin"),
-      ([routes_file, none], "east: no such file"),
-      ([none, no_as], "routes: no such file"),
-      ([stray_bit, none], "routes:1: expected a prefix"),
-      (["", no_as], "east:2: expected an origin"),
-      (["# export failed\n", "198.51.100.0/24 AS64500\n\n203.0.113.0/24 AS0\n"], "east:3: AS0"),
-      (["", routes_file, none], "west: no such file"),
-      ([routes_file, "", ""], "east has no entries"),
-    )
-    for at, text in contents { export(all_files[at], text?.bytes) }
-
-    command = each("plan --target target", "push --target target --limit 2")
-    run = run_command("{command} {routes_options(all_files[..contents.size])}")
-    expect run.exit_code == 2 and run.stdout == "" and Peers.respond never called
-    expect run.stderr.starts_with("roa-publisher: {message}") and run.stderr.lines().size == 1
-  })
-}
-
 test "one router's failed export isn't hidden by the others' routes" {
   with_tool(() => {
     failed = each(all_files)
@@ -1759,17 +1595,6 @@ test "one router's failed export isn't hidden by the others' routes" {
     expect plan_for(current_file, target_file, routes) == CommandResult { exit_code: 2, stderr }
     expect plan_for(current_file, target_file, routes, "--allow-empty-routes")
       == CommandResult { stdout: shown_plan }
-  })
-}
-
-test "--routes is required, and the help says that it can be repeated" {
-  with_tool(() => {
-    command = each("plan", "push --limit 2")
-    expect run_command("{command} --target target")
-      == CommandResult { exit_code: 2, stderr: "roa-publisher: --routes is needed (see --help)\n" }
-
-    help = run_command("{command} --help").stdout
-    expect help.lines().any(line => line.contains("--routes ") and line.contains("can be repeated"))
   })
 }
 
