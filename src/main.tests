@@ -5,8 +5,8 @@ import tasks
 import time
 import server/scenarios {
   CommandResult, FakeResponse, HostProcess, PeerRequest, Peers, becomes_true, move_clock,
-  peer_address, power_loss, read_file, remove_file, run_command, set_disk_fault, set_peer,
-  start_command, wait, write_file,
+  peer_address, power_loss, read_file, remove_file, run_command, set_disk_fault, start_command,
+  wait, write_file,
 }
 import ./roa { Roa }
 import ./samples
@@ -14,9 +14,9 @@ import ./samples
 with scenarios
 
 // AS64500 tightens its block, and gives a customer its first authorization.
-const current_file = "# Too loose.\n198.51.100.0/24-28 AS64500\n"
+pub const current_file = "# Too loose.\n198.51.100.0/24-28 AS64500\n"
 
-const target_file =
+pub const target_file =
   "198.51.100.0/24 AS64500\n\n2001:db8::/32 AS64500\n2001:db8:1::/48 AS64501 # new\n"
 
 pub const routes_file =
@@ -36,7 +36,7 @@ pub const shown_plan = """
 
   """
 
-const plan_without_routes = "plan --current current --target target"
+pub const plan_without_routes = "plan --current current --target target"
 pub const plan_command = "{plan_without_routes} --routes routes"
 pub const push_command = "push --target target --routes routes --limit 2"
 pub const allow_empty = "--allow-empty-target --allow-empty-routes"
@@ -136,7 +136,7 @@ fn pause_before(step: Int) -> Duration { write_time(step) - gap / 2 }
 
 // Most tests have just `routes`. A test of several files adds one for each of two routers.
 const one_file: [Str] = ["routes"]
-const routers: [Str] = ["east", "west"]
+pub const routers: [Str] = ["east", "west"]
 pub const all_files: [Str] = ["routes", "east", "west"]
 
 // A rule that holds for any routes file is tried on each row. The test acts on the `chosen` file.
@@ -156,7 +156,7 @@ pub fn export(file: Str, contents: [u8]?) {
 
 // Each file gets its usual routes and the extra ones. A router usually has one that no step
 // touches.
-fn announce(extra: [Str], files: [Str] = one_file) {
+pub fn announce(extra: [Str], files: [Str] = one_file) {
   for file in files {
     usual: Str = if routers.has(file) { "203.0.113.0/24 AS64502" } else { routes_file }
     export(file, "{usual}\n{extra.join("\n")}")
@@ -188,7 +188,7 @@ fn asks_for_wait(seconds: Str, status: Int = 429) -> FakeResponse {
 // ## Moves
 
 // The last step drops each of these.
-const old_route = "198.51.100.0/25 AS64500"
+pub const old_route = "198.51.100.0/25 AS64500"
 const new_route = "198.51.100.128/25 AS64500"
 const wait_began = "Step 4 of 4 waits for the withdrawal of {old_route}.\n"
 
@@ -216,173 +216,11 @@ fn finish_move(process: HostProcess, files: [Str] = one_file) {
 
 // ## Planning
 
-test "plan shows each route's state at every step" {
-  with_tool(() => {
-    expect run_command(plan_command) == CommandResult { stdout: shown_plan }
-  })
-}
-
-test "a shorter prefix is added first if it's the one that matches, and additions precede removals" {
-  with_tool(() => {
-    current = "2001:db8::/32 AS64500\n2001:db8:1::/48 AS64501\n"
-    target = "10.1.0.0/16 AS64501\n10.0.0.0/8-16 AS64500\n"
-    routes = "10.1.0.0/16 AS64500\n{current}"
-    stdout = """
-      Steps:
-        0: the current authorizations
-        1: add 10.0.0.0/8-16 AS64500
-        2: add 10.1.0.0/16-16 AS64501
-        3: remove 2001:db8::/32-32 AS64500
-        4: remove 2001:db8:1::/48-48 AS64501
-      Routes, at each step:
-        10.1.0.0/16 AS64500: unknown at 0, valid at 1-4
-        2001:db8::/32 AS64500: valid at 0-2, unknown at 3-4
-        2001:db8:1::/48 AS64501: valid at 0-3, unknown at 4
-
-      """
-    expect plan_for(current, target, [routes]) == CommandResult { stdout }
-  })
-}
-
-test "::/0 for AS0 is added last, and covers no IPv4 route, even one with the same leading bits" {
-  with_tool(() => {
-    target = "::/0 AS0\n2001:db8::/32 AS64500\n2001:db8:ffff::1/128 AS4294967295\n"
-    routes = "2001:db8::/32 AS64500\n32.1.13.184/32 AS64500\n2001:db8:ffff::1/128 AS4294967295\n"
-    stdout = """
-      Steps:
-        0: the current authorizations
-        1: add 2001:db8:ffff::1/128-128 AS4294967295
-        2: add 2001:db8::/32-32 AS64500
-        3: add ::/0-0 AS0
-      Routes, at each step:
-        2001:db8::/32 AS64500: unknown at 0-1, valid at 2-3
-        32.1.13.184/32 AS64500: unknown at 0-3
-        2001:db8:ffff::1/128 AS4294967295: unknown at 0, valid at 1-3
-
-      """
-    expect plan_for("", target, [routes]) == CommandResult { stdout }
-  })
-}
-
-test "the same authorizations in other spellings make no step, and each route is still rated" {
-  with_tool(() => {
-    current = "2001:0DB8:0::/32-32 AS64500\n192.0.2.0/24 AS64500\n192.0.2.0/24-24 AS64500\n"
-    target = "192.0.2.0/24\tAS64500 # kept\n2001:db8::/32 AS64500\n"
-    routes = "192.0.2.0/24 AS64500\n192.0.2.0/25 AS64500\n192.0.0.0/22 AS64500\n"
-    stdout = """
-      Steps:
-        0: the current authorizations
-      Routes, at each step:
-        192.0.2.0/24 AS64500: valid at 0
-        192.0.2.0/25 AS64500: invalid at 0
-        192.0.0.0/22 AS64500: unknown at 0
-
-      """
-    expect plan_for(current, target, [routes]) == CommandResult { stdout }
-  })
-}
-
 test "empty files make an empty plan, if they're allowed" {
   with_tool(() => {
     write_file("empty", "")
     expect run_command("plan --current empty --target empty --routes empty {allow_empty}")
       == CommandResult { stdout: "Steps:\n  0: the current authorizations\nRoutes: none\n" }
-  })
-}
-
-test "a refusal names the routes, once each" {
-  with_tool(() => {
-    write_file("target", "198.51.100.0/24 AS2\n10.0.0.0/8 AS1\n10.0.0.0/8 AS2\n")
-    write_file(
-      "routes",
-      "198.51.100.0/24 AS64500\n10.0.0.0/8 AS1\n10.0.0.0/8 AS2\n10.0.0.0/8 AS1\n",
-    )
-    stderr = """
-      roa-publisher: the plan is refused
-      The target set would drop these routes:
-        198.51.100.0/24 AS64500
-      Every order of the changes would drop one or more of these routes:
-        10.0.0.0/8 AS1
-        10.0.0.0/8 AS2
-      If a route may be dropped, name it with --allow-drop.
-      If you'll withdraw it during the change, name it with --retire.
-
-      """
-    expect run_command(plan_command) == CommandResult { exit_code: 1, stderr }
-  })
-}
-
-test "a refusal names no bystander" {
-  with_tool(() => {
-    (kept, shared) =
-      ("192.0.2.0/24 AS64500\n", "198.51.100.0/24 AS64500\n198.51.100.0/24 AS64501\n")
-    (untouched, invalid_already) = ("203.0.113.0/24 AS64502\n", "192.0.2.0/24 AS64503\n")
-    stderr = """
-      roa-publisher: the plan is refused
-      Every order of the changes would drop one or more of these routes:
-        198.51.100.0/24 AS64500
-        198.51.100.0/24 AS64501
-      If a route may be dropped, name it with --allow-drop.
-      If you'll withdraw it during the change, name it with --retire.
-
-      """
-    expect plan_for(kept, kept + shared, [shared + untouched + invalid_already])
-      == CommandResult { exit_code: 1, stderr }
-  })
-}
-
-test "a prefix moves to another system once its old route may be dropped" {
-  with_tool(() => {
-    write_file("target", "198.51.100.0/24 AS64501\n")
-    write_file("routes", "198.51.100.0/24 AS64500\n198.51.100.0/24 AS64501\n")
-    expect run_command("{plan_command} --allow-drop '198.51.100.0/24 AS64501'").exit_code == 1
-
-    run = run_command("{plan_command} --allow-drop '198.51.100.0/24 AS64500'")
-    expect run.exit_code == 0
-    expect run.stdout.contains("  198.51.100.0/24 AS64500: valid at 0-1, invalid at 2\n")
-    expect run.stdout.contains("  198.51.100.0/24 AS64501: invalid at 0, valid at 1-2\n")
-  })
-}
-
-test "a prefix with two origins gets its first authorizations once one route may be dropped" {
-  with_tool(() => {
-    both = "198.51.100.0/24 AS64500\n198.51.100.0/24 AS64501\n"
-    flags = "--allow-drop '198.51.100.0/24 AS64500'"
-    stdout = """
-      Steps:
-        0: the current authorizations
-        1: add 198.51.100.0/24-24 AS64501
-        2: add 198.51.100.0/24-24 AS64500
-      Routes, at each step:
-        198.51.100.0/24 AS64500: unknown at 0, invalid at 1, valid at 2
-        198.51.100.0/24 AS64501: unknown at 0, valid at 1-2
-
-      """
-    expect plan_for("", both, [both], flags) == CommandResult { stdout }
-  })
-}
-
-test "each --allow-drop lets off just its own route, however that's spelled" {
-  with_tool(() => {
-    write_file("target", "2001:db8::/32 AS9\n")
-    write_file("routes", "\u{feff}2001:db8::/32 AS1\n2001:db8::/32 AS2\n2001:db8::/48 AS1\n")
-    command = "{plan_command} --allow-drop '2001:0DB8:0::/32 AS1' --allow-drop '2001:db8::/32 AS2'"
-    expect run_command(command).stderr.contains("these routes:\n  2001:db8::/48 AS1\nIf a route")
-    expect run_command("{command} --allow-drop '2001:db8::/48 AS1'").exit_code == 0
-  })
-}
-
-test "plan asks the registry for the current set, and writes nothing" {
-  with_tool(() => {
-    expect run_command("plan --target target --routes routes")
-      == CommandResult { stdout: shown_plan }
-    expect Peers.writes.is_empty()
-
-    set_peer("registry", :status(401))
-    run = run_command("plan --target target --routes routes")
-    expect run.exit_code == 3
-      and run.stdout == ""
-      and run.stderr.contains("can't read the registry")
   })
 }
 
@@ -1501,68 +1339,6 @@ test "whatever fails, a route that any file still lists isn't dropped, and the m
 
 // ## Planning from several routes files
 
-fn steps_of(shown: Str) -> Str { shown.cut_text("Routes").0 }
-
-test "the plan shows the routes of every file, in the options' order" {
-  with_tool(() => {
-    (v6, v4) = ("2001:db8::/32 AS64500\n2001:db8:1::/48 AS64501\n", "198.51.100.0/24 AS64500\n")
-    routes = """
-      Routes, at each step:
-        2001:db8::/32 AS64500: unknown at 0-1, valid at 2-4
-        2001:db8:1::/48 AS64501: unknown at 0, valid at 1-4
-        198.51.100.0/24 AS64500: valid at 0-4
-
-      """
-    expect plan_for(current_file, target_file, [v6, v4])
-      == CommandResult { stdout: steps_of(shown_plan) + routes }
-    expect plan_for(current_file, target_file, [v4, v6]) == CommandResult { stdout: shown_plan }
-  })
-}
-
-test "a route is shown where it first appears, however it and its file are written" {
-  with_tool(() => {
-    write_file("west", "2001:db8:1::/48 AS64501\n198.51.100.0/24 AS64500 # no line end")
-    write_file(
-      "east",
-      "\u{feff}2001:db8::/32 AS64500\r\n2001:DB8:1:0::/48 AS64501\r\n203.0.113.0/24 AS64502\r\n",
-    )
-    routes = """
-      Routes, at each step:
-        2001:db8:1::/48 AS64501: unknown at 0, valid at 1-4
-        198.51.100.0/24 AS64500: valid at 0-4
-        2001:db8::/32 AS64500: unknown at 0-1, valid at 2-4
-        203.0.113.0/24 AS64502: unknown at 0-4
-
-      """
-    again = each("", "--routes west", "--routes ./west")
-    expect run_command("{plan_without_routes} --routes west --routes east {again}")
-      == CommandResult { stdout: steps_of(shown_plan) + routes }
-  })
-}
-
-test "a route that only one file lists is protected, unless it may be dropped" {
-  with_tool(() => {
-    kept = "198.51.100.0/24 AS64500\n"
-    routes: [Str] = [kept, "{kept}198.51.100.128/25 AS64500\n", "203.0.113.0/24 AS64502\n"]
-    run = plan_for(current_file, kept, routes)
-    expect run.exit_code == 1 and run.stdout == "" and run.stderr.contains("198.51.100.128/25")
-
-    stdout = """
-      Steps:
-        0: the current authorizations
-        1: add 198.51.100.0/24-24 AS64500
-        2: remove 198.51.100.0/24-28 AS64500
-      Routes, at each step:
-        198.51.100.0/24 AS64500: valid at 0-2
-        198.51.100.128/25 AS64500: valid at 0-1, invalid at 2
-        203.0.113.0/24 AS64502: unknown at 0-2
-
-      """
-    expect plan_for(current_file, kept, routes, "--allow-drop '198.51.100.128/25 AS64500'")
-      == CommandResult { stdout }
-  })
-}
-
 test "a retiring route may be in one file, and its successor in another" {
   with_tool(() => {
     current = "192.0.2.0/24 AS64500\n198.51.100.0/24 AS64500\n"
@@ -1598,58 +1374,7 @@ test "one router's failed export isn't hidden by the others' routes" {
   })
 }
 
-// The plan from `current_file` to `target_file` keeps the first four, and drops the next two. The
-// last is invalid already.
-const drawn_routes: [Str] = [
-  "198.51.100.0/24 AS64500",
-  "2001:db8::/32 AS64500",
-  "2001:db8:1::/48 AS64501",
-  "203.0.113.0/24 AS64502",
-  "198.51.100.0/25 AS64500",
-  "2001:db8:2::/48 AS9",
-  "198.51.100.0/24 AS9",
-]
-
-type RouteNumber = Int where 0 <= it < 7
-type FileNumber = Int where 0 <= it < 3
-type Leave = neither | allow_drop | retire
-
-test "several files are planned as if they'd been joined by hand, and their order moves no step" (
-  files: [[RouteNumber; 2]; 3],
-  order: [FileNumber; 4],
-  leaves: [Leave; 2],
-) {
-  var flags = ""
-  for at, leave in leaves {
-    if leave is not :neither {
-      flags.add(" --{leave.name.replace("_", "-")} '{drawn_routes[4 + at]}'")
-    }
-  }
-
-  texts = files.map(numbers => numbers.map(number => "{drawn_routes[number]}\n").join(""))
-  names = order.map(at => all_files[at])
-  with_tool(() => {
-    for at, text in texts { write_file(all_files[at], text) }
-    write_file("joined", order.map(at => texts[at]).join(""))
-    run = run_command("{plan_without_routes} {routes_options(names)}{flags}")
-    expect run == run_command("{plan_without_routes} --routes joined{flags}")
-
-    backward = run_command("{plan_without_routes} {routes_options(names.reversed())}{flags}")
-    expect backward.exit_code == run.exit_code and steps_of(backward.stdout) == steps_of(run.stdout)
-  })
-}
-
 // ## Pushing with several routes files
-
-test "a push writes nothing that would drop a route, whichever file lists it" {
-  with_tool(() => {
-    announce([], routers)
-    announce([old_route], [each(routers)])
-    command = "{push_command} {routes_options(routers)}"
-    expect run_command(command).exit_code == 1 and Peers.writes.is_empty()
-    expect run_command("{command} --allow-drop '{old_route}'").exit_code == 0 and holds_target()
-  })
-}
 
 test "a retiring route isn't withdrawn while any file lists it, even as it moves between them" {
   with_tool(() => {
