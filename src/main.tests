@@ -119,15 +119,15 @@ pub fn with_no_settings(scene: fn()) { scenarios.run(main, autostart: false, sce
 
 // The options' defaults, as README.md gives them.
 const timeout = 30s
-const poll = 10s
-const settle = 5m
+pub const poll = 10s
+pub const settle = 5m
 const give_up = 2h
 
-const gap = 30s    // between writes, at two a minute
-const moment = 1s  // enough for a run to do all that it can without waiting
+const gap = 30s        // between writes, at two a minute
+pub const moment = 1s  // enough for a run to do all that it can without waiting
 
 // How long after a push starts it writes this step, if nothing holds it back.
-fn write_time(step: Int) -> Duration { timeout + gap * step }
+pub fn write_time(step: Int) -> Duration { timeout + gap * step }
 
 // A time in the pause before this step, halfway through its gap.
 fn pause_before(step: Int) -> Duration { write_time(step) - gap / 2 }
@@ -171,7 +171,7 @@ pub fn plan_for(current: Str, target: Str, routes: [Str], flags: Str = "") -> Co
   run_command("{plan_without_routes} {routes_options(all_files[..routes.size])} {flags}")
 }
 
-fn emptied_warning(file: Str) -> Text {
+pub fn emptied_warning(file: Str) -> Text {
   "roa-publisher: warning: can't use the routes file, so settling begins again: "
     + "{file} has no entries, but had entries earlier. "
     + "If that's intended, push again with --allow-empty-routes.\n"
@@ -192,12 +192,12 @@ pub const old_route = "198.51.100.0/25 AS64500"
 const new_route = "198.51.100.128/25 AS64500"
 const wait_began = "Step 4 of 4 waits for the withdrawal of {old_route}.\n"
 
-fn move_command(files: [Str] = one_file) -> Text {
+pub fn move_command(files: [Str] = one_file) -> Text {
   "push --target target {routes_options(files)} --limit 2 --retire '{old_route}'"
 }
 
 // Returns when the push has begun to wait for the old route, which each of the files lists.
-fn start_move(flags: Str = "", files: [Str] = one_file) -> HostProcess {
+pub fn start_move(flags: Str = "", files: [Str] = one_file) -> HostProcess {
   announce([old_route], files)
   process = start_command("{move_command(files)} {flags}")
   wait(write_time(4) + moment)
@@ -206,122 +206,12 @@ fn start_move(flags: Str = "", files: [Str] = one_file) -> HostProcess {
 }
 
 // Withdraws the old route from the files, and expects the last write when that has settled.
-fn finish_move(process: HostProcess, files: [Str] = one_file) {
+pub fn finish_move(process: HostProcess, files: [Str] = one_file) {
   expect Peers.writes.size == 3
   announce([], files)
   gone_at = Clock.monotonic()
   expect process.wait_for_exit(1h) == 0 and holds_target()
   expect settle <= Peers.writes[3] - gone_at < settle + poll + moment
-}
-
-// ## Planning
-
-test "empty files make an empty plan, if they're allowed" {
-  with_tool(() => {
-    write_file("empty", "")
-    expect run_command("plan --current empty --target empty --routes empty {allow_empty}")
-      == CommandResult { stdout: "Steps:\n  0: the current authorizations\nRoutes: none\n" }
-  })
-}
-
-// ## Files that have no entry
-
-test "a failed export of the target removes nothing" {
-  with_tool(() => {
-    write_file("target", "")
-    stderr = "roa-publisher: target has no entries. If that's intended, add --allow-empty-target.\n"
-    expect run_command(each(plan_command, push_command)) == CommandResult { exit_code: 2, stderr }
-    expect Peers.respond never called
-  })
-}
-
-test "a failed export of the routes doesn't let a live route be dropped" {
-  with_tool(() => {
-    write_file("target", "198.51.100.0/24 AS2\n")
-    write_file("routes", "# export failed\r\n\r\n  \r\n")
-    stderr = "roa-publisher: routes has no entries. If that's intended, add --allow-empty-routes.\n"
-    expect run_command(each(plan_command, push_command)) == CommandResult { exit_code: 2, stderr }
-    expect Peers.respond never called
-  })
-}
-
-test "each flag lets just its own file be empty, however that's written" {
-  with_tool(() => {
-    nothing = each("", "\u{feff}", " \t\n\r\n", "# 198.51.100.0/24 AS64500")
-    (is_target_empty, is_routes_empty) = (each(false, true), each(false, true))
-    if is_target_empty { write_file("target", nothing) }
-    if is_routes_empty { write_file("routes", nothing) }
-
-    flags = each("", "--allow-empty-target", "--allow-empty-routes", allow_empty)
-    run = run_command("plan --target target --routes routes {flags}")
-    is_refused = (is_target_empty and not flags.contains("target"))
-      or (is_routes_empty and not flags.contains("routes"))
-    if is_refused {
-      expect run.exit_code == 2 and run.stdout == "" and Peers.respond never called
-    } else {
-      expect run.exit_code == 0 and run.stderr == ""
-      if not is_target_empty and not is_routes_empty { expect run.stdout == shown_plan }
-    }
-  })
-}
-
-test "an empty target that's allowed removes everything, if that drops no route" {
-  with_tool(() => {
-    one = "198.51.100.0/24 AS64500\n"
-    stdout = """
-      Steps:
-        0: the current authorizations
-        1: remove 198.51.100.0/24-24 AS64500
-      Routes, at each step:
-        198.51.100.0/24 AS64500: valid at 0, unknown at 1
-
-      """
-    expect plan_for(one, "# none left\n", [one], "--allow-empty-target") == CommandResult { stdout }
-
-    two = "{one}198.51.100.0/24 AS64501\n"
-    run = plan_for(two, "", [two], allow_empty)
-    expect run.exit_code == 1 and run.stdout == "" and run.stderr.contains("AS64501")
-
-    run_without_routes = plan_for(one, "", [""], "--allow-empty-target")
-    expect run_without_routes.stderr.contains("--allow-empty-routes")
-  })
-}
-
-test "an empty routes file that's allowed makes a plan with no routes" {
-  with_tool(() => {
-    stdout = """
-      Steps:
-        0: the current authorizations
-        1: add 198.51.100.0/22-22 AS64500
-        2: remove 198.51.100.0/22-24 AS64500
-      Routes: none
-
-      """
-    (current, target) = ("198.51.100.0/22-24 AS64500\n", "198.51.100.0/22 AS64500\n")
-    expect plan_for(current, target, [""], "--allow-empty-routes") == CommandResult { stdout }
-  })
-}
-
-test "an empty --current needs no flag" {
-  with_tool(() => {
-    one = "198.51.100.0/24 AS64500\n"
-    stdout = """
-      Steps:
-        0: the current authorizations
-        1: add 198.51.100.0/24-24 AS64500
-      Routes, at each step:
-        198.51.100.0/24 AS64500: unknown at 0, valid at 1
-
-      """
-    expect plan_for("", one, [one]) == CommandResult { stdout }
-  })
-}
-
-test "a push takes the flags too" {
-  with_tool(() => {
-    write_file("routes", "")
-    expect run_command("{push_command} --allow-empty-routes").exit_code == 0 and holds_target()
-  })
 }
 
 // ## Pushing
@@ -988,13 +878,6 @@ test "retiring one route doesn't let another be dropped" {
   })
 }
 
-test "a retiring route doesn't excuse an empty routes file" {
-  with_tool(() => {
-    run = plan_for(current_file, target_file, [""], "--retire '198.51.100.0/25 AS64500'")
-    expect run.exit_code == 2 and run.stderr.contains("--allow-empty-routes")
-  })
-}
-
 // ## Routes to keep announced
 
 test "a route is to be kept until its new authorization is published, if a wait comes first" {
@@ -1185,14 +1068,6 @@ test "a flap or a fault in any file makes settling begin again, and a warning na
   })
 }
 
-test "a file that's allowed to be empty, and always was, is a good reading" {
-  with_tool(() => {
-    write_file("routes", "")
-    process = start_command("{move_command()} --allow-empty-routes")
-    expect process.wait_for_exit(7m) == 0 and not process.stderr().contains("warning")
-  })
-}
-
 test "a write that drops nothing waits for a good reading too" {
   with_tool(() => {
     process = start_command("{push_command} --retire '203.0.113.0/24 AS1'")
@@ -1361,19 +1236,6 @@ test "a retiring route may be in one file, and its successor in another" {
   })
 }
 
-test "one router's failed export isn't hidden by the others' routes" {
-  with_tool(() => {
-    failed = each(all_files)
-    routes = all_files.map(file => if file == failed { "# export failed\n" } else { routes_file })
-
-    stderr =
-      "roa-publisher: {failed} has no entries. If that's intended, add --allow-empty-routes.\n"
-    expect plan_for(current_file, target_file, routes) == CommandResult { exit_code: 2, stderr }
-    expect plan_for(current_file, target_file, routes, "--allow-empty-routes")
-      == CommandResult { stdout: shown_plan }
-  })
-}
-
 // ## Pushing with several routes files
 
 test "a retiring route isn't withdrawn while any file lists it, even as it moves between them" {
@@ -1390,87 +1252,6 @@ test "a retiring route isn't withdrawn while any file lists it, even as it moves
 
     announce([], [first])
     finish_move(process)
-  })
-}
-
-test "a file that's allowed to be empty doesn't hide the others' routes" {
-  with_tool(() => {
-    for router in routers { write_file(router, "") }
-    process = start_move("{routes_options(routers)} --allow-empty-routes")
-    wait(settle * 4)
-
-    finish_move(process)
-    expect not process.stderr().contains("warning")
-  })
-}
-
-// ## Files that go empty during a push
-
-test "a file that goes empty withdraws nothing, even if another was allowed to be empty" {
-  with_tool(() => {
-    announce([old_route], ["east"])
-    write_file("west", "")
-    command = "{move_command(["routes", "west", "east"])} --allow-empty-routes --give-up 10m"
-    process = start_command(command)
-    wait(each(moment, write_time(4) + moment))
-    write_file("east", "")
-
-    expect process.wait_for_exit(1h) == 3 and not holds_target()
-    expect process.stderr().contains(emptied_warning("east"))
-    expect run_command(command).exit_code == 0 and holds_target()
-  })
-}
-
-// What a router's exporter leaves. The last three were meant to list the old route.
-table Export | contents: [u8]? {
-  missing    | none
-  blank      | ""
-  comment    | "# export failed\n"
-  bystander  | "203.0.113.0/24 AS64502\n"
-  retiring   | "{old_route}\n"
-  cut_short  | "{old_route}\n198.51.1"
-  garbled    | concat([old_route, [0xff]])
-}
-
-fn Export.is_empty(self) -> Bool { self is :blank | :comment }
-
-type FirstExport = Export where it is :blank | :bystander | :retiring
-
-test "whatever the exporters leave, only a file that was always empty may be empty" (
-  first: [FirstExport; 2],
-  rounds: [[Export; 2]; 3],
-) {
-  with_tool(() => {
-    for at, it in first { export(routers[at], it.contents) }
-    process = start_move("{routes_options(routers)} --allow-empty-routes --settle 20s")
-    var seen: List<List<Export>> = first.map(it => [it]), is_withdrawn = false
-
-    // There's one reading in each round, and it stops at a file that can't be used.
-    for exports in rounds {
-      for at, it in exports { export(routers[at], it.contents) }
-      shown_before = process.stderr().size
-      wait(poll)
-      warning = process.stderr()[shown_before..]
-
-      unusable = exports.find_where(it => it is :missing | :cut_short | :garbled)
-      for at in 0..=(unusable else 1) { seen[at].push(exports[at]) }
-      emptied = [0, 1].find_where(at => {
-        exports[at].is_empty() and seen[at].any(it => not it.is_empty() and it is not :missing)
-      })
-
-      if unusable is some(at) {
-        expect warning.contains("begins again: {routers[at]}:") and warning.lines().size == 1
-      } else {
-        expect warning == (emptied.map(at => emptied_warning(routers[at])) else "")
-      }
-
-      is_withdrawn = warning.is_empty() and not exports.has(:retiring)
-    }
-
-    announce([])
-    wait(1m)
-    expect holds_target() == is_withdrawn
-    if process.exit_code() is none { process.signal(:kill) }
   })
 }
 
