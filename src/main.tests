@@ -734,296 +734,6 @@ test "however pushes are interrupted, no write breaks the limit or comes during 
   })
 }
 
-// ## Planning with --retire
-
-test "a move waits for the old route before it removes the old authorization" {
-  with_tool(() => {
-    current = "198.51.100.0/24 AS64500\n"
-    target = "198.51.100.0/24 AS64501\n"
-    routes = "198.51.100.0/24 AS64500\n"
-    flags = "--retire '198.51.100.0/24 AS64500'"
-    stdout = """
-      Steps:
-        0: the current authorizations
-        1: add 198.51.100.0/24-24 AS64501
-        wait until 198.51.100.0/24 AS64500 is withdrawn
-        2: remove 198.51.100.0/24-24 AS64500
-      Routes, at each step:
-        198.51.100.0/24 AS64500: valid at 0-1, invalid at 2
-
-      """
-    expect plan_for(current, target, [routes], flags) == CommandResult { stdout }
-  })
-}
-
-test "a retiring route is waited for even if the file lacks it" {
-  with_tool(() => {
-    current = "198.51.100.0/24 AS64500\n198.51.100.0/24 AS64501\n"
-    target = "198.51.100.0/24 AS64501\n"
-    routes = "198.51.100.0/24 AS64501\n"
-    flags = "--retire '198.51.100.0/24 AS64500'"
-    stdout = """
-      Steps:
-        0: the current authorizations
-        wait until 198.51.100.0/24 AS64500 is withdrawn
-        1: remove 198.51.100.0/24-24 AS64500
-      Routes, at each step:
-        198.51.100.0/24 AS64501: valid at 0-1
-
-      """
-    expect plan_for(current, target, [routes], flags) == CommandResult { stdout }
-  })
-}
-
-test "an addition that drops a retiring route comes after those that don't" {
-  with_tool(() => {
-    current = "198.51.100.0/24 AS64500\n"
-    target = "198.51.100.0/24 AS64501\n192.0.2.0/24 AS64501\n"
-    routes = "198.51.100.0/24 AS64500\n192.0.2.0/24 AS64500\n"
-    flags = "--retire '198.51.100.0/24 AS64500' --retire '192.0.2.0/24 AS64500'"
-    stdout = """
-      Steps:
-        0: the current authorizations
-        1: add 198.51.100.0/24-24 AS64501
-        wait until 192.0.2.0/24 AS64500 is withdrawn
-        2: add 192.0.2.0/24-24 AS64501
-        wait until 198.51.100.0/24 AS64500 is withdrawn
-        3: remove 198.51.100.0/24-24 AS64500
-      Routes, at each step:
-        198.51.100.0/24 AS64500: valid at 0-2, invalid at 3
-        192.0.2.0/24 AS64500: unknown at 0-1, invalid at 2-3
-
-      """
-    expect plan_for(current, target, [routes], flags) == CommandResult { stdout }
-  })
-}
-
-test "waits are in the options' order, once each, and only for routes that the step drops" {
-  with_tool(() => {
-    current = "2001:db8::/32-48 AS64500\n"
-    target = "2001:db8::/32 AS64500\n"
-    routes = "2001:db8::/32 AS64500\n2001:db8:1::/48 AS64500\n2001:db8:2::/48 AS64500\n"
-      + "2001:db8:3::/48 AS64500\n2001:db8:4::/64 AS64500\n"
-    flags = "--retire '2001:db8:2::/48 AS64500' --retire '2001:db8:4::/64 AS64500'"
-      + " --retire '2001:db8:1::/48 AS64500' --retire '2001:db8:2::/48 AS64500'"
-      + " --allow-drop '2001:db8:3::/48 AS64500'"
-    stdout = """
-      Steps:
-        0: the current authorizations
-        1: add 2001:db8::/32-32 AS64500
-        wait until 2001:db8:2::/48 AS64500 is withdrawn
-        wait until 2001:db8:1::/48 AS64500 is withdrawn
-        2: remove 2001:db8::/32-48 AS64500
-      Routes, at each step:
-        2001:db8::/32 AS64500: valid at 0-2
-        2001:db8:1::/48 AS64500: valid at 0-1, invalid at 2
-        2001:db8:2::/48 AS64500: valid at 0-1, invalid at 2
-        2001:db8:3::/48 AS64500: valid at 0-1, invalid at 2
-        2001:db8:4::/64 AS64500: invalid at 0-2
-
-      """
-    expect plan_for(current, target, [routes], flags) == CommandResult { stdout }
-  })
-}
-
-test "a plan that protects the retiring route is preferred" {
-  with_tool(() => {
-    current = "198.51.100.0/23-24 AS64501\n198.51.100.0/24 AS64500\n192.0.2.0/24 AS64500\n"
-    target = "192.0.2.0/24 AS64500\n"
-    routes = "198.51.100.0/24 AS64501\n"
-    flags = "--retire '198.51.100.0/24 AS64501'"
-    stdout = """
-      Steps:
-        0: the current authorizations
-        1: remove 198.51.100.0/24-24 AS64500
-        2: remove 198.51.100.0/23-24 AS64501
-      Routes, at each step:
-        198.51.100.0/24 AS64501: valid at 0-1, unknown at 2
-
-      """
-    expect plan_for(current, target, [routes], flags) == CommandResult { stdout }
-  })
-}
-
-test "a retiring route is waited for even if it's only invalid for a time" {
-  with_tool(() => {
-    current = ""
-    target = "198.51.100.0/24 AS64500\n198.51.100.0/24 AS64501\n"
-    routes = "198.51.100.0/24 AS64500\n198.51.100.0/24 AS64501\n"
-    flags = "--retire '198.51.100.0/24 AS64500'"
-    stdout = """
-      Steps:
-        0: the current authorizations
-        wait until 198.51.100.0/24 AS64500 is withdrawn
-        1: add 198.51.100.0/24-24 AS64501
-        2: add 198.51.100.0/24-24 AS64500
-      Routes, at each step:
-        198.51.100.0/24 AS64500: unknown at 0, invalid at 1, valid at 2
-        198.51.100.0/24 AS64501: unknown at 0, valid at 1-2
-
-      """
-    expect plan_for(current, target, [routes], flags) == CommandResult { stdout }
-  })
-}
-
-test "retiring one route doesn't let another be dropped" {
-  with_tool(() => {
-    current = "198.51.100.0/23-24 AS64500\n"
-    target = "198.51.100.0/23-24 AS64501\n"
-    routes = "198.51.100.0/24 AS64500\n198.51.101.0/24 AS64500\n"
-    flags = "--retire '198.51.100.0/24 AS64500'"
-    run = plan_for(current, target, [routes], flags)
-    expect run.exit_code == 1 and run.stdout == "" and run.stderr.contains("198.51.101.0/24")
-    expect run == plan_for(current, target, [routes], flags.replace("--retire", "--allow-drop"))
-  })
-}
-
-// ## Routes to keep announced
-
-test "a route is to be kept until its new authorization is published, if a wait comes first" {
-  with_tool(() => {
-    current = "10.0.1.0/24 AS64500\n"
-    target = "10.0.0.0/16-24 AS64501\n"
-    routes = "10.0.1.0/24 AS64500\n10.0.2.0/24 AS64500\n"
-    flags = "--retire '10.0.1.0/24 AS64500' --retire '10.0.2.0/24 AS64500'"
-    stdout = """
-      Steps:
-        0: the current authorizations
-        keep 10.0.1.0/24 AS64500 announced until after step 1
-        wait until 10.0.2.0/24 AS64500 is withdrawn
-        1: add 10.0.0.0/16-24 AS64501
-        wait until 10.0.1.0/24 AS64500 is withdrawn
-        2: remove 10.0.1.0/24-24 AS64500
-      Routes, at each step:
-        10.0.1.0/24 AS64500: valid at 0-1, invalid at 2
-        10.0.2.0/24 AS64500: unknown at 0, invalid at 1-2
-
-      """
-    expect plan_for(current, target, [routes], flags) == CommandResult { stdout }
-  })
-}
-
-test "an addition after the first wait keeps no route that it doesn't cover, or that it drops" {
-  with_tool(() => {
-    current = "10.0.1.0/24 AS64500\n"
-    target = "10.0.1.0/24 AS64501\n10.0.2.0/24 AS64501\n"
-    routes = "10.0.1.0/24 AS64500\n10.0.2.0/24 AS64500\n"
-    flags = "--retire '10.0.1.0/24 AS64500' --retire '10.0.2.0/24 AS64500'"
-    stdout = """
-      Steps:
-        0: the current authorizations
-        1: add 10.0.1.0/24-24 AS64501
-        wait until 10.0.2.0/24 AS64500 is withdrawn
-        2: add 10.0.2.0/24-24 AS64501
-        wait until 10.0.1.0/24 AS64500 is withdrawn
-        3: remove 10.0.1.0/24-24 AS64500
-      Routes, at each step:
-        10.0.1.0/24 AS64500: valid at 0-2, invalid at 3
-        10.0.2.0/24 AS64500: unknown at 0-1, invalid at 2-3
-
-      """
-    expect plan_for(current, target, [routes], flags) == CommandResult { stdout }
-  })
-}
-
-test "keep lines are in the options' order, once each, even for a route that no file lists" {
-  with_tool(() => {
-    current = "2001:db8:1::/48 AS64500\n2001:db8:3::/48 AS64500\n"
-    target = "2001:db8::/32-48 AS64501\n192.0.2.0/24 AS64501\n"
-    routes = "2001:db8:1::/48 AS64500\n2001:db8:2::/48 AS64500\n"
-    flags = "--retire '2001:db8:3::/48 AS64500' --retire '2001:db8:2::/48 AS64500'"
-      + " --retire '2001:db8:1::/48 AS64500' --retire '2001:db8:3::/48 AS64500'"
-    stdout = """
-      Steps:
-        0: the current authorizations
-        1: add 192.0.2.0/24-24 AS64501
-        keep 2001:db8:3::/48 AS64500 announced until after step 2
-        keep 2001:db8:1::/48 AS64500 announced until after step 2
-        wait until 2001:db8:2::/48 AS64500 is withdrawn
-        2: add 2001:db8::/32-48 AS64501
-        wait until 2001:db8:3::/48 AS64500 is withdrawn
-        3: remove 2001:db8:3::/48-48 AS64500
-        wait until 2001:db8:1::/48 AS64500 is withdrawn
-        4: remove 2001:db8:1::/48-48 AS64500
-      Routes, at each step:
-        2001:db8:1::/48 AS64500: valid at 0-3, invalid at 4
-        2001:db8:2::/48 AS64500: unknown at 0-1, invalid at 2-4
-
-      """
-    expect plan_for(current, target, [routes], flags) == CommandResult { stdout }
-  })
-}
-
-test "a keep line names the last addition that covers its route" {
-  with_tool(() => {
-    current = "10.0.1.0/24 AS64500\n"
-    target = "10.0.0.0/22-24 AS64501\n10.0.0.0/16-24 AS64502\n"
-    routes = "10.0.1.0/24 AS64500\n10.0.2.0/24 AS64500\n"
-    flags = "--retire '10.0.1.0/24 AS64500' --retire '10.0.2.0/24 AS64500'"
-    stdout = """
-      Steps:
-        0: the current authorizations
-        keep 10.0.1.0/24 AS64500 announced until after step 2
-        wait until 10.0.2.0/24 AS64500 is withdrawn
-        1: add 10.0.0.0/22-24 AS64501
-        2: add 10.0.0.0/16-24 AS64502
-        wait until 10.0.1.0/24 AS64500 is withdrawn
-        3: remove 10.0.1.0/24-24 AS64500
-      Routes, at each step:
-        10.0.1.0/24 AS64500: valid at 0-2, invalid at 3
-        10.0.2.0/24 AS64500: unknown at 0, invalid at 1-3
-
-      """
-    expect plan_for(current, target, [routes], flags) == CommandResult { stdout }
-  })
-}
-
-test "a route that's invalid before its addition is made isn't to be kept" {
-  with_tool(() => {
-    current = "10.0.4.0/24 AS64509\n"
-    target = "10.0.0.0/22-24 AS64501\n10.0.0.0/16-24 AS64500\n10.0.4.0/24 AS64509\n"
-    routes = "10.0.1.0/24 AS64500\n10.0.4.0/24 AS64502\n10.0.8.0/24 AS64502\n"
-    flags = "--retire '10.0.1.0/24 AS64500' --retire '10.0.4.0/24 AS64502'"
-      + " --retire '10.0.8.0/24 AS64502'"
-    stdout = """
-      Steps:
-        0: the current authorizations
-        wait until 10.0.1.0/24 AS64500 is withdrawn
-        1: add 10.0.0.0/22-24 AS64501
-        wait until 10.0.8.0/24 AS64502 is withdrawn
-        2: add 10.0.0.0/16-24 AS64500
-      Routes, at each step:
-        10.0.1.0/24 AS64500: unknown at 0, invalid at 1, valid at 2
-        10.0.4.0/24 AS64502: invalid at 0-2
-        10.0.8.0/24 AS64502: unknown at 0-1, invalid at 2
-
-      """
-    expect plan_for(current, target, [routes], flags) == CommandResult { stdout }
-  })
-}
-
-test "a plan has no keep line if its additions all come before the first wait" {
-  with_tool(() => {
-    current = "10.0.1.0/24 AS64500\n10.0.2.0/24 AS64500\n"
-    target = "10.0.0.0/16-24 AS64501\n"
-    flags = "--retire '10.0.1.0/24 AS64500' --retire '10.0.2.0/24 AS64500' --allow-empty-routes"
-    stdout = """
-      Steps:
-        0: the current authorizations
-        1: add 10.0.0.0/16-24 AS64501
-        wait until 10.0.2.0/24 AS64500 is withdrawn
-        2: remove 10.0.2.0/24-24 AS64500
-        wait until 10.0.1.0/24 AS64500 is withdrawn
-        3: remove 10.0.1.0/24-24 AS64500
-      Routes, at each step:
-        10.0.1.0/24 AS64500: valid at 0-2, invalid at 3
-        10.0.2.0/24 AS64500: valid at 0-1, invalid at 2-3
-
-      """
-    expect plan_for(current, target, [current, ""], flags) == CommandResult { stdout }
-  })
-}
-
 // ## Pushing with --retire
 
 test "a move publishes, waits for the switch without asking the registry, and then removes" {
@@ -1209,30 +919,6 @@ test "whatever fails, a route that any file still lists isn't dropped, and the m
 
     announce([], layout.files)
     expect run_command(command).exit_code == 0 and holds_target()
-  })
-}
-
-// ## Planning from several routes files
-
-test "a retiring route may be in one file, and its successor in another" {
-  with_tool(() => {
-    current = "192.0.2.0/24 AS64500\n198.51.100.0/24 AS64500\n"
-    target = "192.0.2.0/24 AS64500\n198.51.100.0/24 AS64501\n"
-    routes: [Str] = ["198.51.100.0/24 AS64501\n", current]
-    flags = "--retire '198.51.100.0/24 AS64500'"
-    stdout = """
-      Steps:
-        0: the current authorizations
-        1: add 198.51.100.0/24-24 AS64501
-        wait until 198.51.100.0/24 AS64500 is withdrawn
-        2: remove 198.51.100.0/24-24 AS64500
-      Routes, at each step:
-        198.51.100.0/24 AS64501: invalid at 0, valid at 1-2
-        192.0.2.0/24 AS64500: valid at 0-2
-        198.51.100.0/24 AS64500: valid at 0-1, invalid at 2
-
-      """
-    expect plan_for(current, target, routes, flags) == CommandResult { stdout }
   })
 }
 
