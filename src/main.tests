@@ -1,7 +1,6 @@
 // What the tests in end_to_end/ share. They run the real main on a simulated machine, against a
 // fake registry, and each file there has one subject.
 import json
-import tasks
 import time
 import server/scenarios {
   CommandResult, FakeResponse, HostProcess, PeerRequest, Peers, becomes_true, move_clock,
@@ -118,7 +117,7 @@ pub fn with_no_settings(scene: fn()) { scenarios.run(main, autostart: false, sce
 // ## When things happen in a push
 
 // The options' defaults, as README.md gives them.
-const timeout = 30s
+pub const timeout = 30s
 pub const poll = 10s
 pub const settle = 5m
 const give_up = 2h
@@ -130,7 +129,7 @@ pub const moment = 1s  // enough for a run to do all that it can without waiting
 pub fn write_time(step: Int) -> Duration { timeout + gap * step }
 
 // A time in the pause before this step, halfway through its gap.
-fn pause_before(step: Int) -> Duration { write_time(step) - gap / 2 }
+pub fn pause_before(step: Int) -> Duration { write_time(step) - gap / 2 }
 
 // ## Routes files
 
@@ -181,7 +180,7 @@ pub fn emptied_warning(file: Str) -> Text {
 
 const wait_file = "/home/noc/.local/state/roa-publisher/wait-until"
 
-fn asks_for_wait(seconds: Str, status: Int = 429) -> FakeResponse {
+pub fn asks_for_wait(seconds: Str, status: Int = 429) -> FakeResponse {
   FakeResponse { status, headers: [("retry-after", seconds)] }
 }
 
@@ -216,57 +215,6 @@ pub fn finish_move(process: HostProcess, files: [Str] = one_file) {
 
 // ## Pushing
 
-test "push shows the plan and makes it, and a second push has nothing to do" {
-  with_tool(() => {
-    stderr = """
-      Step 1 of 4 waits 61s for the registry's limit.
-      Step 1 of 4 is done: add 2001:db8:1::/48-48 AS64501
-      Step 2 of 4 is done: add 2001:db8::/32-32 AS64500
-      Step 3 of 4 is done: add 198.51.100.0/24-24 AS64500
-      Step 4 of 4 is done: remove 198.51.100.0/24-28 AS64500
-      The registry holds the target set.
-
-      """
-    expect run_command(push_command) == CommandResult { stdout: shown_plan, stderr }
-    expect holds_target()
-
-    second = run_command(push_command)
-    expect second.exit_code == 0 and Peers.writes.size == 4
-    expect second.stderr.starts_with("There are no steps. Waiting 30s, ")
-  })
-}
-
-test "a refused plan writes nothing" {
-  with_tool(() => {
-    write_file("target", "198.51.100.0/24 AS2\n")
-    expect run_command(push_command).exit_code == 1 and Peers.writes.is_empty()
-  })
-}
-
-test "a stale --current writes nothing" {
-  with_tool(() => {
-    write_file("current", "")
-    run = run_command("{push_command} --current current")
-    expect run.exit_code == 3 and Peers.writes.is_empty()
-    expect run.stderr.contains(
-      "the registry holds 198.51.100.0/24-28 AS64500, which the plan didn't"
-    )
-  })
-}
-
-test "a push waits when it's asked to, stops at a rejected write, and can be finished" {
-  with_tool(() => {
-    busy = FakeResponse { status: 429, headers: [("retry-after", "100")] }
-    Peers.script = [FakeResponse {}, busy, FakeResponse {}, FakeResponse { status: 403 }]
-    run = run_command(push_command)
-    expect run.exit_code == 3
-      and run.stderr.contains("stopped after 2 of 4 steps: step 3 wasn't made")
-    expect Peers.writes.size == 4 and Peers.writes[2] - Peers.writes[1] >= 100s
-
-    expect run_command(push_command).exit_code == 0 and holds_target() and Peers.writes.size == 6
-  })
-}
-
 test "an absurdly long wait is still obeyed" {
   with_tool(() => {
     seconds = each("9223372036854775807", "99999999999999999999999")
@@ -277,91 +225,6 @@ test "an absurdly long wait is still obeyed" {
     expect process.stderr().contains("waits 1000000000s, until 20")
     expect not process.stderr().contains("panic")
     process.signal(:kill)
-  })
-}
-
-test "nothing is written if the plan can't be shown" {
-  with_tool(() => {
-    process = start_command(push_command)
-    process.close_output()
-    expect process.wait_for_exit(1h) == 3 and Peers.writes.is_empty()
-  })
-}
-
-test "a write whose answer doesn't come is reported as in doubt" {
-  with_tool(() => {
-    Peers.script = [FakeResponse { delay_ms: 40_000 }]
-    run = run_command(push_command)
-    expect run.exit_code == 4 and run.stderr.contains("step 1 may or may not have been made")
-    expect Peers.writes.size == 1
-  })
-}
-
-// Pushes at once, and expects that to finish. But if an earlier run's write lands after the plan is
-// shown, that plan is out of date, so the push has to stop without writing and the next one
-// finishes. Returns whether that happened.
-fn finish_despite_late_write() -> Bool {
-  process = start_command(push_command)
-  expect becomes_true(moment, () => process.stdout().contains("Routes"))
-  (planned_from, has_steps) = (copy Peers.held, process.stdout().contains("\n  1: "))
-  wait(timeout)  // Any late write has landed by now, and the push's own come later.
-  (is_outdated, writes) = (has_steps and Peers.held != planned_from, Peers.writes.size)
-
-  if is_outdated {
-    expect process.wait_for_exit(1h) == 3 and Peers.writes.size == writes
-    expect run_command(push_command).exit_code == 0
-  } else {
-    expect process.wait_for_exit(1h) == 0
-  }
-
-  expect holds_target()
-  is_outdated
-}
-
-test "whatever fails, no route is harmed, the limit holds and the push can be finished" {
-  with_tool(() => {
-    _ = simulate(() => (run_command(push_command), run_command(push_command)))
-    _ = finish_despite_late_write()
-  })
-}
-
-test "a killed push's write that lands late stops the next push before it writes" {
-  with_tool(() => {
-    _ = simulate(replay: "crash_before_work(peer_call, 5)", () => run_command(push_command))
-    expect finish_despite_late_write()
-  })
-}
-
-test "a push that undoes a killed one doesn't succeed while that one's write is on its way" {
-  with_tool(() => {
-    original = copy Peers.held
-    _ = simulate(replay: "crash_before_work(peer_call, 3)", () => run_command(push_command))
-    write_file("target", current_file)
-    run = run_command(push_command)
-    wait(timeout)
-
-    expect not run.stdout.contains("\n  1: ") and Peers.held != original
-    expect run.exit_code == 3 and run.stderr.contains("the registry holds 2001:db8:1::/48-48")
-    expect run_command(push_command).exit_code == 0 and Peers.held == original
-  })
-}
-
-test "of several pushes at once, only one writes" {
-  with_tool(() => {
-    runs = simulate(only: [], () => tasks.map_index(3, _ => run_command(push_command)))
-    turned_away = CommandResult { exit_code: 3, stderr: "roa-publisher: another push is running\n" }
-    expect runs.count(run => run == turned_away) == 2 and runs.any(run => run.exit_code == 0)
-    expect holds_target() and Peers.writes.size == 4
-  })
-}
-
-test "a push that's under way keeps others out, but not a plan" {
-  with_tool(() => {
-    first = start_command(push_command)
-    wait(each(moment, write_time(1) + 10s, write_time(4) - 10s))
-    expect run_command(push_command).stderr == "roa-publisher: another push is running\n"
-    expect run_command("plan --target target --routes routes").exit_code == 0
-    expect first.wait_for_exit(1h) == 0 and Peers.writes.size == 4
   })
 }
 
@@ -628,112 +491,6 @@ test "whatever is asked for a wait, and whichever run keeps it, it's explained i
   })
 }
 
-// ## Signals
-
-test "an interrupted push says how far it got, and can be finished" {
-  with_tool(() => {
-    steps_done = each(0..4)
-    process = start_command(push_command)
-    wait(pause_before(steps_done + 1))
-    process.signal(each(:int, :term, :hup))
-
-    expect process.wait_for_exit(moment) == 3 and Peers.writes.size == steps_done
-    expect process.stderr().contains("after {steps_done} of 4 steps: the push was interrupted\n")
-    expect run_command(push_command).exit_code == 0 and holds_target() and Peers.writes.size == 4
-  })
-}
-
-// Presses Ctrl-C while the first write waits for this response.
-fn interrupt_write(response: FakeResponse) -> HostProcess {
-  Peers.script = [response]
-  process = start_command(push_command)
-  expect becomes_true(2m, () => Peers.writes.size == 1)
-  process.signal(:int)
-  process
-}
-
-test "Ctrl-C during a write waits for its answer, and reports it" {
-  with_tool(() => {
-    (delay_ms, exit_code, message) = each(
-      (29_000, 3, "stopped after 1 of 4 steps: the push was interrupted"),
-      (40_000, 4, "stopped after 0 of 4 steps: step 1 may or may not have been made"),
-    )
-    process = interrupt_write(FakeResponse { delay_ms })
-    expect process.wait_for_exit(timeout + moment) == exit_code
-      and process.stderr().contains(message)
-    expect Peers.writes.size == 1
-  })
-}
-
-test "a wait that's asked for after Ctrl-C holds the next push back" {
-  with_tool(() => {
-    process = interrupt_write(FakeResponse { ..asks_for_wait("600"), delay_ms: 20_000 })
-    expect process.wait_for_exit(20s + moment) == 3
-    expect run_command(push_command).exit_code == 0 and Peers.writes[1] - Peers.writes[0] >= 620s
-  })
-}
-
-test "a second Ctrl-C ends a push at once" {
-  with_tool(() => {
-    process = interrupt_write(FakeResponse { delay_ms: 29_000 })
-    wait(moment)
-    process.signal(:int)
-    expect process.wait_for_exit(moment) == 130
-  })
-}
-
-test "Ctrl-C during a read isn't blamed on the registry" {
-  with_tool(() => {
-    Peers.read_error = FakeResponse { delay_ms: 20_000 }
-    (options, delay, message) = each(
-      ("", moment, "roa-publisher: the push was interrupted before its first step\n"),
-      (
-        "--current current",
-        write_time(1) + moment,
-        "stopped after 0 of 4 steps: the push was interrupted\n",
-      ),
-    )
-    process = start_command("{push_command} {options}")
-    wait(delay)
-    process.signal(:int)
-
-    expect process.wait_for_exit(moment) == 3 and process.stderr().contains(message)
-    expect Peers.writes.is_empty()
-  })
-}
-
-type Seconds = u8
-type ReplyKind = made | too_many | unavailable | forbidden | broken
-data ScriptedReply { kind: ReplyKind, retry_after: Seconds, delay_ms: u16 } where delay_ms < 29_000
-
-test "however pushes are interrupted, no write breaks the limit or comes during a wait" (
-  replies: [ScriptedReply; 5],
-  run_times: [Seconds; 4],
-) {
-  with_tool(() => {
-    Peers.script = replies.map(reply => FakeResponse {
-      ..asks_for_wait("{reply.retry_after}", [200, 429, 503, 403, 500][Int(reply.kind)]),
-      delay_ms: reply.delay_ms,
-    })
-
-    for run_time in run_times {
-      process = start_command(push_command)
-      wait(1s * run_time + 500ms)
-      if process.exit_code() is none { process.signal(:int) }
-      expect process.wait_for_exit(timeout) is some(0 | 3 | 4)
-    }
-
-    for index, reply in replies {
-      if Peers.writes.get(index + 1) is some(next) {
-        expect next - Peers.writes[index] >= 1ms * reply.delay_ms + 1s * reply.retry_after
-      }
-    }
-
-    Peers.script = []
-    expect run_command(push_command).exit_code == 0 and holds_target()
-  })
-}
-
 // ## Pushing with --retire
 
 test "a move publishes, waits for the switch without asking the registry, and then removes" {
@@ -808,22 +565,6 @@ test "a push gives up with 3, and names the route or the file's fault" {
     }
 
     expect process.stderr().contains("stopped after 3 of 4 steps: step 4 waited 7200s{cause}\n")
-  })
-}
-
-test "a signal stops a waiting push, and a second push waits though the route is gone" {
-  with_tool(() => {
-    process = start_move("--poll 1h")
-    announce([])
-    process.signal(each(:int, :term, :hup))
-    expect process.wait_for_exit(moment) == 3
-    expect process.stderr().contains("after 3 of 4 steps: the push was interrupted\n")
-
-    // Its first reading counts, and so does one --poll of its first pause.
-    settled_after = write_time(1) + settle - poll
-    start = Clock.monotonic()
-    expect run_command(move_command()).exit_code == 0 and holds_target()
-    expect settled_after <= Peers.writes[3] - start < settled_after + moment
   })
 }
 
