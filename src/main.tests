@@ -3,9 +3,8 @@
 import json
 import time
 import server/scenarios {
-  CommandResult, FakeResponse, HostProcess, PeerRequest, Peers, becomes_true, move_clock,
-  peer_address, power_loss, read_file, remove_file, run_command, set_disk_fault, start_command,
-  wait, write_file,
+  CommandResult, FakeResponse, HostProcess, PeerRequest, Peers, becomes_true, peer_address,
+  remove_file, run_command, set_disk_fault, start_command, wait, write_file,
 }
 import ./roa { Roa }
 import ./samples
@@ -178,7 +177,7 @@ pub fn emptied_warning(file: Str) -> Text {
 
 // ## The registry's waits
 
-const wait_file = "/home/noc/.local/state/roa-publisher/wait-until"
+pub const wait_file = "/home/noc/.local/state/roa-publisher/wait-until"
 
 pub fn asks_for_wait(seconds: Str, status: Int = 429) -> FakeResponse {
   FakeResponse { status, headers: [("retry-after", seconds)] }
@@ -211,284 +210,6 @@ pub fn finish_move(process: HostProcess, files: [Str] = one_file) {
   gone_at = Clock.monotonic()
   expect process.wait_for_exit(1h) == 0 and holds_target()
   expect settle <= Peers.writes[3] - gone_at < settle + poll + moment
-}
-
-// ## Pushing
-
-test "an absurdly long wait is still obeyed" {
-  with_tool(() => {
-    seconds = each("9223372036854775807", "99999999999999999999999")
-    Peers.script = [FakeResponse { status: 429, headers: [("retry-after", seconds)] }]
-    process = start_command(push_command)
-    wait(48h)
-    expect Peers.writes.size == 1 and process.stderr().contains("Step 1 of 4 waits")
-    expect process.stderr().contains("waits 1000000000s, until 20")
-    expect not process.stderr().contains("panic")
-    process.signal(:kill)
-  })
-}
-
-// ## Waits that outlast a run
-
-// Starts a push, and returns when it has begun to wait after its first write.
-fn start_push_that_waits(command: Str = push_command) -> HostProcess {
-  process = start_command(command)
-  expect becomes_true(2m, () => process.stderr().count("Step 1 of 4 waits") == 2)
-  process
-}
-
-test "a push that's ended during a wait leaves the rest of it to the next" {
-  with_tool(() => {
-    Peers.script = [asks_for_wait("600", each(429, 503))]
-    process = start_push_that_waits()
-    wait(100s)
-    if each(true, false) { process.signal(each(:int, :kill)) } else { power_loss() }
-    _ = process.wait_for_exit(moment)
-
-    expect run_command(push_command).exit_code == 0 and holds_target()
-    expect 600s <= Peers.writes[1] - Peers.writes[0] < 601s
-  })
-}
-
-test "a 429 that names no wait holds the next push back for a window too" {
-  with_tool(() => {
-    Peers.script = [FakeResponse { status: 429 }]
-    command = "push --target target --routes routes --limit 19 --window 10m"
-    start_push_that_waits(command).signal(:kill)
-
-    expect run_command(command).exit_code == 0 and Peers.writes[1] - Peers.writes[0] >= 10m
-  })
-}
-
-test "a wait that comes with a failed write holds the next push back" {
-  with_tool(() => {
-    (status, exit_code) = each((403, 3), (500, 4))
-    Peers.script = [asks_for_wait("600", status)]
-    expect run_command(push_command).exit_code == exit_code
-
-    expect run_command(push_command).exit_code == 0 and Peers.writes[1] - Peers.writes[0] >= 600s
-  })
-}
-
-test "a wait that comes with a success is kept, and that step isn't sent again" {
-  with_tool(() => {
-    Peers.script = [asks_for_wait("600", 200)]
-    expect run_command(push_command).exit_code == 0 and holds_target() and Peers.writes.size == 4
-    expect 600s <= Peers.writes[1] - Peers.writes[0] < 601s
-  })
-}
-
-test "a wait that comes with the last step is left to the next push" {
-  with_tool(() => {
-    Peers.script = List.filled(3, FakeResponse {}) + [asks_for_wait("600", 200)]
-    run = run_command(push_command)
-    expect run.exit_code == 0 and holds_target()
-    expect Clock.monotonic() - Peers.writes[3] < 1s and not run.stderr.contains("Step 5")
-
-    write_file("target", "{target_file}192.0.2.0/24 AS1\n")
-    expect run_command(push_command).exit_code == 0
-    expect 600s <= Peers.writes[4] - Peers.writes[3] < 601s
-  })
-}
-
-test "a wait that a read was asked for holds the next push back, despite a shorter one" {
-  with_tool(() => {
-    start = Clock.monotonic()
-    Peers.read_error = asks_for_wait("600")
-    process = start_command(each(push_command, "plan --target target --routes routes"))
-    wait(moment)
-    process.signal(:kill)
-
-    Peers.read_error = asks_for_wait("1")
-    expect run_command(push_command).exit_code == 0 and Peers.writes[0] - start >= 600s
-  })
-}
-
-test "a wait that a plan was asked for holds back a push that's under way" {
-  with_tool(() => {
-    writes_made = each(0..4)
-    process = start_command(push_command)
-    wait(pause_before(writes_made + 1))
-    start = Clock.monotonic()
-    Peers.read_error = asks_for_wait("600")
-    expect run_command("plan --target target --routes routes").exit_code == 0
-
-    expect process.wait_for_exit(1h) == 0 and holds_target()
-    expect 600s <= Peers.writes[writes_made] - start < 601s
-  })
-}
-
-test "a wait that's over doesn't delay a push" {
-  with_tool(() => {
-    Peers.script = [asks_for_wait("600")]
-    start_push_that_waits().signal(:kill)
-    wait(10m)
-
-    expect run_command(push_command).stderr.starts_with("Step 1 of 4 waits 61s ")
-  })
-}
-
-test "an absurdly long wait holds until its file is removed" {
-  with_tool(() => {
-    Peers.script = [asks_for_wait("9223372036854775807")]
-    start_push_that_waits().signal(:kill)
-    second = start_command(push_command)
-    wait(48h)
-    expect Peers.writes.size == 1 and second.exit_code() is none
-
-    second.signal(:kill)
-    remove_file(wait_file)
-    expect run_command(push_command).exit_code == 0 and holds_target()
-  })
-}
-
-test "nothing is written if the saved wait can't be read" {
-  with_tool(() => {
-    write_file(wait_file, each("", "soon"))
-    run = run_command(push_command)
-    expect run.exit_code == 2 and run.stderr.contains(wait_file) and Peers.writes.is_empty()
-  })
-}
-
-test "a push stops if the saved wait becomes unreadable" {
-  with_tool(() => {
-    process = start_command(push_command)
-    wait(pause_before(2))
-    write_file(wait_file, "soon")
-
-    expect process.wait_for_exit(1h) == 3 and Peers.writes.size == 1
-    expect process.stderr().contains("after 1 of 4 steps: can't tell whether a wait is owed: ")
-    expect process.stderr().contains(wait_file)
-  })
-}
-
-test "a wait that can't be saved is still kept, with a warning" {
-  with_tool(() => {
-    Peers.script = [asks_for_wait("600")]
-    process = start_command(push_command)
-    wait(moment)
-    set_disk_fault(:full)
-
-    expect process.wait_for_exit(1h) == 0 and Peers.writes[1] - Peers.writes[0] >= 600s
-    expect process.stderr().contains("a later push won't know of this wait")
-  })
-}
-
-// ## Explaining waits
-
-// Lets a test spell out the times that it expects.
-fn set_clock(shown: Str) {
-  move_clock((time.parse(shown) else panic("not a time: {shown}")) - Clock.now())
-}
-
-test "a read says how long it was asked to wait" {
-  with_tool(() => {
-    set_clock("2027-01-07T09:16:34.200Z")
-    Peers.read_error = asks_for_wait("3600")
-    process = start_command("plan --target target --routes routes")
-    wait(100ms)
-    expect process.stderr()
-      == "The registry asked for a wait of 3600s, until 2027-01-07T10:16:35Z.\n"
-    expect process.wait_for_exit(3600s + moment) == 0 and process.stdout() == shown_plan
-  })
-}
-
-test "a push that's held by an earlier run's wait says until when, and where that's saved" {
-  with_tool(() => {
-    set_clock("2027-01-07T09:16:34.200Z")
-    write_file(wait_file, each("2027-01-07T10:16:34.536501Z\n", "2027-01-07T10:16:35.000Z\n"))
-    process = start_command(push_command)
-    wait(100ms)
-    expect process.stderr()
-      == "Step 1 of 4 waits 3601s, until 2027-01-07T10:16:35Z, as the registry asked. "
-        + "That wait is saved in {wait_file}\n"
-    process.signal(:kill)
-  })
-}
-
-test "a saved wait is explained even if the push's own first pause is longer" {
-  with_tool(() => {
-    set_clock("2027-01-07T10:16:30.200Z")
-    write_file(wait_file, "2027-01-07T10:16:35.000Z\n")
-    expect run_command(push_command).stderr.starts_with(
-      "Step 1 of 4 waits 5s, until 2027-01-07T10:16:35Z, as the registry asked. "
-        + "That wait is saved in {wait_file}\n"
-        + "Step 1 of 4 waits 61s for the registry's limit.\nStep 1 of 4 is done"
-    )
-  })
-}
-
-test "a wait is rounded up where it's shown, but lasts no longer" {
-  with_tool(() => {
-    write_file("target", current_file)
-    start = Clock.monotonic()
-    run = run_command("{push_command} --timeout 200ms")
-    expect run.exit_code == 0 and run.stderr.starts_with("There are no steps. Waiting 1s, ")
-    expect 200ms <= Clock.monotonic() - start < 300ms
-  })
-}
-
-// What's asked for the wait. A `bare_429` has no Retry-After, so it asks for a window.
-type Asked = first_read | later_read | plan_beside | success | too_many | unavailable | bare_429
-
-// The wait outlasts a push's own first pause, which is the timeout and a gap of up to 10s.
-type WaitSeconds = Int where 60 <= it <= 100_000
-type TimeoutMs = Int where 2000 <= it <= 20_000
-
-// Returns the one line that gives `end`, rounded up. An answer takes a moment to arrive.
-fn line_with_end(stderr: Str, end: Moment) -> Text {
-  ends = [end, end + 50ms].map(it => time.Timestamp.of(it.round_up(1s)).format_fixed(0))
-  [line] = stderr.lines().filter(line => ends.any(shown => line.contains("until {shown}")))
-    else panic("the end should be given once")
-  line
-}
-
-fn has_only_whole_seconds(stderr: Str) -> Bool {
-  stderr.replace(",", "").words().all(word => match time.parse_duration(word) {
-    some(length) => word.to_int() is not none or word == "{length.seconds()}s"
-    none => true
-  })
-}
-
-test "whatever is asked for a wait, and whichever run keeps it, it's explained in time" (
-  asked: Asked,
-  is_restarted: Bool,
-  seconds: WaitSeconds,
-  timeout_ms: TimeoutMs,
-) {
-  with_tool(() => {
-    files = "--target target --routes routes"
-    command = "push {files} --limit 10000 --window {seconds}s --timeout {timeout_ms}ms"
-    var process = start_command(command)
-    if asked is not :first_read { wait(moment) }
-    match asked {
-      :first_read | :later_read | :plan_beside => Peers.read_error = asks_for_wait("{seconds}")
-      :success => Peers.script = [asks_for_wait("{seconds}", 200)]
-      :too_many => Peers.script = [asks_for_wait("{seconds}", 429)]
-      :unavailable => Peers.script = [asks_for_wait("{seconds}", 503)]
-      :bare_429 => Peers.script = [FakeResponse { status: 429 }]
-    }
-
-    if asked is :plan_beside { _ = start_command("plan {files}") }
-    expect becomes_true(1m, () => read_file(wait_file) is not none)
-    end = Peers.answered_at + 1s * seconds
-    if is_restarted {
-      process.signal(:kill)
-      process = start_command(command)
-    }
-
-    // A push learns of a plan's wait when its own pause is over.
-    wait(if asked is :plan_beside and not is_restarted { 30s } else { 100ms })
-    line = line_with_end(process.stderr(), end)
-    if is_restarted or asked is :plan_beside {
-      expect line.contains(wait_file)
-    } else {
-      expect line.contains(" {seconds}s, ") and not process.stderr().contains(wait_file)
-    }
-
-    expect has_only_whole_seconds(process.stderr())
-    process.signal(:kill)
-  })
 }
 
 // ## Pushing with --retire
