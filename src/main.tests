@@ -1,10 +1,9 @@
 // What the tests in end_to_end/ share. They run the real main on a simulated machine, against a
 // fake registry, and each file there has one subject.
 import json
-import time
 import server/scenarios {
-  CommandResult, FakeResponse, HostProcess, PeerRequest, Peers, becomes_true, peer_address,
-  remove_file, run_command, set_disk_fault, start_command, wait, write_file,
+  CommandResult, FakeResponse, HostProcess, PeerRequest, Peers, peer_address, remove_file,
+  run_command, start_command, wait, write_file,
 }
 import ./roa { Roa }
 import ./samples
@@ -74,7 +73,7 @@ pub FakeRegistry is Peers {
   }
 }
 
-fn listing_of(held: Set<Roa>) -> Text {
+pub fn listing_of(held: Set<Roa>) -> Text {
   entries = held.map(
     it => json.object()
       .put("prefix", "{it.prefix}")
@@ -119,7 +118,7 @@ pub fn with_no_settings(scene: fn()) { scenarios.run(main, autostart: false, sce
 pub const timeout = 30s
 pub const poll = 10s
 pub const settle = 5m
-const give_up = 2h
+pub const give_up = 2h
 
 const gap = 30s        // between writes, at two a minute
 pub const moment = 1s  // enough for a run to do all that it can without waiting
@@ -138,10 +137,10 @@ pub const routers: [Str] = ["east", "west"]
 pub const all_files: [Str] = ["routes", "east", "west"]
 
 // A rule that holds for any routes file is tried on each row. The test acts on the `chosen` file.
-table Layout | files: [Str] | chosen: Str {
-  alone      | one_file     | "routes"
-  middle     | all_files    | "east"
-  last       | all_files    | "west"
+pub table Layout | files: [Str] | chosen: Str {
+  alone          | one_file     | "routes"
+  middle         | all_files    | "east"
+  last           | all_files    | "west"
 }
 
 pub fn routes_options(files: [Str]) -> Text { files.map(file => "--routes {file}").join(" ") }
@@ -187,8 +186,8 @@ pub fn asks_for_wait(seconds: Str, status: Int = 429) -> FakeResponse {
 
 // The last step drops each of these.
 pub const old_route = "198.51.100.0/25 AS64500"
-const new_route = "198.51.100.128/25 AS64500"
-const wait_began = "Step 4 of 4 waits for the withdrawal of {old_route}.\n"
+pub const new_route = "198.51.100.128/25 AS64500"
+pub const wait_began = "Step 4 of 4 waits for the withdrawal of {old_route}.\n"
 
 pub fn move_command(files: [Str] = one_file) -> Text {
   "push --target target {routes_options(files)} --limit 2 --retire '{old_route}'"
@@ -210,291 +209,4 @@ pub fn finish_move(process: HostProcess, files: [Str] = one_file) {
   gone_at = Clock.monotonic()
   expect process.wait_for_exit(1h) == 0 and holds_target()
   expect settle <= Peers.writes[3] - gone_at < settle + poll + moment
-}
-
-// ## Pushing with --retire
-
-test "a move publishes, waits for the switch without asking the registry, and then removes" {
-  with_tool(() => {
-    process = start_move()
-    requests = Peers.respond.calls.size
-    wait(1h)
-    expect Peers.respond.calls.size == requests
-    expect run_command(push_command).stderr == "roa-publisher: another push is running\n"
-
-    finish_move(process)
-    expect process.stderr().ends_with(
-      "Step 3 of 4 is done: add 198.51.100.0/24-24 AS64500\n{wait_began}"
-        + "Step 4 of 4 has finished waiting on the routes file.\n"
-        + "Step 4 of 4 is done: remove 198.51.100.0/24-28 AS64500\n"
-        + "The registry holds the target set.\n"
-    )
-  })
-}
-
-test "a flap or a fault in any file makes settling begin again, and a warning names that file" {
-  with_tool(() => {
-    layout = each(Layout.all)
-    process = start_move(files: layout.files)
-    announce([], layout.files)
-    wait(settle - 1m)
-
-    file = layout.chosen
-    (contents, warning) = each<(Str?, Str?)>(
-      ("{routes_file}\n{old_route}", none),
-      ("# export failed\n", emptied_warning(file)),
-      ("{routes_file}\n198.51.1", "so settling begins again: {file}:4: expected a prefix"),
-      ("\n198.51.1", "so settling begins again: {file}:2: expected a prefix"),
-      (none, "so settling begins again: {file}: no such file"),
-    )
-    export(file, contents?.bytes)
-    wait(poll)
-
-    finish_move(process, layout.files)
-    expect process.stderr().count("warning") == if warning is none { 0 } else { 1 }
-    if warning is some(text) { expect process.stderr().contains(text) }
-  })
-}
-
-test "a write that drops nothing waits for a good reading too" {
-  with_tool(() => {
-    process = start_command("{push_command} --retire '203.0.113.0/24 AS1'")
-    wait(pause_before(2))
-    write_file("routes", "")
-    wait(1h)
-    expect Peers.writes.size == 1
-    expect process.stderr().contains("Step 2 of 4 waits for a good reading of the routes file.\n")
-
-    announce([])
-    expect process.wait_for_exit(write_time(4) - pause_before(2)) == 0 and holds_target()
-  })
-}
-
-test "a push gives up with 3, and names the route or the file's fault" {
-  with_tool(() => {
-    process = start_move()
-    is_faulty = each(false, true)
-    if is_faulty { remove_file("routes") }
-    wait(give_up - moment * 2)
-    expect process.exit_code() is none
-
-    expect process.wait_for_exit(moment * 2) == 3 and Peers.writes.size == 3
-    cause = if is_faulty {
-      ", and the routes file can't be used: routes: no such file or folder"
-    } else {
-      " for the withdrawal of {old_route}"
-    }
-
-    expect process.stderr().contains("stopped after 3 of 4 steps: step 4 waited 7200s{cause}\n")
-  })
-}
-
-test "a route that appears in any file stops the write that would drop it, unless that's allowed" {
-  with_tool(() => {
-    layout = each(Layout.all)
-    announce([], layout.files)
-    is_allowed = each(false, true)
-    flags = if is_allowed { "--allow-drop '{new_route}'" } else { "" }
-    process = start_command("{move_command(layout.files)} {flags}")
-    wait(each(moment, write_time(4) - 10s, write_time(4) + 50s))
-    announce([new_route, "198.51.100.0/24 AS9"], [layout.chosen])  // The second is invalid already.
-
-    if is_allowed {
-      expect process.wait_for_exit(1h) == 0 and holds_target()
-    } else {
-      expect process.wait_for_exit(write_time(4)) == 3 and Peers.writes.size == 3
-      expect process.stderr().contains("step 4 would drop {new_route}, which the routes file now")
-    }
-  })
-}
-
-test "a route that appears during a wait stops the push at the next reading" {
-  with_tool(() => {
-    layout = each(Layout.all)
-    process = start_move(files: layout.files)
-    announce([new_route], [layout.chosen])
-    expect process.wait_for_exit(poll + moment) == 3 and Peers.writes.size == 3
-    expect process.stderr().contains("step 4 would drop {new_route}")
-  })
-}
-
-test "a route that appears stops an addition that would drop it" {
-  with_tool(() => {
-    process = start_command(move_command())
-    wait(moment)
-    announce(["2001:db8:2::/48 AS9"])
-    expect process.wait_for_exit(1h) == 3 and Peers.writes.size == 1
-    expect process.stderr().contains("step 2 would drop 2001:db8:2::/48 AS9")
-  })
-}
-
-test "without --retire, the routes aren't read again" {
-  with_tool(() => {
-    process = start_command("{push_command} --poll 1s --settle 1s")
-    wait(moment)
-    if each(true, false) { announce([new_route]) } else { remove_file("routes") }
-    expect process.wait_for_exit(write_time(4)) == 0 and not process.stderr().contains("routes")
-  })
-}
-
-test "a change to the registry during a wait stops the write" {
-  with_tool(() => {
-    process = start_move()
-    Peers.held.add(samples.roas(["192.0.2.0/24 AS1"])[0])
-    announce([])
-    expect process.wait_for_exit(1h) == 3 and Peers.writes.size == 3
-    expect process.stderr().contains("the registry holds 192.0.2.0/24-24 AS1")
-  })
-}
-
-test "a route that comes back during the registry's wait is seen, and that wait isn't the file's" {
-  with_tool(() => {
-    process = start_move("--give-up 20m")
-    announce([])
-    match each("read", "plan", "write") {
-      "read" => Peers.read_error = asks_for_wait("3600")
-      "plan" => write_file(wait_file, time.format(Clock.now() + settle + 1h))
-      else => Peers.script = List.filled(3, FakeResponse {}) + [asks_for_wait("3600")]
-    }
-
-    // The registry's wait begins once the route has settled, and the route is back before it ends.
-    wait(30m)
-    announce([old_route])
-    wait(40m)
-    expect not holds_target() and process.stderr().count(wait_began) == 2
-
-    announce([])
-    wait(settle)
-    expect not holds_target() and process.wait_for_exit(poll + moment) == 0 and holds_target()
-  })
-}
-
-test "whatever fails, a route that any file still lists isn't dropped, and the move can be finished" {
-  with_tool(() => {
-    layout = each(Layout.all)
-    announce([], layout.files)
-    announce([old_route], [layout.chosen])
-    command = "{move_command(layout.files)} --settle 20s --give-up 40s"
-    expect simulate(() => run_command(command)).exit_code != 0
-    wait(timeout)
-    expect roa.validate(Peers.held.keys(), samples.routes([old_route])[0]) == :valid
-
-    announce([], layout.files)
-    expect run_command(command).exit_code == 0 and holds_target()
-  })
-}
-
-// ## Pushing with several routes files
-
-test "a retiring route isn't withdrawn while any file lists it, even as it moves between them" {
-  with_tool(() => {
-    process = start_move(files: all_files)
-    (first, second) = each(("east", "west"), ("west", "east"))
-    announce([])
-    announce([], [first])
-    wait(settle * 4)
-
-    announce([old_route], [first])
-    announce([], [second])
-    wait(settle * 4)
-
-    announce([], [first])
-    finish_move(process)
-  })
-}
-
-// ## Files that hang
-
-// Returns when the old route has settled, and west hangs in the reading just before its removal.
-fn hang_before_removal() -> HostProcess {
-  process = start_move("--timeout 5s", all_files)
-  announce([], all_files)
-
-  // The registry is slow to answer the check that comes between the wait and that reading.
-  Peers.read_error = FakeResponse { body: listing_of(Peers.held), delay_ms: 4_000 }
-  expect becomes_true(settle + 1m, () => process.stderr().contains("has finished waiting"))
-  set_disk_fault(:stalled("west"))
-  wait(4s + moment)
-  process
-}
-
-test "a route that comes back while a later file hangs keeps its authorization" {
-  with_tool(() => {
-    process = hang_before_removal()
-    announce([old_route], ["east"])
-    wait(10s)
-    set_disk_fault(:ok)
-    wait(settle * 4)
-    expect Peers.writes.size == 3
-    expect process.stderr().contains("begins again: west: it wasn't read in time (see --timeout)\n")
-
-    announce([], ["east"])
-    finish_move(process)
-  })
-}
-
-test "a push still gives up, or stops at a signal, while a file hangs" {
-  with_tool(() => {
-    process = start_move("--give-up 10m", all_files)
-    set_disk_fault(:stalled("west"))
-    wait(9m)  // That leaves a minute, and the last reading can take its --timeout more.
-    expect process.exit_code() is none and process.stderr().contains("west: it wasn't read in time")
-
-    is_signaled = each(false, true)
-    if is_signaled { process.signal(:term) }
-    expect process.wait_for_exit(if is_signaled { moment } else { 1m + timeout }) == 3
-      and Peers.writes.size == 3
-  })
-}
-
-test "the plan's own reading may outlast --timeout" {
-  with_tool(() => {
-    set_disk_fault(:stalled("routes"))
-    process = start_command("{move_command()} --timeout 5s")
-    wait(20s)  // A simulated read gives up after 30s, which a real one doesn't.
-    set_disk_fault(:ok)
-    expect process.wait_for_exit(1h) == 0 and not process.stderr().contains("warning")
-  })
-}
-
-test "a change to the registry while a file hangs stops the write" {
-  with_tool(() => {
-    process = hang_before_removal()
-    _ = Peers.held.swap_remove(samples.roas(["2001:db8:1::/48 AS64501"])[0])
-    wait(10s)
-    set_disk_fault(:ok)
-
-    expect process.wait_for_exit(1h) == 3 and Peers.writes.size == 3
-    expect process.stderr().contains("the registry lacks 2001:db8:1::/48-48 AS64501")
-  })
-}
-
-// ## Time in which nothing is read
-
-test "a pause for the limit doesn't settle a route that may have been back during it" {
-  with_tool(() => {
-    long_gap = 10m
-    process = start_command("{move_command()} --window 20m")
-    wait(long_gap * 3 + 1m)
-    expect Peers.writes.size == 3
-    announce([old_route])
-    wait(long_gap - 1m)
-    announce([])
-
-    // Each of the four pauses counts for one --poll, and none makes settling begin again.
-    expect process.wait_for_exit(1h) == 0 and holds_target()
-    left = settle - poll * 4
-    expect left <= Peers.writes[3] - Peers.writes[2] - long_gap < left + moment
-  })
-}
-
-test "a wait that the registry asks for counts for one --poll too" {
-  with_tool(() => {
-    Peers.script = List.filled(2, FakeResponse {}) + [asks_for_wait("3600", 200)]
-    expect run_command(move_command()).exit_code == 0 and holds_target()
-
-    // That wait is the last of four pauses.
-    left = settle - poll * 4
-    expect left <= Peers.writes[3] - Peers.writes[2] - 1h < left + moment
-  })
 }
