@@ -9,6 +9,7 @@ import ./registry { Registry }
 import ./report
 import ./settling { Settling }
 import ./state
+import ./stopping { Stop }
 import ./watch { RoutesFile, Watch }
 
 pub fn push_plan(inputs: Inputs, limit: Limit, patience: Patience) {
@@ -48,7 +49,7 @@ pub fn push_plan(inputs: Inputs, limit: Limit, patience: Patience) {
   }
 
   claim (fails Failure { problem: :in_doubt, .. })
-    == push.run failed push.Stop { reason: :in_doubt(_), .. }
+    == push.run failed Stop { reason: :in_doubt(_), .. }
 
   if inputs.retire.size > 0 and patience.give_up <= patience.settle {
     fail Failure { problem: :bad_input, message: "--give-up has to be longer than --settle" }

@@ -7,6 +7,7 @@ import ./plan { Plan, Step }
 import ./registry { Registry }
 import ./roa { Roa, Route }
 import ./state { Wait }
+import ./stopping { Reason, Stop }
 import ./watch { Watch }
 
 pub type WriteCount = Int where 1 <= it <= 1_000_000_000
@@ -24,20 +25,6 @@ fn Pace.gap(self) -> Duration {
 
   @window / @writes + 1ms
 }
-
-// Why a push ended early, after `steps_done` steps. Only `in_doubt` may have made the next one too.
-pub data Stop { steps_done: Size, reason: Reason }
-
-pub type Reason =
-  | rejected(Text)
-  | in_doubt(Text)
-  | unreadable(Text)
-  | unknown_wait(state.UnknownWait)
-  | unexpected(Roa)  // The registry has this, and the plan supposes that it doesn't.
-  | missing(Roa)
-  | would_drop(List<Route>)  // These have appeared in the routes file, and no option names them.
-  | gave_up(Duration, watch.Obstacle)
-  | canceled
 
 pub type Progress =
   | done(Step)
@@ -213,15 +200,7 @@ fn try_step(
   // Reading the registry can take a wait of its own, so the routes are read after it. And after a
   // wait on the routes, that reading of the registry is too old.
   if edit route_watch is some(watching) {
-    has_waited_on_routes = watching.holds_back(step, held, notify) catch halt {
-      fail match take halt {
-        :would_drop(routes) => Reason.would_drop(routes)
-        :gave_up(limit, obstacle) => Reason.gave_up(limit, obstacle)
-        :canceled => Reason.canceled
-      }
-    }
-
-    if has_waited_on_routes { return :waited_on_routes }
+    if watching.holds_back(step, held, notify) { return :waited_on_routes }
   }
 
   // Another run, such as a plan, may have been asked for a wait in the meantime.

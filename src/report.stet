@@ -1,9 +1,10 @@
 // What the operator is told about a plan, and about pushing it.
 import time
 import ./plan { Plan, Refusal }
-import ./push { Progress, Stop }
+import ./push { Progress }
 import ./roa { Route, State }
 import ./state { Wait }
+import ./stopping { Stop }
 
 pub fn describe_plan(planned: Plan, routes: [Route], retiring: [Route]) -> Text {
   var text = "Steps:\n  0: the current authorizations\n"
@@ -79,8 +80,9 @@ pub fn describe_progress(number: Int, total: Int, progress: Progress) -> Text {
     :waiting_to_check(pause) => {
       "There are no steps. Waiting {whole_seconds(pause)}, in case a write is on its way."
     }
-    :watching(:began([])) => "Step {number} of {total} waits for a good reading of the routes file."
-    :watching(:began(routes)) => {
+    :watching(:began(:faulty(_))) =>
+      "Step {number} of {total} waits for a good reading of the routes file."
+    :watching(:began(:retiring(routes))) => {
       "Step {number} of {total} waits for the withdrawal of {with_commas(routes)}."
     }
     :watching(:failed_reading(why)) => {
@@ -113,7 +115,7 @@ pub fn describe_stop(stop: Stop, total: Int) -> Text {
     :would_drop(routes) => {
       "step {next} would drop {with_commas(routes)}, which the routes file now lists"
     }
-    :gave_up(limit, :not_withdrawn(routes)) => {
+    :gave_up(limit, :retiring(routes)) => {
       "step {next} waited {whole_seconds(limit)} for the withdrawal of {with_commas(routes)}"
     }
     :gave_up(limit, :faulty(why)) => {

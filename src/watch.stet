@@ -5,6 +5,7 @@ import tasks
 import ./plan { Step }
 import ./roa { Roa, Route }
 import ./settling { Contents, Reading, Settling }
+import ./stopping { Obstacle, Reason }
 
 pub port RoutesFile {
   // `interrupted` names the file that was being waited for when a time limit or a signal came.
@@ -21,19 +22,10 @@ pub data Watch {
   waited: Map<Step, Duration> = Map(),
 }
 
-// What a step is waiting on.
-pub type Obstacle = not_withdrawn(List<Route>) | faulty(Text)
-
-pub type Event =
-  | began(List<Route>)  // These are the step's retiring routes. With none, the file is at fault.
-  | failed_reading(Text)
-  | ended
-
-// Why a step can't be made.
-pub type Halt = would_drop(List<Route>) | gave_up(Duration, Obstacle) | canceled
+pub type Event = began(Obstacle) | failed_reading(Text) | ended
 
 // Reads the files, and returns false if the step can be made to `held` right away. Otherwise it
-// waits until the step could be, and returns true. Fails with a Halt.
+// waits until the step could be, and returns true. Fails with a Reason.
 pub fn Watch.holds_back(edit self, step: Step, held: [Roa], notify: fn(Event)) -> Bool {
   claim if succeeds { @follows(old self) } except [notify]
   claim if succeeds and not result {
@@ -46,12 +38,13 @@ pub fn Watch.holds_back(edit self, step: Step, held: [Roa], notify: fn(Event)) -
   start = Clock.monotonic() - (@waited.get(step) else 0s)
   var obstacle = @find_obstacle(step, held, due, notify) else return false
 
-  notify(:began(due))
+  // A step that drops retiring routes is said to wait for them all, even if a file is at fault too.
+  notify(:began(if due.is_empty() { obstacle } else { :retiring(due) }))
   loop {
     invariant @follows(old self)
 
     left = @give_up - (Clock.monotonic() - start)
-    if left <= 0s { fail Halt.gave_up(@give_up, obstacle) }
+    if left <= 0s { fail Reason.gave_up(@give_up, obstacle) }
     sleep_between_readings(min(@settling.poll, left))
     obstacle = @find_obstacle(step, held, due, notify) else break
   }
@@ -79,11 +72,11 @@ fn Watch.find_obstacle(
     :listed(routes) => {
       unnamed = step.dropped_routes(held, routes)
         .filter(route => not due.has(route) and not @allowed.has(route))
-      if unnamed.size > 0 { fail Halt.would_drop(unnamed) }
+      if unnamed.size > 0 { fail Reason.would_drop(unnamed) }
 
       // A route that's listed is never withdrawn, so this covers those too.
       lingering = due.filter(route => not @settling.is_withdrawn(route))
-      if lingering.is_empty() { none } else { :not_withdrawn(lingering) }
+      if lingering.is_empty() { none } else { :retiring(lingering) }
     }
   }
 }
@@ -112,7 +105,7 @@ fn take_reading(limit: Duration) -> Reading {
 
   start = Clock.monotonic()
   answer = tasks.limit_waits(limit, () => RoutesFile.read())
-  if tasks.is_canceled() { fail Halt.canceled }
+  if tasks.is_canceled() { fail Reason.canceled }
 
   at = Clock.monotonic()
   took = at - start
@@ -131,5 +124,5 @@ fn take_reading(limit: Duration) -> Reading {
 }
 
 fn sleep_between_readings(length: Duration) {
-  if tasks.sleep(length) is not :woke { fail Halt.canceled }
+  if tasks.sleep(length) is not :woke { fail Reason.canceled }
 }

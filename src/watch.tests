@@ -27,7 +27,7 @@ test "a step waits until each of its routes has settled, and a flap or a fault b
 
   warnings: List<Event> = if setback is :faulty(why) { [:failed_reading(why)] } else { [] }
   expect events_of(edit watch, removal())
-    == [Event.began([part(1), part(2)])] + warnings + [Event.ended]
+    == [Event.began(:retiring([part(1), part(2)]))] + warnings + [Event.ended]
   times = RoutesFile.times
   expect times.size == 8 and 70s <= times[7] - times[0] < 71s
   expect events_of(edit watch, removal()).is_empty() and RoutesFile.times.size == 9
@@ -38,28 +38,36 @@ test "a step that drops nothing waits for a good reading, and no longer" {
   var watch = new_watch()
 
   expect events_of(edit watch, :remove(held()[1]))
-    == [:failed_reading("a"), :began([]), :failed_reading("b"), :ended]
+    == [:failed_reading("a"), :began(:faulty("a")), :failed_reading("b"), :ended]
 }
 
-test "a route that no option names halts the step, even during its wait" {
+test "a step's wait begins with all of its retiring routes, even if a file is at fault" {
+  RoutesFile.script = [:faulty("a"), listing([])]
+  var watch = new_watch()
+
+  expect events_of(edit watch, removal())
+    == [:failed_reading("a"), :began(:retiring([part(1), part(2)])), :ended]
+}
+
+test "a route that no option names stops the step, even during its wait" {
   polls = each(0, 2)
   RoutesFile.script = List.filled(polls, listing([1])) + [listing([1, 3, 4])]
   var watch = new_watch()
 
-  expect events_of(edit watch, removal()) fails Halt(halt) and halt == :would_drop([part(4)])
+  expect events_of(edit watch, removal()) fails Reason(reason) and reason == :would_drop([part(4)])
   expect RoutesFile.times.size == polls + 1
 }
 
 test "a step gives up on time however seldom it polls, and says what it was waiting on" {
   (contents, obstacle) = each(
-    (listing([2]), Obstacle.not_withdrawn([part(2)])),
+    (listing([2]), Obstacle.retiring([part(2)])),
     (Contents.faulty("it's empty"), Obstacle.faulty("it's empty")),
   )
   RoutesFile.script = [contents]
   var watch = new_watch(poll: each(7s, 1h))
   start = Clock.monotonic()
 
-  expect events_of(edit watch, removal()) fails Halt(halt) and halt == :gave_up(5m, obstacle)
+  expect events_of(edit watch, removal()) fails Reason(reason) and reason == :gave_up(5m, obstacle)
   expect 5m <= Clock.monotonic() - start < 5m + 1s
 }
 
@@ -102,7 +110,7 @@ test "a reading that outlasts the timeout fails even if it's finished, and settl
     expected: List<Event> = if is_late {
       [
         :failed_reading("it wasn't read in time (see --timeout)"),
-        :began([part(1), part(2)]),
+        :began(:retiring([part(1), part(2)])),
         :ended,
       ]
     } else {
