@@ -93,7 +93,9 @@ pub fn show_plan(inputs: Inputs) -> ShownPlan {
 
   var files = RoutesFiles(inputs.routes, inputs.allow_empty_routes)
   routes = files.read_routes() catch fault { fail bad_file(fault) }
-  reading = Reading { contents: :listed(routes), at: Clock.monotonic() }
+
+  // This reading isn't timed. No write rests on it, and no interval of settling comes before it.
+  reading = Reading { contents: :listed(routes), at: Clock.monotonic(), took: 0s }
 
   allowed = routes_named("--allow-drop", inputs.allow_drop)
   retiring = routes_named("--retire", inputs.retire)

@@ -10,7 +10,7 @@ import ./report
 import ./settling { Settling }
 import ./state
 import ./stopping { Stop }
-import ./watch { RoutesFile, Watch }
+import ./watch { RouteSource, Watch }
 
 pub fn push_plan(inputs: Inputs, limit: Limit, patience: Patience) {
   // It pushes the plan that was shown, at the operator's pace and after any saved wait.
@@ -30,9 +30,10 @@ pub fn push_plan(inputs: Inputs, limit: Limit, patience: Patience) {
         inputs.retire.size > 0
           and is_just_the_named(given.settling.retiring, inputs.retire)
           and is_just_the_named(given.allowed, inputs.allow_drop)
+          and given.poll == patience.poll
           and given.timeout == inputs.timeout
           and given.settling.settle == patience.settle
-          and given.settling.poll == patience.poll
+          and given.settling.max_interval == patience.poll
           and last show_plan(inputs) returned shown
           and given.settling.readings == [shown.reading]
       }
@@ -68,7 +69,7 @@ pub fn push_plan(inputs: Inputs, limit: Limit, patience: Patience) {
   total = shown.planned.steps.size
   pace = push.Pace { writes: limit.limit, window: limit.window, timeout: inputs.timeout }
   route_watch = watch_for(shown, patience, inputs.timeout)
-  with Registry = api, RoutesFile = copy shown.files {
+  with Registry = api, RouteSource = copy shown.files {
     push.run(shown.planned, pace, wait_left, route_watch, (number, progress) => {
       io.print_error(report.describe_progress(number, total, progress))
     }) catch stop {
@@ -86,6 +87,7 @@ fn watch_for(shown: ShownPlan, patience: Patience, timeout: Duration) -> Watch? 
   Watch {
     settling: Settling(shown.retiring, patience.settle, patience.poll, shown.reading),
     allowed: shown.allowed,
+    poll: patience.poll,
     timeout,
     give_up: patience.give_up,
   }

@@ -8,7 +8,7 @@ import ./options { Command, Options }
 import ./push
 import ./registry { Registry }
 import ./routes_files { RoutesFiles }
-import ./watch { RoutesFile }
+import ./watch { RouteSource }
 
 // Every write is made by push.run, for push_plan, so their claims cover them all.
 claim never uses Registry.write except [push.run]
@@ -20,8 +20,8 @@ claim never uses Registry.list except [command_plan.read_current, push.run]
 claim never uses command_plan.read_current except [show_plan]
 
 // The routes are read once for the plan, and after that only by a push's watch.
-claim never uses RoutesFiles.read_routes except [show_plan, RoutesFile.read]
-claim never uses RoutesFile.read except [watch.take_reading]
+claim never uses RoutesFiles.read_routes except [show_plan, RouteSource.read]
+claim never uses RouteSource.read except [watch.take_reading]
 
 fn run(command: Command) -> u8 {
   // So `plan` writes nothing, since every write is made by way of push_plan.

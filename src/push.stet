@@ -36,7 +36,7 @@ pub type Progress =
 port WriteLimit = rate_limit.Limiter
 
 // Makes the plan's steps, or fails with a Stop. `wait_left` is the rest of a wait that an earlier
-// run was asked for. With a `route_watch`, each write follows a reading of the routes file.
+// run was asked for. With a `route_watch`, each write follows a reading of the routes files.
 // `notify` gets the number of the step concerned.
 pub fn run(
   planned: Plan,
@@ -86,7 +86,7 @@ pub fn run(
     old route_watch is none or after Registry.list() returned _ { watch.take_reading called }
   } except [notify]
 
-  claim if old route_watch is none { watch.RoutesFile.read never called } except [notify]
+  claim if old route_watch is none { watch.RouteSource.read never called } except [notify]
 
   // No reading is trusted while the last write of an earlier run could still be on its way.
   claim before Registry.list() { has_waited(pace.timeout) } except [notify]
@@ -200,7 +200,7 @@ fn try_step(
   // Reading the registry can take a wait of its own, so the routes are read after it. And after a
   // wait on the routes, that reading of the registry is too old.
   if edit route_watch is some(watching) {
-    if watching.holds_back(step, held, notify) { return :waited_on_routes }
+    if watching.wait_until_clear(step, held, notify) is :after_waiting { return :waited_on_routes }
   }
 
   // Another run, such as a plan, may have been asked for a wait in the meantime.

@@ -2,7 +2,7 @@ import sim
 import ./samples
 import ./settling { Contents }
 import ./state { Waits }
-import ./watch { RoutesFile }
+import ./watch { RouteSource }
 
 // `delays` says how long each write takes to arrive, and `answers` what the first writes get.
 shared type FakeRegistry {
@@ -34,7 +34,7 @@ fn routes() -> List<roa.Route> { samples.routes(["10.0.0.0/16 AS1", "2001:db8::/
 const pace = Pace { writes: 2, window: 1m, timeout: 30s }
 
 with Registry = FakeRegistry { held: current() }, Waits = samples.NoWaitFile {}
-with RoutesFile = samples.ScriptedRoutes { script: [] }
+with RouteSource = samples.ScriptedRoutes { script: [] }
 
 fn push_from(held: [Roa]) {
   run(plan.make(held, target(), routes()), pace, none, none, (_, _) => {})
@@ -48,7 +48,7 @@ test "each covering addition is written before the removal that it protects" {
   push_from(current())
 
   expect Set.of(Registry.held) == Set.of(target()) and Registry.write.calls.size == 4
-  expect RoutesFile.read never called
+  expect RouteSource.read never called
   expect before Registry.write(step) {
     if step is :remove(loose) {
       any Registry.write(earlier) returned answer {
@@ -149,10 +149,10 @@ fn push_retiring() {
 }
 
 test "routes that go together settle together, and only after the additions" {
-  RoutesFile.script = List.filled(3, Contents.listed(retiring())) + [Contents.listed(routes())]
+  RouteSource.script = List.filled(3, Contents.listed(retiring())) + [Contents.listed(routes())]
   push_retiring()
 
-  (writes, gone_at) = (Registry.arrivals, RoutesFile.times[3])
+  (writes, gone_at) = (Registry.arrivals, RouteSource.times[3])
   expect writes[1] < gone_at and 2m <= writes[2] - gone_at < 2m + 1s
   expect writes[3] - writes[2] < 31s and keeps_limit(writes)
   expect Set.of(Registry.held) == Set.of(target())
@@ -160,23 +160,23 @@ test "routes that go together settle together, and only after the additions" {
   // The registry is checked once for each write, once after the wait and once at the end.
   expect Registry.list.calls.size == 6
   expect before Registry.write(_) {
-    after Registry.list() returned _ { RoutesFile.read called }
+    after Registry.list() returned _ { RouteSource.read called }
   }
 }
 
 test "a route that's back when a write is sent again has to settle again" {
-  RoutesFile.script =
+  RouteSource.script =
     List.filled(14, Contents.listed([])) + [Contents.listed(retiring()), Contents.listed([])]
   Registry.answers = [:done(none), :done(none), :busy(1h)]
   push_retiring()
 
-  (writes, back_at) = (Registry.arrivals, RoutesFile.times[14])
+  (writes, back_at) = (Registry.arrivals, RouteSource.times[14])
   expect back_at - writes[2] >= 1h and writes[3] - back_at >= 2m + 10s
 }
 
 test "a reading whose call breaks isn't taken for an empty one" {
-  RoutesFile.script = [:listed([])]
-  for _ in 0..31 { RoutesFile.read.answer_next(:malformed) }
+  RouteSource.script = [:listed([])]
+  for _ in 0..31 { RouteSource.read.answer_next(:malformed) }
 
   expect push_retiring() fails Stop { steps_done: 0, reason: :gave_up(_, :faulty(_)) }
   expect Registry.write never called

@@ -4,7 +4,7 @@ part routes_files_proofs
 import cli
 import ./list_file { Fault, read_list }
 import ./roa { Route }
-import ./watch { RoutesFile }
+import ./watch { RouteSource }
 
 // One value serves a whole run, from the plan's reading to a push's last.
 pub type RoutesFiles {
@@ -84,8 +84,8 @@ fn RoutesFiles.empty_fault(self, file: cli.File) -> Fault {
 }
 
 // A push's watch reads them again this way.
-pub RoutesFiles is RoutesFile {
-  fn read(edit self) -> RoutesFile.read {
+pub RoutesFiles is RouteSource {
+  fn read(edit self) -> RouteSource.read {
     claim @follows(old self)
     claim if result is :found(:listed(routes)) {
       is_from_files(routes, @files, @allow_empty) and not has_read_emptied_file(old @had_entries)

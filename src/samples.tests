@@ -2,7 +2,7 @@
 import ./roa { Roa, Route }
 import ./settling { Contents, Reading, Settling }
 import ./state { Wait, Waits }
-import ./watch { RoutesFile, Watch }
+import ./watch { RouteSource, Watch }
 
 pub fn roas(texts: [Str]) -> List<Roa> {
   texts.map(text => Roa.parse(text) catch _ { panic("bad sample: {text}") })
@@ -22,8 +22,8 @@ pub NoWaitFile is Waits {
 // Gives each of `script` in turn, and then the last again. `times` has when it was read.
 pub shared data ScriptedRoutes { script: List<Contents>, times: List<MonotonicTime> = [] }
 
-pub ScriptedRoutes is RoutesFile {
-  fn read(edit self) -> RoutesFile.read {
+pub ScriptedRoutes is RouteSource {
+  fn read(edit self) -> RouteSource.read {
     @times.push(Clock.monotonic())
     :found(@script[min(@times.size, @script.size) - 1])
   }
@@ -36,6 +36,12 @@ pub fn watch_for(
   allowed: [Route] = [],
   poll: Duration = 10s,
 ) -> Watch {
-  first = Reading { contents: :listed(copy retiring), at: Clock.monotonic() }
-  Watch { settling: Settling(retiring, settle, poll, first), allowed, timeout: 30s, give_up: 5m }
+  first = Reading { contents: :listed(copy retiring), at: Clock.monotonic(), took: 0s }
+  Watch {
+    settling: Settling(retiring, settle, poll, first),
+    allowed,
+    poll,
+    timeout: 30s,
+    give_up: 5m,
+  }
 }

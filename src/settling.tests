@@ -4,11 +4,11 @@ fn both() -> List<Route> { samples.routes(["10.0.0.0/8 AS1", "11.0.0.0/8 AS1"]) 
 
 test "a route is withdrawn once it has been missing for exactly the settling time" {
   (start, gone) = (Clock.monotonic(), both()[0])
-  var settling = Settling(both(), 5m, 1h, Reading { contents: :listed([]), at: start })
-  settling.record(Reading { contents: :listed([]), at: start + 5m - 1us })
+  var settling = Settling(both(), 5m, 1h, Reading { contents: :listed([]), at: start, took: 0s })
+  settling.record(Reading { contents: :listed([]), at: start + 5m - 1us, took: 0s })
   expect not settling.is_withdrawn(gone)
 
-  settling.record(Reading { contents: :listed([both()[1]]), at: start + 5m })
+  settling.record(Reading { contents: :listed([both()[1]]), at: start + 5m, took: 0s })
   expect settling.is_withdrawn(gone) and not settling.is_withdrawn(both()[1])
 }
 
@@ -29,7 +29,9 @@ test "a route is withdrawn just when enough time counts between readings that la
   drawn: List<(Drawn, Minutes, Minutes)>,
   poll: Minutes,
 ) {
-  var readings: List<Reading> = [Reading { contents: :listed([both()[0]]), at: Clock.monotonic() }]
+  var readings: List<Reading> = [
+    Reading { contents: :listed([both()[0]]), at: Clock.monotonic(), took: 0s },
+  ]
   var settling = Settling(both(), 5m, 1m * poll, readings[0])
   var pauses: List<Minutes> = [0]  // the time before each reading
   for (kind, pause, length) in drawn {

@@ -7,54 +7,61 @@ import ./roa { Roa, Route }
 import ./settling { Contents, Reading, Settling }
 import ./stopping { Obstacle, Reason }
 
-pub port RoutesFile {
+pub port RouteSource {
   // `interrupted` names the file that was being waited for when a time limit or a signal came.
   read() within forever -> found(Contents) | interrupted(file: Text)
 }
 
-// `allowed` has the routes that may be dropped even while they're announced. `timeout` is how long
-// a reading may take. `waited` has how long each step has waited on the file, in all.
 pub data Watch {
   settling: Settling,
-  allowed: List<Route>,
-  timeout: Duration,
-  give_up: Duration,
-  waited: Map<Step, Duration> = Map(),
+  allowed: List<Route>,  // the routes that may be dropped even while they're announced
+  poll: Duration,  // how long to sleep between readings
+  timeout: Duration,  // how long a reading may take
+  give_up: Duration,  // how long one step may wait, in all
+  waited: Map<Step, Duration> = Map(),  // how long each step has waited so far
 }
 
 pub type Event = began(Obstacle) | failed_reading(Text) | ended
 
-// Reads the files, and returns false if the step can be made to `held` right away. Otherwise it
-// waits until the step could be, and returns true. Fails with a Reason.
-pub fn Watch.holds_back(edit self, step: Step, held: [Roa], notify: fn(Event)) -> Bool {
+// When the routes let a step be made. After a wait, whatever else was checked for it is out of
+// date.
+pub type Cleared = at_once | after_waiting
+
+// Reads the routes files until they let the step be made to `held`, or fails with a Reason.
+pub fn Watch.wait_until_clear(edit self, step: Step, held: [Roa], notify: fn(Event)) -> Cleared {
   claim if succeeds { @follows(old self) } except [notify]
-  claim if succeeds and not result {
+  claim if succeeds and result is :at_once {
     last take_reading returned reading and @permits(held, step, reading, @settling.readings)
   } except [notify]
 
-  claim if succeeds and not result { sleep_between_readings never called } except [notify]
+  claim if succeeds and result is :at_once { sleep_between_readings never called } except [notify]
 
   due = step.dropped_routes(held, @settling.retiring)
-  start = Clock.monotonic() - (@waited.get(step) else 0s)
-  var obstacle = @find_obstacle(step, held, due, notify) else return false
+
+  // A step waits again if a route is back by the time of its write. Its waits share one limit, or
+  // a route that keeps flapping could hold the push for ever.
+  waited_before = @waited.get(step) else 0s
+  start = Clock.monotonic()
+  var obstacle = @find_obstacle(step, held, due, notify) else return :at_once
 
   // A step that drops retiring routes is said to wait for them all, even if a file is at fault too.
   notify(:began(if due.is_empty() { obstacle } else { :retiring(due) }))
   loop {
     invariant @follows(old self)
 
-    left = @give_up - (Clock.monotonic() - start)
+    left = @give_up - waited_before - (Clock.monotonic() - start)
     if left <= 0s { fail Reason.gave_up(@give_up, obstacle) }
-    sleep_between_readings(min(@settling.poll, left))
+    sleep_between_readings(min(@poll, left))
     obstacle = @find_obstacle(step, held, due, notify) else break
   }
 
-  @waited[step] = Clock.monotonic() - start
+  @waited[step] = waited_before + (Clock.monotonic() - start)
   notify(:ended)
-  true
+  :after_waiting
 }
 
-// Takes a reading. `due` has the retiring routes that the step drops.
+// Takes a reading, and returns what still holds the step back. `due` has the retiring routes that
+// the step drops.
 fn Watch.find_obstacle(
   edit self,
   step: Step,
@@ -62,6 +69,7 @@ fn Watch.find_obstacle(
   due: [Route],
   notify: fn(Event),
 ) -> Obstacle? {
+  // A single file that hangs shouldn't hold a step for longer than its whole wait may last.
   reading = take_reading(min(@timeout, @give_up))
   @settling.record(reading)
   match reading.contents {
@@ -85,26 +93,26 @@ fn Watch.find_obstacle(
 fn take_reading(limit: Duration) -> Reading {
   // A good one is what the files held, within the limit. Its time isn't from before they were read.
   claim if succeeds and result.contents is :listed(_) {
-    last RoutesFile.read returned :found(contents)
+    last RouteSource.read returned :found(contents)
       and contents == result.contents
       and result.took <= limit
   }
 
   claim if succeeds {
-    RoutesFile.read.calls.size == 1
-      and after RoutesFile.read returned _ {
+    RouteSource.read.calls.size == 1
+      and after RouteSource.read returned _ {
         any Clock.monotonic returned at { at == result.at }
       }
   }
 
   // The clock was read before the files too, and the time that it took goes back that far.
-  claim before RoutesFile.read { Clock.monotonic returned _ }
+  claim before RouteSource.read { Clock.monotonic returned _ }
   claim if succeeds {
     every Clock.monotonic returned earlier { result.at - earlier <= result.took }
   }
 
   start = Clock.monotonic()
-  answer = tasks.limit_waits(limit, () => RoutesFile.read())
+  answer = tasks.limit_waits(limit, () => RouteSource.read())
   if tasks.is_canceled() { fail Reason.canceled }
 
   at = Clock.monotonic()

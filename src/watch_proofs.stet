@@ -1,4 +1,4 @@
-// The terms that claims about watching the routes file use.
+// The terms that claims about watching the routes files use.
 part of watch
 
 // The latest reading is a good one, was finished in time, and lists no route that the step drops
@@ -14,7 +14,7 @@ pub spec fn Watch.permits(
     if plan.drops(held, step, route) {
       (not listed.has(route) or @allowed.has(route))
         and (not @settling.retiring.has(route)
-          or settling.has_settled(readings, route, @settling.settle, @settling.poll))
+          or settling.has_settled(readings, route, @settling.settle, @settling.max_interval))
     }
   }
 }
@@ -27,9 +27,10 @@ pub spec fn Watch.all_readings(self) -> [Reading] {
 // It has the options of `earlier`, and has recorded every reading since.
 pub spec fn Watch.follows(self, earlier: Watch) -> Bool {
   @allowed == earlier.allowed
+    and @poll == earlier.poll
     and @timeout == earlier.timeout
     and @settling.retiring == earlier.settling.retiring
     and @settling.settle == earlier.settling.settle
-    and @settling.poll == earlier.settling.poll
+    and @settling.max_interval == earlier.settling.max_interval
     and @settling.readings == earlier.all_readings()
 }
