@@ -30,7 +30,9 @@ pub fn show_plan(inputs: Inputs) -> ShownPlan {
       and is_all_but_named(routes, announced(), inputs)
   }
 
-  // No file counts for less than another. Whichever lists a route, only an option gives it up.
+  // Whichever file lists a route, only an option gives it up. The claim above implies this, but
+  // only if `announced` and `is_all_but_named` are right. This uses neither, so it would catch a
+  // slip there.
   claim before plan.choose(_, _, routes, retiring) {
     every read_list<Route>(_, _) returned entries {
       every route in entries {
@@ -40,9 +42,11 @@ pub fn show_plan(inputs: Inputs) -> ShownPlan {
   }
 
   // A file with no entries may be a failed export. Unless the operator gave the flag for its
-  // kind, the registry isn't asked and nothing is planned.
+  // kind, the registry isn't asked.
   claim before read_current(_) { has_usable_files(inputs) }
-  claim before plan.make(_, target, _, _) {
+
+  // Nor is anything planned. This also covers the very target that the planner gets.
+  claim before plan.choose(_, target, _, _) {
     has_usable_files(inputs) and (target.size > 0 or inputs.allow_empty_target)
   }
 

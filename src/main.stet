@@ -5,6 +5,7 @@ import ./command_plan { show_plan }
 import ./command_push { push_plan }
 import ./exit
 import ./options { Command, Options }
+import ./plan
 import ./push
 import ./registry { Registry }
 import ./routes_files { RoutesFiles }
@@ -18,6 +19,9 @@ claim never uses network except [registry.Api.list, registry.Api.write]
 // Before a push begins, only show_plan reads the registry, and it checks the files first.
 claim never uses Registry.list except [command_plan.read_current, push.run]
 claim never uses command_plan.read_current except [show_plan]
+
+// Every plan is made by way of plan.choose, so show_plan's claims about that cover the planner.
+claim never uses plan.make except [plan.choose]
 
 // The routes are read once for the plan, and after that only by a push's watch.
 claim never uses RoutesFiles.read_routes except [show_plan, RouteSource.read]

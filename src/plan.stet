@@ -152,7 +152,7 @@ fn order_additions(base: [Roa], additions: [Roa], routes: [Route]) -> Ordering {
   claim is_permutation(result.order + result.stuck, additions)
   claim result.is_blocked_by(base, routes)
   claim every route in result.blocking {
-    any addition in additions { would_drop(addition, route) }
+    any addition in additions { covers_without_matching(addition, route) }
   }
 
   claim every route in routes {
@@ -180,11 +180,11 @@ fn order_additions(base: [Roa], additions: [Roa], routes: [Route]) -> Ordering {
       invariant unsafe.size <= at
       invariant if unsafe.size == at {
         unsafe == waiting[..at] and every stuck in unsafe {
-          any route in uncovered { would_drop(stuck, route) }
+          any route in uncovered { covers_without_matching(stuck, route) }
         }
       }
 
-      if uncovered.any(route => would_drop(addition, route)) {
+      if uncovered.any(route => covers_without_matching(addition, route)) {
         unsafe.push(addition)
       } else {
         order.push(addition)
@@ -196,7 +196,8 @@ fn order_additions(base: [Roa], additions: [Roa], routes: [Route]) -> Ordering {
     waiting = unsafe
   }
 
-  blocking = uncovered.filter(route => waiting.any(addition => would_drop(addition, route)))
+  blocking =
+    uncovered.filter(route => waiting.any(addition => covers_without_matching(addition, route)))
   Ordering { order, stuck: waiting, blocking }
 }
 
@@ -235,8 +236,9 @@ fn safe_ones_first(base: [Roa], order: [Roa], routes: [Route], retiring: [Route]
   found.order + later
 }
 
-// Whether the route would be invalid if this were the only authorization that covered it.
-fn would_drop(addition: Roa, route: Route) -> Bool {
+// Such an addition drops the route only if nothing covers it yet. `drops` says what a step does to
+// a given set.
+fn covers_without_matching(addition: Roa, route: Route) -> Bool {
   addition.covers(route) and not addition.matches(route)
 }
 

@@ -188,7 +188,8 @@ proof fn extension_is_safe(held: [Roa], base: [Roa], order: [Roa], count: Int, r
   }
 }
 
-spec fn is_protected(base: [Roa], order: [Roa], route: Route) -> Bool {
+// The route is accepted under `base`, and stays so as the additions are made in this order.
+spec fn survives_additions(base: [Roa], order: [Roa], route: Route) -> Bool {
   state_under(base, route) == :valid
     or (state_under(base, route) == :unknown and is_matched_first(order, route))
 }
@@ -204,7 +205,7 @@ proof fn halves_are_safe(
   require is_made_of(steps, forward, backward)
   claim leads_to(current, steps, target)
   claim every route: Route {
-    if is_protected(current, forward, route) and is_protected(target, backward, route) {
+    if survives_additions(current, forward, route) and survives_additions(target, backward, route) {
       is_never_dropped(current, steps, route)
     }
   } by {
@@ -230,7 +231,8 @@ proof fn route_is_safe(
 ) {
   require is_difference(forward, target, current), is_difference(backward, current, target)
   require is_made_of(steps, forward, backward)
-  claim if is_protected(current, forward, route) and is_protected(target, backward, route) {
+  claim if survives_additions(current, forward, route)
+      and survives_additions(target, backward, route) {
     is_never_dropped(current, steps, route)
   }
 
@@ -240,7 +242,8 @@ proof fn route_is_safe(
 
   prove every done in 0..=steps.size {
     state = state_under(held_after(current, steps[..done]), route)
-    (if is_protected(current, forward, route) and is_protected(target, backward, route) {
+    (if survives_additions(current, forward, route)
+        and survives_additions(target, backward, route) {
       state != :invalid
     })
       and (if state_under(current, route) == :valid and state_under(target, route) == :valid {
@@ -279,7 +282,7 @@ spec fn is_safe_up_to(base: [Roa], order: [Roa], count: Int, routes: [Route]) ->
     })
     and every i in count..order.size {
       any route in routes {
-        would_drop(order[i], route) and is_uncovered(base, order[..count], route)
+        covers_without_matching(order[i], route) and is_uncovered(base, order[..count], route)
       }
     }
 }
@@ -344,7 +347,7 @@ proof fn first_cover_drops(
 ) {
   require is_extension(held, base, order, count)
   claim every route in routes {
-    if would_drop(added, route) and is_uncovered(base, order[..count], route) {
+    if covers_without_matching(added, route) and is_uncovered(base, order[..count], route) {
       drops(held, :add(added), route)
     }
   }
@@ -372,7 +375,7 @@ spec fn is_uncovered(base: [Roa], order: [Roa], route: Route) -> Bool {
 
 spec fn Ordering.is_blocked_by(self, base: [Roa], routes: [Route]) -> Bool {
   (every stuck in @stuck {
-    any route in @blocking { would_drop(stuck, route) }
+    any route in @blocking { covers_without_matching(stuck, route) }
   }) and every route in @blocking { routes.has(route) and is_uncovered(base, @order, route) }
 }
 
@@ -395,7 +398,7 @@ spec fn is_deadlock(current: [Roa], target: [Roa], stuck: [Roa], routes: [Route]
   every alone in stuck {
     any route in routes {
       state_under(current, route) != :invalid
-        and would_drop(alone, route)
+        and covers_without_matching(alone, route)
         and every other in current + target {
           if other.matches(route) { stuck.has(other) }
         }
