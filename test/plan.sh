@@ -1,5 +1,5 @@
 #!/bin/sh
-# Tests the built program's plan command and its exit codes.
+# Tests the built program's plan command: a plan, a pipe that's named twice, and a refusal.
 set -eu
 
 echo '10.0.0.0/16-24 AS1' > current
