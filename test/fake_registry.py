@@ -1,4 +1,5 @@
 # What the scripts that push share: a registry on a real socket, and a way to push to it.
+# Run by itself, it's the practice registry for README.md's examples.
 import http.server
 import json
 import os
@@ -87,3 +88,7 @@ def read_until(push, words):
 def expect_end(push, exit_code, words, within=20):
     assert push.wait(timeout=within) == exit_code, push.stderr.read()
     read_until(push, words)
+
+
+if __name__ == "__main__":
+    Registry({("198.51.100.0/24", 28, 64500)}).serve_forever()
