@@ -51,6 +51,8 @@ pub fn Settling.record(edit self, reading: Reading) {
   // A route can come and go while it isn't being read, so a long pause counts for no more than a
   // usual one. Nor does the reading's own time count, since it may have read a file at its start.
   pause = reading.at - @latest_at - reading.took
+
+  // The type's claim still holds, since each missing route's time begins now or grows by the pause.
   proof one_more_reading(@readings, reading, @max_interval)
   @missing_for = still_missing(@retiring, @missing_for, min(pause, @max_interval), reading)
   @latest_at = reading.at
